@@ -1,0 +1,47 @@
+// A desk together with a plan for it.
+import json { Json }
+import ./desk { Desk, Hour, hours_a_day }
+import ./split { Boundary, Channel, People, Split }
+
+// A split for each hour of the clock.
+pub type Plan = List<Split> where it.size == hours_a_day
+
+pub data Move { hour: Hour, from: Channel, to: Channel, people: People = 1 }
+
+// Each hour's assignments add up to those on duty. Other files can't write the fields, so only the
+// functions here have to keep that true.
+pub type Day { pub readonly desk: Desk, pub readonly plan: Plan }
+  claim every hour in 0..hours_a_day { @plan[hour].total() == @desk.forecast[hour].on_duty }
+
+pub Day is Json
+
+// The plan may have been made for another crew, so each hour is fitted to this one.
+pub fn Day.new(desk: Desk, plan: Plan) -> Day {
+  claim result.desk == desk
+  claim every hour in 0..hours_a_day {
+    if plan[hour].total() == desk.forecast[hour].on_duty { result.plan[hour] == plan[hour] }
+  }
+
+  fitted = List.filled_by(hours_a_day, hour => plan[hour].fitted(desk.forecast[hour].on_duty))
+  Day { desk, plan: fitted }
+}
+
+pub fn Day.set_level(edit self, hour: Hour, boundary: Boundary, level: Int) {
+  claim @desk == old @desk
+  claim every other in 0..hours_a_day { other == hour or @plan[other] == old @plan[other] }
+
+  @plan[hour] = @plan[hour].with_level(boundary, level)
+}
+
+// Returns none if the move takes more people from a channel than it has.
+pub fn Day.after(self, move: Move) -> Day? {
+  claim (result is none) == (move.from == move.to or @plan[move.hour].on(move.from) < move.people)
+  claim if result is some(day) {
+    day.desk == @desk
+      and every other in 0..hours_a_day { other == move.hour or day.plan[other] == @plan[other] }
+  }
+
+  var plan = @plan
+  plan[move.hour] = try @plan[move.hour].moved(move.from, move.to, move.people)
+  Day { desk: @desk, plan }
+}

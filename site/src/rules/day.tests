@@ -1,0 +1,25 @@
+import json
+import ./samples { day_of, staff }
+
+fn two_hours() -> Day {
+  day_of([(staff(2, 1, 1), (10, 4, 9)), (staff(3, 2, 0), (20, 4, 9))])
+}
+
+test "a move changes its own hour and no other" {
+  day = two_hours().after(Move { hour: 10, from: :chat, to: :email }) else panic("refused")
+  expect day.plan[9..11] == [staff(2, 1, 1), staff(3, 1, 1)]
+  expect two_hours().after(Move { hour: 10, from: :email, to: :chat }) is none
+}
+
+test "a plan follows a change of crew" {
+  var desk = two_hours().desk
+  desk.forecast[9].on_duty = 6
+  desk.forecast[10].on_duty = 4
+  expect Day(desk, two_hours().plan).plan[9..11] == [staff(2, 1, 3), staff(3, 1, 0)]
+}
+
+test "a saved day whose assignments don't add up isn't read" {
+  text = json.encode(two_hours())
+  expect json.try_decode<Day>(text) == two_hours()
+  expect json.try_decode<Day>(text.replace(`"on_duty":5`, `"on_duty":6`)) is none
+}
