@@ -14,3 +14,23 @@ pub fn of(part: Int, total: Int) -> Share {
 
   if total == 0 { whole } else { part * whole / total }
 }
+
+pub data Part { share: Share, weight: Size }
+
+// A part with no weight is left out, and the mean of no parts is whole.
+pub fn weighted_mean(parts: [Part]) -> Share {
+  spec all_weight = parts.sum(part => part.weight)
+  claim if all_weight > 0 {
+    result == parts.sum(part => part.share * part.weight) / all_weight
+  }
+
+  claim (result == whole) == every part in parts { part.weight == 0 or part.share == whole }
+
+  var sum = 0, weight = 0
+  for part in parts {
+    sum += part.share * part.weight
+    weight += part.weight
+  }
+
+  if weight == 0 { whole } else { sum / weight }
+}

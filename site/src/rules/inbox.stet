@@ -1,0 +1,76 @@
+// Email waits in one inbox, and is answered oldest first.
+import ./desk { Arrivals, Mailbox, Seconds, seconds_an_hour }
+import ./split { People }
+
+pub data Shift { arrivals: Arrivals, people: People }
+
+// What became of the inbox in one hour. Every email is answered or carried forward.
+pub data Tally { carried_in: Size, arrived: Size, answered: Size, carried_out: Size }
+  where carried_in + arrived == answered + carried_out
+
+pub fn work_through(mailbox: Mailbox, shifts: [Shift]) -> List<Tally> {
+  claim result.size == shifts.size
+  claim every i, tally in result { tally.arrived == shifts[i].arrivals }
+  claim every i, tally in result {
+    tally.carried_in == if i == 0 { mailbox.at_opening } else { result[i - 1].carried_out }
+  }
+
+  // Over the whole day, no email is lost or made up.
+  claim if result.last() is some(last) {
+    mailbox.at_opening + shifts.sum(shift => shift.arrivals)
+      == result.sum(tally => tally.answered) + last.carried_out
+  }
+
+  // Nobody answers more than they have time for, or sits idle while email is carried forward.
+  claim result.sum(tally => tally.answered) * mailbox.handling
+    <= shifts.sum(shift => shift.people) * seconds_an_hour
+  claim every i, tally in result {
+    tally.carried_out == 0
+      or (tally.answered + 1) * mailbox.handling > shifts[i].people * seconds_an_hour
+  }
+
+  var tallies = List<Tally>(), waiting: Size = mailbox.at_opening
+
+  // A reply that's half written when the hour ends is finished in a later one.
+  var seconds_started: Size = 0
+  for at, shift in shifts {
+    invariant tallies.sum(tally => tally.answered) * mailbox.handling + seconds_started
+      <= shifts[..at].sum(done => done.people) * seconds_an_hour
+
+    seconds = seconds_started + shift.people * seconds_an_hour
+    (answered, seconds_left) = answer(waiting + shift.arrivals, seconds, mailbox.handling)
+    carried_out = waiting + shift.arrivals - answered
+    tallies.push(Tally { carried_in: waiting, arrived: shift.arrivals, answered, carried_out })
+    seconds_started = seconds_left
+    waiting = carried_out
+  }
+
+  tallies
+}
+
+// Returns how many are answered in that time, and the seconds that go into the next one, if any.
+fn answer(waiting: Size, seconds: Size, handling: Seconds) -> (Size, Size) {
+  claim result.0 <= waiting and result.0 * handling + result.1 <= seconds
+  claim result.0 == waiting or (result.0 + 1) * handling > seconds
+
+  if waiting <= seconds / handling {
+    (waiting, 0)
+  } else {
+    (seconds / handling, seconds % handling)
+  }
+}
+
+// The emails whose clock starts in this hour. Those from overnight start when the desk opens.
+pub fn starting_in(tallies: [Tally], index: Size) -> Size {
+  tallies[index].arrived + if index == 0 { tallies[0].carried_in } else { 0 }
+}
+
+// How many of those are answered within the target's hours, counting their own as the first. Any
+// that are left at closing are missed, or a plan could score well by leaving them for tomorrow.
+pub fn answered_in_time(mailbox: Mailbox, tallies: [Tally], index: Size) -> Size {
+  claim result <= starting_in(tallies, index)
+
+  ahead = if index == 0 { 0 } else { tallies[index].carried_in }
+  in_time = tallies[index..min(index + mailbox.within, tallies.size)].sum(tally => tally.answered)
+  (in_time - ahead).clamp(0, starting_in(tallies, index))
+}

@@ -1,0 +1,126 @@
+// How a whole day is expected to go under its plan, and the score that it earns.
+import ./day { Day }
+import ./desk { Desk, Hour, Percent }
+import ./inbox { Shift, Tally }
+import ./queue { Queue }
+import ./share { Part, Share, whole }
+import ./split { Channel, Split }
+
+// Some customers, and the share of them who are answered in time.
+pub data Served { customers: Size, on_time: Share }
+
+pub data HourOutlook {
+  hour: Hour,
+  split: Split,
+  phones: Queue,
+  chat: Queue,
+  email: Tally,
+  calls: Size,
+  chats: Size,
+  emails: Served,
+}
+
+pub data Outlook { desk: Desk, hours: List<HourOutlook> }
+
+pub fn of(day: Day) -> Outlook {
+  desk = day.desk
+  open = desk.open_hours()
+  shifts =
+    open.map(hour => Shift { arrivals: desk.forecast[hour].emails, people: day.plan[hour].email })
+  tallies = inbox.work_through(desk.email, shifts)
+  Outlook { desk, hours: List.filled_by(open.size, i => of_hour(day, open[i], tallies, i)) }
+}
+
+fn of_hour(day: Day, hour: Hour, tallies: [Tally], index: Size) -> HourOutlook {
+  (forecast, split) = (day.desk.forecast[hour], day.plan[hour])
+  emails = inbox.starting_in(tallies, index)
+  in_time = inbox.answered_in_time(day.desk.email, tallies, index)
+  HourOutlook {
+    hour,
+    split,
+    phones: queue.predict(day.desk.phones, forecast.calls, split.phones),
+    chat: queue.predict(day.desk.chat, forecast.chats, split.chat),
+    email: tallies[index],
+    calls: forecast.calls,
+    chats: forecast.chats,
+    emails: Served { customers: emails, on_time: share.of(in_time, emails) },
+  }
+}
+
+pub fn HourOutlook.served(self, channel: Channel) -> Served {
+  match channel {
+    :phones => Served { customers: @calls, on_time: @phones.on_time() }
+    :chat => Served { customers: @chats, on_time: @chat.on_time() }
+    :email => @emails
+  }
+}
+
+// Email has an inbox and no live queue.
+pub fn HourOutlook.live_queue(self, channel: Channel) -> Queue? {
+  match channel {
+    :phones => @phones
+    :chat => @chat
+    :email => none
+  }
+}
+
+pub fn HourOutlook.is_overloaded(self, channel: Channel) -> Bool {
+  @live_queue(channel) is some(:overloaded)
+}
+
+pub fn Outlook.at(self, hour: Hour) -> HourOutlook {
+  require @desk.opens <= hour < @desk.closes
+
+  @hours[hour - @desk.opens]
+}
+
+// A channel's customers over the whole day.
+pub fn Outlook.served(self, channel: Channel) -> Served {
+  parts = @hours
+    .map(hour => hour.served(channel))
+    .map(served => Part { share: served.on_time, weight: served.customers })
+  Served { customers: parts.sum(part => part.weight), on_time: share.weighted_mean(parts) }
+}
+
+pub fn Outlook.meets_target(self, hour: HourOutlook, channel: Channel) -> Bool {
+  attainment(hour.served(channel).on_time, @desk.target(channel).percent) == whole
+}
+
+pub fn Outlook.left_at_close(self) -> Size { @at(@desk.closes - 1).email.carried_out }
+
+// The hours in which phones, chat or both are overloaded.
+pub fn Outlook.overloaded_hours(self) -> Size {
+  @hours.count(hour => hour.is_overloaded(:phones) or hour.is_overloaded(:chat))
+}
+
+// How much of a target is reached. Beating it earns nothing more, so that a lavish hour can't make
+// up for an abandoned one.
+fn attainment(on_time: Share, target: Percent) -> Share {
+  claim (result == whole) == (on_time * 100 >= target * whole)
+
+  min(whole, on_time * 100 / target)
+}
+
+// A channel's attainment over the day, in which each hour counts by its customers.
+fn Outlook.part(self, channel: Channel) -> Part {
+  target = @desk.target(channel)
+  hours = @hours.map(hour => Part {
+    share: attainment(hour.served(channel).on_time, target.percent),
+    weight: hour.served(channel).customers,
+  })
+
+  has_customers = hours.any(hour => hour.weight > 0)
+  Part { share: share.weighted_mean(hours), weight: if has_customers { target.weight } else { 0 } }
+}
+
+pub fn Outlook.score(self) -> Share {
+  // A plan gets full marks exactly when no hour lets down the customers of any channel.
+  claim (result == whole) == every channel: Channel {
+    every hour in @hours {
+      hour.served(channel).customers == 0
+        or hour.served(channel).on_time * 100 >= @desk.target(channel).percent * whole
+    }
+  }
+
+  share.weighted_mean([@part(:phones), @part(:chat), @part(:email)])
+}
