@@ -1,0 +1,25 @@
+import ./samples { day_of, staff }
+
+test "a spare person goes where the score gains most" {
+  day = day_of([(staff(2, 1, 0), (10, 1, 0)), (staff(2, 1, 1), (18, 6, 0))])
+  expect best(day)?.move == Move { hour: 10, from: :email, to: :phones }
+
+  var desk = day.desk
+  desk.chat.target.weight = 10
+  expect best(Day(desk, day.plan))?.move == Move { hour: 10, from: :email, to: :chat }
+}
+
+test "email left in one hour is made up for in the next" {
+  day = day_of([(staff(0, 0, 0), (0, 0, 6)), (staff(1, 0, 0), (0, 0, 0))])
+  expect best(day) == Advice { move: Move { hour: 10, from: :phones, to: :email }, score: whole }
+}
+
+test "a group is moved when one person can't end an overload" {
+  day = day_of([(staff(1, 0, 5), (35, 0, 0))])
+  expect best(day)?.move == Move { hour: 9, from: :email, to: :phones, people: 3 }
+}
+
+test "there's no advice when every target is met, or nobody can be spared" {
+  expect best(day_of([(staff(3, 2, 1), (5, 4, 6))])) is none
+  expect best(day_of([(staff(1, 0, 0), (35, 0, 0))])) is none
+}
