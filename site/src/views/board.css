@@ -1,0 +1,104 @@
+.board {
+  --rows: 2rem calc(var(--stack-height) + 1rem) 2.75rem 2.75rem 5rem;
+  display: flex;
+  overflow-x: auto;
+  font-variant-numeric: tabular-nums;
+  user-select: none;
+}
+
+.gutter, .hour {
+  display: grid;
+  grid-template: var(--rows) / minmax(0, 1fr);
+  row-gap: 3px;
+  padding-bottom: 3px;
+}
+
+/* The labels stay in view when a long day scrolls sideways. */
+.gutter {
+  position: sticky;
+  left: 0;
+  z-index: 3;
+  flex: 0 0 5.5rem;
+  background: var(--card);
+  font-size: 0.8rem;
+  font-weight: 600;
+}
+
+.legend {
+  display: grid;
+  align-content: end;
+  gap: 0.5rem;
+  margin: 0;
+  padding: 0 0 0.5rem;
+  list-style: none;
+}
+
+.legend li { margin: 0; }
+
+.legend li::before {
+  content: "";
+  display: inline-block;
+  width: 0.7rem;
+  height: 0.7rem;
+  margin-right: 0.4rem;
+  border-radius: 3px;
+  background: var(--channel);
+}
+
+.hours {
+  display: grid;
+  flex: 1 0 auto;
+  grid-auto-columns: minmax(3.1rem, 1fr);
+  grid-auto-flow: column;
+}
+
+.hour {
+  container-type: inline-size;
+  padding-inline: 3px;
+  border-radius: 8px;
+}
+
+.time {
+  place-self: center;
+  color: var(--muted-foreground);
+  font-size: 0.8rem;
+}
+
+.crew {
+  position: relative;
+  display: flex;
+  flex-direction: column-reverse;
+  margin-block: 0.5rem;
+}
+
+/* Each stripe is one person. */
+.band {
+  --ink: var(--channel);
+  --fill: color-mix(in oklab, var(--ink) 42%, var(--card));
+  display: flex;
+  flex: none;
+  align-items: end;
+  overflow: hidden;
+  border-radius: 3px;
+  background: linear-gradient(to top, var(--fill) calc(100% - 1.5px), transparent 0) bottom / 100% var(--person);
+  transition: height 0.12s;
+}
+
+.fine .band { background: var(--fill); }
+
+.band span {
+  padding-left: 4px;
+  color: color-mix(in oklab, var(--ink) 35%, var(--foreground));
+  font-size: 0.75rem;
+  font-weight: 700;
+  line-height: 14px;
+}
+
+.band.overloaded {
+  outline: 2px solid var(--destructive);
+  outline-offset: -2px;
+  background-image:
+    repeating-linear-gradient(135deg, transparent 0 6px, color-mix(in oklab, var(--destructive) 45%, transparent) 6px 9px),
+    linear-gradient(to top, var(--fill) calc(100% - 1.5px), transparent 0);
+  background-size: auto, 100% var(--person);
+}

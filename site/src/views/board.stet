@@ -1,0 +1,61 @@
+// The day as a column for each hour: its crew stacked by channel, and under that how it goes.
+import ../planner
+import ../rules/outlook { HourOutlook }
+import ../rules/split { Channel }
+import ../words
+import ./readouts
+
+const stack_height = 272.0
+
+live largest_crew = max(1, planner.expected.hours.map(hour => hour.split.total()).max() else 0)
+
+// The height of one person, in pixels.
+live person_height = stack_height / F64(@largest_crew)
+
+pub view Board() {
+  <div class="board" style.--stack-height="{stack_height}px" style.--person="{@person_height}px">
+    <div class="gutter" aria-hidden="true">
+      <span></span>
+      <ul class="legend">
+        for channel in Channel.all.reversed() {
+          <li data-channel={channel.name}>{channel.label}</li>
+        }
+      </ul>
+      <readouts.Labels/>
+    </div>
+    <div class="hours" class.fine={@person_height < 7.0}>
+      for hour in planner.expected.hours key hour.hour { <Column hour={hour}/> }
+    </div>
+  </div>
+}
+
+view Column(hour: HourOutlook) {
+  <div
+    class="hour"
+    role="group"
+    aria-label="Hour from {words.clock(hour.hour)}"
+    data-hour={hour.hour}
+  >
+    <span class="time">{words.clock(hour.hour)}</span>
+    <div class="crew">
+      for channel in Channel.all { <Band hour={hour} channel={channel}/> }
+    </div>
+    <readouts.Readouts hour={hour}/>
+  </div>
+}
+
+view Band(hour: HourOutlook, channel: Channel) {
+  people = hour.split.on(channel)
+  height = F64(people) * @person_height
+
+  <div
+    class="band"
+    class.overloaded={hour.is_overloaded(channel)}
+    data-channel={channel.name}
+    role="img"
+    aria-label="{words.people(people)} on {channel.name}"
+    style.height="{height}px"
+  >
+    if height >= 12.0 { <span>"{people}"</span> }
+  </div>
+}

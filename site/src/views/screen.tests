@@ -1,0 +1,12 @@
+// Ways for the page tests to read the screen.
+import test_tabs { BrowserTab, css }
+
+// The number of people on a channel in each hour, as the board shows it.
+pub fn staff_on(tab: BrowserTab, channel: Str) -> Text {
+  tab.texts(css(".band[data-channel={channel}]")).join(" ")
+}
+
+// The wait in each hour, or for email, how many are left.
+pub fn readouts(tab: BrowserTab, channel: Str) -> Text {
+  tab.texts(css(".readout[data-channel={channel}] b")).join(", ")
+}
