@@ -1,7 +1,8 @@
+import ./planner
 import ./views/board { Board }
 
 view Page() {
-  <div class="page">
+  <div class="page" on.keydown.escape={planner.cancel_drag()}>
     <header class="masthead">
       <hgroup>
         <h1>

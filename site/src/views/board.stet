@@ -1,8 +1,9 @@
 // The day as a column for each hour: its crew stacked by channel, and under that how it goes.
 import ../planner
 import ../rules/outlook { HourOutlook }
-import ../rules/split { Channel }
+import ../rules/split { Boundary, Channel }
 import ../words
+import ./grip { Grip }
 import ./readouts
 
 const stack_height = 272.0
@@ -23,7 +24,13 @@ pub view Board() {
       </ul>
       <readouts.Labels/>
     </div>
-    <div class="hours" class.fine={@person_height < 7.0}>
+    <div
+      class="hours"
+      class.fine={@person_height < 7.0}
+      on.pointermove={grip.follow(event, @person_height)}
+      on.pointerup={grip.release(event)}
+      on.pointercancel={grip.lose(event)}
+    >
       for hour in planner.expected.hours key hour.hour { <Column hour={hour}/> }
     </div>
   </div>
@@ -39,6 +46,16 @@ view Column(hour: HourOutlook) {
     <span class="time">{words.clock(hour.hour)}</span>
     <div class="crew">
       for channel in Channel.all { <Band hour={hour} channel={channel}/> }
+      if hour.split.total() > 0 {
+        for boundary in Boundary.all {
+          <Grip
+            hour={hour.hour}
+            split={hour.split}
+            boundary={boundary}
+            person_height={@person_height}
+          />
+        }
+      }
     </div>
     <readouts.Readouts hour={hour}/>
   </div>

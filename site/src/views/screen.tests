@@ -10,3 +10,8 @@ pub fn staff_on(tab: BrowserTab, channel: Str) -> Text {
 pub fn readouts(tab: BrowserTab, channel: Str) -> Text {
   tab.texts(css(".readout[data-channel={channel}] b")).join(", ")
 }
+
+// One hour's people on phones, chat and email.
+pub fn split_at(tab: BrowserTab, hour: Int) -> List<Text> {
+  tab.texts(css("[data-hour='{hour}'] .band"))
+}

@@ -1,0 +1,102 @@
+import test_tabs { BrowserTab, css, open_blank_tab, open_tab, wait }
+import ./screen { readouts, split_at, staff_on }
+
+with test_tabs
+
+const first_phones = "5 8 8 10 8 6 9 10 8 7 6 4"
+
+// The example's largest crew is 17, so a person is 16 pixels high.
+fn height_of(level: Int) -> F64 { F64(17 - level) * 16.0 }
+
+fn crew_at(hour: Int) -> Text { css("[data-hour='{hour}'] .crew") }
+
+fn point(tab: BrowserTab, hour: Int, level: Int, x: F64 = 25.0) {
+  tab.point_at(crew_at(hour), x, height_of(level))
+}
+
+fn hold(tab: BrowserTab, hour: Int, level: Int) {
+  point(tab, hour, level)
+  tab.pointer_down()
+}
+
+test "dragging a boundary by one person turns a long wait into a short one, as it's dragged" {
+  tab = open_tab("/")
+  hold(tab, 10, 8)
+  point(tab, 10, 9)
+  expect readouts(tab, "phones").starts_with("46s, 25s, 1m 24s, 52s")
+  expect readouts(tab, "chat").starts_with("10s, 6s, Overloaded, 15s")
+  tab.pointer_up()
+  point(tab, 10, 3)
+  expect split_at(tab, 10) == ["9", "2", "5"]
+}
+
+test "a sweep sets every hour that it crosses, as far as each crew allows" {
+  tab = open_tab("/")
+  hold(tab, 16, 8)
+  point(tab, 16, 9)
+  point(tab, 19, 9)
+  tab.pointer_up()
+  expect staff_on(tab, "phones") == "5 8 8 10 8 6 9 10 9 9 9 8"
+  expect split_at(tab, 19) == ["8", "", ""]
+}
+
+test "taking people off email piles it up in later hours" {
+  tab = open_tab("/")
+  hold(tab, 10, 11)
+  point(tab, 10, 15)
+  tab.pointer_up()
+  expect readouts(tab, "email") == "22, 26, 52, 52, 56, 48, 44, 32, 14, 0, 2, 0"
+}
+
+test "a hand that strays just over the next column leaves that hour alone" {
+  tab = open_tab("/")
+  hold(tab, 12, 8)
+  point(tab, 13, 10, x: 1.0)
+  tab.pointer_up()
+  expect staff_on(tab, "phones") == "5 8 8 10 10 6 9 10 8 7 6 4"
+}
+
+test "Escape calls off a drag, and the rest of that gesture does nothing" {
+  tab = open_tab("/")
+  hold(tab, 10, 8)
+  point(tab, 12, 2)
+  expect staff_on(tab, "phones") != first_phones
+  tab.press("escape")
+  point(tab, 13, 1)
+  tab.pointer_up()
+  expect staff_on(tab, "phones") == first_phones
+}
+
+test "a finger drags too, a second one is ignored, and an interrupted touch is called off" {
+  tab = open_blank_tab()
+  tab.add_touch_screen()
+  tab.visit("/")
+  tab.finger_down(crew_at(10), 25.0, height_of(8))
+  tab.finger_move(crew_at(10), 25.0, height_of(10))
+  tab.finger_down(crew_at(15), 25.0, height_of(10), finger: 2)
+  tab.finger_move(crew_at(15), 25.0, height_of(2), finger: 2)
+  tab.finger_up(finger: 2)
+  expect staff_on(tab, "phones") == "5 8 10 10 8 6 9 10 8 7 6 4"
+  tab.cancel_touch()
+  expect staff_on(tab, "phones") == first_phones
+}
+
+test "boundaries that have met can each be grabbed" {
+  tab = open_tab("/")
+  tab.press_in("Chat and email at 10:00", "home")
+  wait(1s)
+  grips = tab.bounding_boxes(css("[data-hour='10'] .grip"))
+  expect grips[0].y == grips[1].y and grips[0].x + grips[0].width <= grips[1].x
+}
+
+test "the arrow keys move a boundary, and go from hour to hour" {
+  tab = open_tab("/")
+  tab.press_in("Phones and chat at 08:00", "up")
+  tab.press("left")
+  tab.press("right")
+  tab.press("down")
+  expect staff_on(tab, "phones") == "6 7 8 10 8 6 9 10 8 7 6 4"
+  tab.press("end")
+  tab.press("up")
+  expect split_at(tab, 9) == ["14", "", ""]
+}
