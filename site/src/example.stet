@@ -2,6 +2,7 @@
 import ./rules/day { Day }
 import ./rules/desk { Desk, Forecast, Line, Mailbox, Target, hours_a_day }
 import ./rules/split { Split }
+import ./rules/workbook { Workbook }
 
 const opens = 8
 
@@ -10,7 +11,9 @@ const calls = [38, 64, 88, 94, 78, 74, 84, 80, 66, 54, 40, 26]
 const chats = [14, 24, 34, 40, 44, 48, 42, 36, 34, 38, 30, 20]
 const emails = [22, 34, 36, 30, 24, 22, 26, 28, 22, 16, 12, 8]
 
-pub fn first_day() -> Day {
+pub fn first_workbook() -> Workbook { Workbook { day: first_day() } }
+
+fn first_day() -> Day {
   day_with(on_phones: [5, 8, 8, 10, 8, 6, 9, 10, 8, 7, 6, 4], on_chat: [
     2, 3, 3, 4, 4, 5, 4, 3, 3, 3, 3, 2,
   ])

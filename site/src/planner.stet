@@ -1,24 +1,64 @@
 // The page's state. Other files can read it, and can change it only through the functions here.
+import storage
+import extra/undo
 import ./example
 import ./rules/desk { Hour }
 import ./rules/outlook
 import ./rules/split { Boundary }
 import ./rules/stroke { Stroke }
+import ./rules/workbook { Workbook }
 
-var kept_day = example.first_day()
+live store = storage.slot("workbook", example.first_workbook(), on.outside_change: start_afresh())
+var history = undo.History<Workbook>.new(max_steps: 200)
 
 // A drag shows at once, but isn't kept until it ends.
 pub var drag: Stroke? = none
 
+live kept_day = @store.value.day
 pub live day = if @drag is some(stroke) { stroke.applied_to(@kept_day) } else { @kept_day }
 pub live expected = outlook.of(@day)
+pub live can_undo = @history.can_undo()
+pub live can_redo = @history.can_redo()
+
+// Saves a change, as one step for Undo.
+fn change(make_change: pure fn(edit Workbook)) {
+  interrupt()
+  before = @store.change(workbook => {
+    unchanged = copy workbook
+    make_change(edit workbook)
+    unchanged
+  })
+
+  if @store.value != before { @history.record(before) }
+}
+
+// Calls off whatever is under way.
+pub fn interrupt() { @drag = none }
+
+// Another tab has changed the workbook, and an Undo here would erase its work.
+fn start_afresh() {
+  interrupt()
+  @history.clear()
+}
+
+pub fn undo_change() {
+  interrupt()
+  var workbook = copy @store.value
+  if @history.undo(edit workbook) { @store.set(workbook) }
+}
+
+pub fn redo_change() {
+  interrupt()
+  var workbook = copy @store.value
+  if @history.redo(edit workbook) { @store.set(workbook) }
+}
 
 pub fn set_level(hour: Hour, boundary: Boundary, level: Int) {
-  cancel_drag()
-  @kept_day.set_level(hour, boundary, level)
+  change(workbook => workbook.day.set_level(hour, boundary, level))
 }
 
 pub fn begin_drag(hour: Hour, boundary: Boundary) {
+  interrupt()
   @drag = Stroke(boundary, hour, @day.plan[hour].level(boundary))
 }
 
@@ -27,8 +67,6 @@ pub fn drag_to(hour: Hour, level: Int) {
 }
 
 pub fn end_drag() {
-  @kept_day = @day
-  @drag = none
+  stroke = @drag.take() else return
+  change(workbook => workbook.day = stroke.applied_to(workbook.day))
 }
-
-pub fn cancel_drag() { @drag = none }

@@ -34,7 +34,7 @@ pub fn release(event: PointerEvent) {
 }
 
 pub fn lose(event: PointerEvent) {
-  if is_holding(event) { planner.cancel_drag() }
+  if is_holding(event) { planner.interrupt() }
 }
 
 fn id_of(hour: Int, boundary: Boundary) -> HtmlName { "grip-{hour}-{boundary.name}" }

@@ -100,3 +100,16 @@ test "the arrow keys move a boundary, and go from hour to hour" {
   tab.press("up")
   expect split_at(tab, 9) == ["14", "", ""]
 }
+
+test "a sweep is one step for Undo, and a press that moves nothing is none" {
+  tab = open_tab("/")
+  hold(tab, 9, 8)
+  tab.pointer_up()
+  expect tab.is_disabled("Undo")
+  hold(tab, 9, 8)
+  point(tab, 11, 4)
+  point(tab, 14, 4)
+  tab.pointer_up()
+  tab.click("Undo")
+  expect staff_on(tab, "phones") == first_phones and tab.is_disabled("Undo")
+}

@@ -1,0 +1,55 @@
+import test_tabs { BrowserTab, css, open_tab }
+import ./views/screen { split_at }
+
+with test_tabs
+
+fn raise_phones(tab: BrowserTab) { tab.press_in("Phones and chat at 10:00", "up") }
+
+test "the plan is still there after a reload" {
+  tab = open_tab("/")
+  raise_phones(tab)
+  tab.reload()
+  expect split_at(tab, 10) == ["9", "2", "5"]
+}
+
+test "changes are undone and redone one at a time, by button or key" {
+  tab = open_tab("/")
+  expect tab.is_disabled("Undo") and tab.is_disabled("Redo")
+  raise_phones(tab)
+  raise_phones(tab)
+  tab.click("Undo")
+  expect split_at(tab, 10) == ["9", "2", "5"]
+  tab.press("ctrl+z")
+  expect split_at(tab, 10) == ["8", "3", "5"] and tab.is_disabled("Undo")
+  tab.press("ctrl+shift+z")
+  tab.click("Redo")
+  expect split_at(tab, 10) == ["10", "1", "5"] and tab.is_disabled("Redo")
+}
+
+test "two tabs share the plan, and neither can undo the other's work" {
+  (first, second) = (open_tab("/"), open_tab("/"))
+  raise_phones(first)
+  second.press_in("Phones and chat at 11:00", "down")
+  expect split_at(second, 10) == ["9", "2", "5"] and split_at(first, 11) == ["9", "5", "3"]
+  expect first.is_disabled("Undo")
+  second.click("Undo")
+  expect split_at(first, 10) == ["9", "2", "5"] and split_at(first, 11) == ["10", "4", "3"]
+}
+
+test "a saved plan that doesn't add up is set aside for the example" {
+  tab = open_tab("/")
+  raise_phones(tab)
+  saved = tab.stored(:local, "workbook") else panic("nothing was saved")
+  tab.store(:local, "workbook", saved.replace(`"phones":9,"chat":2`, `"phones":9,"chat":7`))
+  tab.reload()
+  expect split_at(tab, 10) == ["8", "3", "5"]
+}
+
+test "planning goes on when the browser can't save" {
+  tab = open_tab("/")
+  tab.set_storage_full(true)
+  raise_phones(tab)
+  raise_phones(tab)
+  expect split_at(tab, 10) == ["10", "1", "5"]
+  expect tab.has_text(css("body"), "save")
+}
