@@ -44,6 +44,16 @@
 
 .panel h2 { font-size: 1rem; }
 
+.panel-heading {
+  display: flex;
+  flex-wrap: wrap;
+  align-items: baseline;
+  justify-content: space-between;
+  gap: 0.15rem 1rem;
+}
+
+.panel-heading p { color: var(--muted-foreground); font-size: 0.82rem; }
+
 @media (prefers-reduced-motion: reduce) {
   * { transition: none !important; }
 }

@@ -2,7 +2,7 @@ import icons { Icon }
 import widgets/shortcuts
 import widgets/tooltips
 import ./planner
-import ./views/board { Board }
+import ./views/plan_screen { PlanScreen }
 
 type Command = undo | redo | interrupt
 
@@ -30,7 +30,7 @@ view Page() {
       <UndoButtons/>
     </header>
     <main>
-      <section class="panel"><Board/></section>
+      <PlanScreen/>
     </main>
     <tooltips.Tooltips/>
   </div>

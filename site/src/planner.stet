@@ -2,6 +2,8 @@
 import storage
 import extra/undo
 import ./example
+import ./rules/advice
+import ./rules/day { Move }
 import ./rules/desk { Hour }
 import ./rules/outlook
 import ./rules/split { Boundary }
@@ -14,9 +16,14 @@ var history = undo.History<Workbook>.new(max_steps: 200)
 // A drag shows at once, but isn't kept until it ends.
 pub var drag: Stroke? = none
 
-live kept_day = @store.value.day
+pub live kept_day = @store.value.day
 pub live day = if @drag is some(stroke) { stroke.applied_to(@kept_day) } else { @kept_day }
 pub live expected = outlook.of(@day)
+
+// These leave out a drag that's under way, so they hold still until it ends.
+pub live kept_outlook = outlook.of(@kept_day)
+pub live best_move = advice.best(@kept_day)
+
 pub live can_undo = @history.can_undo()
 pub live can_redo = @history.can_redo()
 
@@ -55,6 +62,10 @@ pub fn redo_change() {
 
 pub fn set_level(hour: Hour, boundary: Boundary, level: Int) {
   change(workbook => workbook.day.set_level(hour, boundary, level))
+}
+
+pub fn make_move(move: Move) {
+  change(workbook => if workbook.day.after(move) is some(moved) { workbook.day = moved })
 }
 
 pub fn begin_drag(hour: Hour, boundary: Boundary) {

@@ -1,6 +1,8 @@
 // How figures are written on the page.
+import ./rules/desk { Desk }
 import ./rules/queue { Queue }
 import ./rules/share { Share }
+import ./rules/split { Channel }
 
 pub fn clock(hour: Int) -> Text { "{hour.zero_pad(2)}:00" }
 
@@ -38,6 +40,19 @@ pub fn wait(queue: Queue) -> Text {
     :quiet => "None"
     :flowing(service) => duration(service.wait)
     :overloaded => "Overloaded"
+  }
+}
+
+pub fn wait_label(channel: Channel) -> Str {
+  if channel == :phones { "Phone wait" } else { "Chat wait" }
+}
+
+// How soon a channel's customers should be answered.
+pub fn deadline(desk: Desk, channel: Channel) -> Text {
+  match channel {
+    :phones => duration(F64(desk.phones.within))
+    :chat => duration(F64(desk.chat.within))
+    :email => "{desk.email.within}h"
   }
 }
 

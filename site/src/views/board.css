@@ -1,5 +1,5 @@
 .board {
-  --rows: 2rem calc(var(--stack-height) + 1rem) 2.75rem 2.75rem 5rem;
+  --rows: 2rem calc(var(--stack-height) + 2rem) 2.75rem 2.75rem 5rem;
   display: flex;
   overflow-x: auto;
   font-variant-numeric: tabular-nums;
@@ -53,6 +53,7 @@
 }
 
 .hour {
+  position: relative;
   container-type: inline-size;
   padding-inline: 3px;
   border-radius: 8px;
@@ -64,11 +65,26 @@
   font-size: 0.8rem;
 }
 
+/* It stands on top of the hour's crew. */
+.pointer {
+  position: absolute;
+  top: calc(1.9rem + var(--stack-height) - var(--crew) * var(--person));
+  left: calc(50% - 0.7rem);
+  display: grid;
+  place-content: center;
+  width: 1.4rem;
+  height: 1.4rem;
+  border-radius: 50%;
+  background: var(--foreground);
+  color: var(--card);
+  font-size: 0.8rem;
+}
+
 .crew {
   position: relative;
   display: flex;
   flex-direction: column-reverse;
-  margin-block: 0.5rem;
+  margin-block: 1.5rem 0.5rem;
 }
 
 /* Each stripe is one person. */

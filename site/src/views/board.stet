@@ -1,4 +1,5 @@
 // The day as a column for each hour: its crew stacked by channel, and under that how it goes.
+import icons { Icon }
 import ../planner
 import ../rules/outlook { HourOutlook }
 import ../rules/split { Boundary, Channel }
@@ -44,6 +45,16 @@ view Column(hour: HourOutlook) {
     data-hour={hour.hour}
   >
     <span class="time">{words.clock(hour.hour)}</span>
+    if planner.best_move?.move.hour == hour.hour {
+      <span
+        class="pointer"
+        role="img"
+        aria-label="The best move is in this hour"
+        style.--crew={hour.split.total()}
+      >
+        <Icon name={icons.lightbulb}/>
+      </span>
+    }
     <div class="crew">
       for channel in Channel.all { <Band hour={hour} channel={channel}/> }
       if hour.split.total() > 0 {

@@ -27,7 +27,7 @@ test "only the hours that miss their target are marked, and an overloaded one ha
   tab = open_tab("/")
   expect tab.texts(css(".missed[data-channel=phones] small")).join(" ") == "75% 28% 67% 56% 66% 78%"
   expect tab.texts(css(".missed[data-channel=chat] small")).join(" ") == "77% 68% 77% 57%"
-  expect tab.texts(css(".readout.overloaded")) == ["Phones wait: Overloaded"]
+  expect tab.texts(css(".readout.overloaded")) == ["Phone wait: Overloaded"]
   expect tab.count(css("[data-hour='13'] .band.overloaded[data-channel=phones]")) == 1
 }
 

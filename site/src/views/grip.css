@@ -35,10 +35,10 @@
 .grip:focus-visible::after { outline: 2px solid var(--ring); outline-offset: 1px; }
 
 /* When the two boundaries are close, each takes half the width, so that both can be grabbed. */
-.crowded.lower { right: 50%; }
-.crowded.upper { left: 50%; }
-.crowded.lower::before { margin-right: -100%; pointer-events: none; }
-.crowded.upper::before { margin-left: -100%; pointer-events: none; }
+.crowded.lower { right: calc(50% + 1px); }
+.crowded.upper { left: calc(50% + 1px); }
+.crowded.lower::before { margin-right: calc(-100% - 2px); pointer-events: none; }
+.crowded.upper::before { margin-left: calc(-100% - 2px); pointer-events: none; }
 .crowded::after { z-index: 1; }
 
 @media (pointer: coarse) {

@@ -31,7 +31,7 @@ view Wait(hour: HourOutlook, channel: Channel, queue: Queue) {
     class.overloaded={queue == :overloaded}
     data-channel={channel.name}
   >
-    <span class="sr-only">"{channel.label} wait: "</span>
+    <span class="sr-only">"{words.wait_label(channel)}: "</span>
     if queue == :overloaded {
       <Icon name={icons.triangle_alert}/>
       <b>"Overloaded"</b>

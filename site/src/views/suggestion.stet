@@ -1,0 +1,99 @@
+// The most helpful move, with what it gains and what it costs.
+import icons { Icon }
+import ../planner
+import ../rules/advice { Advice }
+import ../rules/day { Move }
+import ../rules/outlook { Outlook }
+import ../rules/share { whole }
+import ../rules/split { Channel }
+import ../words
+
+pub view Suggestion() {
+  <section
+    class="panel suggestion"
+    class.stale={planner.drag is not none}
+    aria-label="Best move"
+    tabindex="-1"
+  >
+    if planner.best_move is some(best) {
+      <Offer best={best}/>
+    } else if planner.kept_outlook.score() == whole {
+      <h2><Icon name={icons.circle_check}/>"Every target is met"</h2>
+      <p class="muted">"Each channel reaches its target in every hour, so nobody needs to move."</p>
+    } else {
+      <h2><Icon name={icons.scale}/>"No single move helps"</h2>
+      <p class="muted">
+        "Moving any one person would cost at least as much as it gained. To do better, it may take more people on duty."
+      </p>
+    }
+  </section>
+}
+
+view Offer(best: Advice) {
+  move = best.move
+  before = planner.kept_outlook
+  after = outlook.of(planner.kept_day.after(move) else return)
+
+  <h2>
+    <Icon name={icons.lightbulb}/>
+    if move.people == 1 { "Best single move" } else { "One person isn't enough" }
+  </h2>
+  <p class="instruction">
+    "At {words.clock(move.hour)}, move {words.people(move.people)} from "
+    <b data-channel={move.from.name}>{move.from.name}</b>
+    " to "
+    <b data-channel={move.to.name}>{move.to.name}</b>
+    "."
+  </p>
+  <dl>
+    for effect in effects(move, before, after) key effect.label {
+      <div>
+        <dt>{effect.label}</dt>
+        <dd>"{effect.before} → " <b class.danger={effect.is_overload}>{effect.after}</b></dd>
+      </div>
+    }
+  </dl>
+  <div class="row">
+    <button class="primary" on.click={planner.make_move(move)}>"Make this move"</button>
+  </div>
+}
+
+data Effect { label: Text, before: Text, after: Text, is_overload: Bool = false }
+
+fn effects(move: Move, before: Outlook, after: Outlook) -> List<Effect> {
+  var found: List<Effect> = [
+    effect_on(move.to, move, before, after),
+    effect_on(move.from, move, before, after),
+  ]
+  is_last_hour = move.hour + 1 == before.desk.closes
+  if after.left_at_close() != before.left_at_close() and not is_last_hour {
+    found.push(emails_left(before.desk.closes - 1, before, after))
+  }
+
+  found.push(Effect {
+    label: "Score",
+    before: words.score(before.score()),
+    after: words.score(after.score()),
+  })
+
+  found
+}
+
+fn effect_on(channel: Channel, move: Move, before: Outlook, after: Outlook) -> Effect {
+  queues = (before.at(move.hour).live_queue(channel), after.at(move.hour).live_queue(channel))
+  (some(was), some(will_be)) = queues else return emails_left(move.hour, before, after)
+  Effect {
+    label: words.wait_label(channel),
+    before: words.wait(was),
+    after: words.wait(will_be),
+    is_overload: will_be == :overloaded,
+  }
+}
+
+fn emails_left(hour: Int, before: Outlook, after: Outlook) -> Effect {
+  Effect {
+    label: "Emails left at {words.clock(hour + 1)}",
+    before: before.at(hour).email.carried_out.with_commas(),
+    after: after.at(hour).email.carried_out.with_commas(),
+  }
+}
