@@ -24,6 +24,12 @@ pub live expected = outlook.of(@day)
 pub live kept_outlook = outlook.of(@kept_day)
 pub live best_move = advice.best(@kept_day)
 
+// Until an hour is chosen, the one with the best move is shown.
+var chosen_hour: Hour? = none
+
+pub live shown_hour: Hour =
+  (@chosen_hour else @best_move?.move.hour else 0).clamp(@day.desk.opens, @day.desk.closes - 1)
+
 pub live can_undo = @history.can_undo()
 pub live can_redo = @history.can_redo()
 
@@ -60,20 +66,25 @@ pub fn redo_change() {
   if @history.redo(edit workbook) { @store.set(workbook) }
 }
 
+pub fn show_hour(hour: Hour) { @chosen_hour = hour }
+
 pub fn set_level(hour: Hour, boundary: Boundary, level: Int) {
   change(workbook => workbook.day.set_level(hour, boundary, level))
 }
 
 pub fn make_move(move: Move) {
+  show_hour(move.hour)
   change(workbook => if workbook.day.after(move) is some(moved) { workbook.day = moved })
 }
 
 pub fn begin_drag(hour: Hour, boundary: Boundary) {
   interrupt()
+  show_hour(hour)
   @drag = Stroke(boundary, hour, @day.plan[hour].level(boundary))
 }
 
 pub fn drag_to(hour: Hour, level: Int) {
+  show_hour(hour)
   if edit @drag is some(stroke) { stroke.reach(hour, level) }
 }
 

@@ -86,4 +86,4 @@ spec fn is_helpful(day: Day, advice: Advice) -> Bool {
 }
 
 // Returns none if the move can't be made.
-fn score_after(day: Day, move: Move) -> Share? { outlook.of(try day.after(move)).score() }
+pub fn score_after(day: Day, move: Move) -> Share? { outlook.of(try day.after(move)).score() }

@@ -1,6 +1,6 @@
 // How a whole day is expected to go under its plan, and the score that it earns.
 import ./day { Day }
-import ./desk { Desk, Hour, Percent }
+import ./desk { Arrivals, Desk, Hour, Percent }
 import ./inbox { Shift, Tally }
 import ./queue { Queue }
 import ./share { Part, Share, whole }
@@ -15,8 +15,8 @@ pub data HourOutlook {
   phones: Queue,
   chat: Queue,
   email: Tally,
-  calls: Size,
-  chats: Size,
+  calls: Arrivals,
+  chats: Arrivals,
   emails: Served,
 }
 

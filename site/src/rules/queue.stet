@@ -48,6 +48,10 @@ pub fn Queue.on_time(self) -> Share {
   }
 }
 
+pub fn Queue.wait(self) -> F64? {
+  if self is :flowing(service) { service.wait } else { none }
+}
+
 // How many people the hour's customers would keep busy without a pause.
 pub fn workload(line: Line, arrivals: Arrivals) -> F64 {
   F64(effort(line, arrivals)) / F64(effort_of_one_person(line))

@@ -63,7 +63,12 @@
   place-self: center;
   color: var(--muted-foreground);
   font-size: 0.8rem;
+  cursor: pointer;
 }
+
+.hour:hover { background: var(--muted); }
+.hour.shown { background: var(--secondary); box-shadow: inset 0 0 0 1px var(--input); }
+.shown .time { color: var(--foreground); font-weight: 700; }
 
 /* It stands on top of the hour's crew. */
 .pointer {

@@ -38,13 +38,19 @@ pub view Board() {
 }
 
 view Column(hour: HourOutlook) {
+  is_shown = hour.hour == planner.shown_hour
+
   <div
     class="hour"
+    class.shown={is_shown}
     role="group"
     aria-label="Hour from {words.clock(hour.hour)}"
     data-hour={hour.hour}
+    on.pointerdown={planner.show_hour(hour.hour)}
   >
-    <span class="time">{words.clock(hour.hour)}</span>
+    <button class="time plain" aria-pressed={is_shown} on.click={planner.show_hour(hour.hour)}>
+      {words.clock(hour.hour)}
+    </button>
     if planner.best_move?.move.hour == hour.hour {
       <span
         class="pointer"

@@ -86,6 +86,7 @@ pub view Grip(hour: Hour, split: Split, boundary: Boundary, person_height: F64) 
     aria-valuetext="{split.phones} on phones, {split.chat} on chat, {split.email} on email"
     on.pointerdown={take_hold(event)}
     on.pointermove={}
+    on.focus={planner.show_hour(hour)}
     on.keydown={press(event)}
   ></div>
 }

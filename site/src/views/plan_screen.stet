@@ -1,5 +1,6 @@
 // The screen on which the day is planned.
 import ./board { Board }
+import ./hour_panel { HourPanel }
 import ./suggestion { Suggestion }
 import ./summary { Summary }
 
@@ -17,6 +18,7 @@ pub view PlanScreen() {
     </div>
     <div class="column side">
       <Suggestion/>
+      <HourPanel/>
     </div>
   </div>
 }

@@ -7,7 +7,14 @@ h2 { display: flex; align-items: center; gap: 0.4rem; }
 
 .instruction b { color: var(--channel); }
 
-dl { display: grid; gap: 0.15rem; margin: 0; font-size: 0.85rem; font-variant-numeric: tabular-nums; }
+dl {
+  display: grid;
+  gap: 0.1rem;
+  margin: 0;
+  font-size: 0.85rem;
+  font-variant-numeric: tabular-nums;
+}
+
 dl div { display: flex; justify-content: space-between; gap: 1rem; }
 dt, dd { margin: 0; color: var(--muted-foreground); font-size: inherit; font-weight: 400; }
 dd b:not(.danger) { color: var(--foreground); }

@@ -60,23 +60,21 @@ view Offer(best: Advice) {
 
 data Effect { label: Text, before: Text, after: Text, is_overload: Bool = false }
 
+// There are always four, so that the button under them stays where it is.
 fn effects(move: Move, before: Outlook, after: Outlook) -> List<Effect> {
-  var found: List<Effect> = [
+  [
     effect_on(move.to, move, before, after),
     effect_on(move.from, move, before, after),
+    Effect {
+      ..emails_left(before.desk.closes - 1, before, after),
+      label: "Emails left at closing",
+    },
+    Effect {
+      label: "Score",
+      before: words.score(before.score()),
+      after: words.score(after.score()),
+    },
   ]
-  is_last_hour = move.hour + 1 == before.desk.closes
-  if after.left_at_close() != before.left_at_close() and not is_last_hour {
-    found.push(emails_left(before.desk.closes - 1, before, after))
-  }
-
-  found.push(Effect {
-    label: "Score",
-    before: words.score(before.score()),
-    after: words.score(after.score()),
-  })
-
-  found
 }
 
 fn effect_on(channel: Channel, move: Move, before: Outlook, after: Outlook) -> Effect {

@@ -6,8 +6,10 @@ with test_tabs
 test "the best move is named with its gain and its cost, and does what it says" {
   tab = open_tab("/")
   expect tab.texts(css(".instruction")) == ["At 13:00, move 1 person from email to phones."]
-  expect tab.texts(css(".suggestion dt")) == ["Phone wait", "Emails left at 14:00", "Score"]
-  expect tab.texts(css(".suggestion dd")) == ["Overloaded → 4m 2s", "8 → 18", "86.8 → 88.9"]
+  expect tab.texts(css(".suggestion dt"))
+    == ["Phone wait", "Emails left at 14:00", "Emails left at closing", "Score"]
+  expect tab.texts(css(".suggestion dd"))
+    == ["Overloaded → 4m 2s", "8 → 18", "0 → 0", "86.8 → 88.9"]
   expect tab.count(css("[data-hour='13'] .pointer")) == 1 and tab.count(css(".pointer")) == 1
 
   tab.click("Make this move")

@@ -1,0 +1,25 @@
+.hour-panel { gap: 0.6rem; }
+
+.part { display: grid; gap: 0.2rem; }
+
+h3 { color: var(--channel, inherit); font-size: 0.85rem; }
+h3 small { margin-left: 0.35rem; color: var(--muted-foreground); font-size: 0.78rem; font-weight: 400; }
+
+.part p { color: var(--muted-foreground); font-size: 0.78rem; line-height: 1.35; }
+
+.sum { display: flex; justify-content: space-between; align-items: start; text-align: center; }
+.sum b { display: block; color: var(--foreground); font-size: 0.95rem; }
+
+.moves {
+  display: grid;
+  grid-template-columns: 1fr 1fr;
+  gap: 0.3rem;
+}
+
+.moves button {
+  justify-content: space-between;
+  gap: 0.2rem;
+  padding-inline: 0.5rem;
+  font-size: 0.76rem;
+  font-variant-numeric: tabular-nums;
+}

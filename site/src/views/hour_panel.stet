@@ -1,0 +1,89 @@
+// One hour in detail: how steeply its waits depend on each person, and what each move is worth.
+import ../planner
+import ../rules/advice
+import ../rules/day { Move }
+import ../rules/desk { Arrivals, Line }
+import ../rules/inbox { Tally }
+import ../rules/queue
+import ../rules/split { Channel, Split, max_crew }
+import ../words
+import ./ladder { Ladder }
+
+pub view HourPanel() {
+  hour = planner.expected.at(planner.shown_hour)
+  desk = planner.day.desk
+
+  <section class="panel hour-panel" aria-labelledby="hour-title">
+    <header class="panel-heading">
+      <h2 id="hour-title">"{words.clock(hour.hour)} to {words.clock(hour.hour + 1)}"</h2>
+      <p>"{words.people(hour.split.total())} on duty"</p>
+    </header>
+    <LiveChannel channel={:phones} line={desk.phones} arrivals={hour.calls} split={hour.split}/>
+    <LiveChannel channel={:chat} line={desk.chat} arrivals={hour.chats} split={hour.split}/>
+    <Inbox tally={hour.email}/>
+    <h3>"Move one person" <small>"and the score changes by"</small></h3>
+    <div class="moves">
+      for to in Channel.all {
+        for from in Channel.all {
+          if from != to { <MoveButton move={Move { hour: hour.hour, from, to }}/> }
+        }
+      }
+    </div>
+  </section>
+}
+
+view LiveChannel(channel: Channel, line: Line, arrivals: Arrivals, split: Split) {
+  <div class="part" data-channel={channel.name}>
+    <h3>{words.wait_label(channel)} <small>"by people on {channel.name}"</small></h3>
+    if arrivals == 0 {
+      <p>"No {channel.contact}s are expected."</p>
+    } else {
+      <Ladder line={line} arrivals={arrivals} people={split.on(channel)} on_duty={split.total()}/>
+      <p>
+        "{arrivals.with_noun(channel.contact)}: work for {queue.workload(line, arrivals).to_fixed(1)} people. "
+        if queue.fewest_for_target(line, arrivals) is some(needed) {
+          "The target takes {needed}."
+        } else {
+          "The target takes over {max_crew}."
+        }
+        if line.at_once > 1
+            and queue.predict(line, arrivals, split.on(channel)) is :flowing(service) {
+          " Juggled, each lasts {words.duration(service.conversation)}."
+        }
+      </p>
+    }
+  </div>
+}
+
+view Inbox(tally: Tally) {
+  <div class="part" data-channel="email">
+    <h3>"Email"</h3>
+    <p class="sum">
+      <span><b>{tally.carried_in.with_commas()}</b> " waiting"</span>
+      " + "
+      <span><b>{tally.arrived.with_commas()}</b> " new"</span>
+      " = "
+      <span><b>{tally.answered.with_commas()}</b> " answered"</span>
+      " + "
+      <span><b>{tally.carried_out.with_commas()}</b> " carried on"</span>
+    </p>
+  </div>
+}
+
+view MoveButton(move: Move) {
+  live score = advice.score_after(planner.day, move)
+  live change = @score.map(after => words.score_change(planner.expected.score(), after)) else ""
+
+  <button
+    class="small"
+    disabled={@score is none}
+    aria-label="Move one person from {move.from.name} to {move.to.name}"
+    aria-description={@score.map(_ => "{@change} to the score")}
+    on.click={planner.make_move(move)}
+  >
+    "{move.from.label} → {move.to.label} "
+    <b class.success={@change.starts_with("+")} class.danger={@change.starts_with("−")}>
+      {@change}
+    </b>
+  </button>
+}
