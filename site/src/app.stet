@@ -10,7 +10,7 @@ const commands: List<shortcuts.Command<Command>> = [
   shortcuts.Command { id: :undo, label: "Undo", keys: "mod+z" },
   shortcuts.Command { id: :redo, label: "Redo", keys: "mod+shift+z" },
   shortcuts.Command { id: :redo, label: "Redo", keys: "mod+y" },
-  shortcuts.Command { id: :interrupt, label: "Call off a drag", keys: "escape" },
+  shortcuts.Command { id: :interrupt, label: "Stop what's under way", keys: "escape" },
 ]
 
 fn run(command: Command) {

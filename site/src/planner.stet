@@ -46,7 +46,10 @@ fn change(make_change: pure fn(edit Workbook)) {
 }
 
 // Calls off whatever is under way.
-pub fn interrupt() { @drag = none }
+pub fn interrupt() {
+  @drag = none
+  improve.stop()
+}
 
 // Another tab has changed the workbook, and an Undo here would erase its work.
 fn start_afresh() {
@@ -74,7 +77,24 @@ pub fn set_level(hour: Hour, boundary: Boundary, level: Int) {
 
 pub fn make_move(move: Move) {
   show_hour(move.hour)
-  change(workbook => if workbook.day.after(move) is some(moved) { workbook.day = moved })
+  change(workbook => workbook.make(move))
+}
+
+// Follows the advice until it runs out, as one step for Undo. Each move raises the score, so it
+// does run out. The first few are slow enough to watch.
+pub action improve() {
+  skip if running
+
+  @drag = none
+  var made = 0
+  while @best_move is some(best) {
+    move = best.move
+    if made == 0 { @history.record(@store.value) }
+    show_hour(move.hour)
+    @store.change(workbook => workbook.make(move))
+    made += 1
+    if @best_move is not none { await sleep(2s / (made + 4)) }
+  }
 }
 
 pub fn begin_drag(hour: Hour, boundary: Boundary) {

@@ -31,6 +31,7 @@ pub view Suggestion() {
 
 view Offer(best: Advice) {
   move = best.move
+  is_improving = planner.improve.running
   before = planner.kept_outlook
   after = outlook.of(planner.kept_day.after(move) else return)
 
@@ -55,6 +56,10 @@ view Offer(best: Advice) {
   </dl>
   <div class="row">
     <button class="primary" on.click={planner.make_move(move)}>"Make this move"</button>
+    <button on.click={if is_improving { planner.interrupt() } else { planner.improve() }}>
+      <Icon name={if is_improving { icons.square } else { icons.fast_forward }}/>
+      if is_improving { "Stop" } else { "Keep improving" }
+    </button>
   </div>
 }
 

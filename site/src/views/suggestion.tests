@@ -1,5 +1,5 @@
-import test_tabs { css, open_tab }
-import ./screen { split_at }
+import test_tabs { css, open_tab, wait }
+import ./screen { split_at, staff_on }
 
 with test_tabs
 
@@ -24,4 +24,36 @@ test "following the advice to its end says that no single move helps" {
 
   expect tab.texts(css(".suggestion h2")) == ["No single move helps"]
   expect tab.texts(css(".score b")) == ["97.3"] and tab.count(css(".pointer")) == 0
+}
+
+test "Keep improving makes every helpful move, as one step for Undo" {
+  tab = open_tab("/")
+  tab.click("Keep improving")
+  wait(10s)
+  expect staff_on(tab, "phones") == "5 8 10 11 9 9 10 9 8 7 5 4"
+  expect staff_on(tab, "chat") == "2 2 3 4 4 4 4 3 3 4 3 2"
+  expect tab.texts(css(".suggestion h2")) == ["No single move helps"]
+  tab.click("Undo")
+  expect tab.texts(css(".score b")) == ["86.8"] and tab.is_disabled("Undo")
+}
+
+type Interruption = stop | escape | undo | own_move | other_tab
+
+test "improving stops for good when it's interrupted" {
+  interruption = each(Interruption.stop, :escape, :undo, :own_move, :other_tab)
+  tab = open_tab("/")
+  tab.click("Keep improving")
+  wait(500ms)
+  expect tab.texts(css(".score b")) == ["91.0"]
+  match interruption {
+    :stop => tab.click("Stop")
+    :escape => tab.press("escape")
+    :undo => tab.click("Undo")
+    :own_move => tab.press_in("Phones and chat at 08:00", "up")
+    :other_tab => open_tab("/").press_in("Phones and chat at 08:00", "up")
+  }
+
+  plan = staff_on(tab, "phones")
+  wait(10s)
+  expect staff_on(tab, "phones") == plan and tab.is_visible("Keep improving")
 }
