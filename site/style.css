@@ -32,6 +32,7 @@
 .masthead h1 span { color: var(--channel); }
 
 .panel {
+  --background: var(--card);
   display: grid;
   grid-template-columns: minmax(0, 1fr);
   align-content: start;

@@ -1,8 +1,15 @@
 import icons { Icon }
 import widgets/shortcuts
+import widgets/tabs
 import widgets/tooltips
 import ./planner
+import ./views/desk_screen { DeskScreen }
 import ./views/plan_screen { PlanScreen }
+
+table Screen | label: Str {
+  plan       | "Plan the day"
+  desk       | "Forecast and targets"
+}
 
 type Command = undo | redo | interrupt
 
@@ -22,15 +29,35 @@ fn run(command: Command) {
 }
 
 view Page() {
+  var screen = Screen.plan
   var keys = shortcuts.Listener()
+
+  fn show(next: Screen) {
+    planner.interrupt()
+    @screen = next
+  }
 
   <div class="page" on.keydown={if @keys.press(event, commands) is some(command) { run(command) }}>
     <header class="masthead">
       <Title/>
+      <tabs.Tabs
+        id="screens"
+        aria-label="Screens"
+        items={Screen.all}
+        selected={@screen}
+        on.select={show(value)}
+      >
+        view label(item) { {item.label} }
+      </tabs.Tabs>
       <UndoButtons/>
     </header>
     <main>
-      <PlanScreen/>
+      <tabs.Panel id="screens">
+        match @screen {
+          :plan => <PlanScreen/>
+          :desk => <DeskScreen/>
+        }
+      </tabs.Panel>
     </main>
     <tooltips.Tooltips/>
   </div>

@@ -3,8 +3,8 @@ import storage
 import extra/undo
 import ./example
 import ./rules/advice
-import ./rules/day { Move }
-import ./rules/desk { Hour }
+import ./rules/day { Day, Move }
+import ./rules/desk { Desk, Hour }
 import ./rules/outlook
 import ./rules/split { Boundary }
 import ./rules/stroke { Stroke }
@@ -73,6 +73,15 @@ pub fn show_hour(hour: Hour) { @chosen_hour = hour }
 
 pub fn set_level(hour: Hour, boundary: Boundary, level: Int) {
   change(workbook => workbook.day.set_level(hour, boundary, level))
+}
+
+// The plan is fitted to the crew that the desk then has.
+pub fn change_desk(make_change: pure fn(edit Desk)) {
+  change(workbook => {
+    var desk = copy workbook.day.desk
+    make_change(edit desk)
+    workbook.day = Day(desk, workbook.day.plan)
+  })
 }
 
 pub fn make_move(move: Move) {

@@ -1,6 +1,6 @@
 // How a whole day is expected to go under its plan, and the score that it earns.
 import ./day { Day }
-import ./desk { Arrivals, Desk, Hour, Percent }
+import ./desk { Arrivals, Desk, Hour, Percent, seconds_an_hour }
 import ./inbox { Shift, Tally }
 import ./queue { Queue }
 import ./share { Part, Share, whole }
@@ -44,6 +44,16 @@ fn of_hour(day: Day, hour: Hour, tallies: [Tally], index: Size) -> HourOutlook {
     calls: forecast.calls,
     chats: forecast.chats,
     emails: Served { customers: emails, on_time: share.of(in_time, emails) },
+  }
+}
+
+// How many people an hour's arrivals would keep busy without a pause.
+pub fn workload(desk: Desk, hour: Hour, channel: Channel) -> F64 {
+  forecast = desk.forecast[hour]
+  match channel {
+    :phones => queue.workload(desk.phones, forecast.calls)
+    :chat => queue.workload(desk.chat, forecast.chats)
+    :email => F64(forecast.emails * desk.email.handling) / F64(seconds_an_hour)
   }
 }
 

@@ -1,0 +1,20 @@
+// The screen on which the supervisor describes her desk.
+import ./forecast { ForecastGrid, OpeningHours }
+
+pub view DeskScreen() {
+  <div class="desk-screen">
+    <section class="panel" aria-labelledby="forecast-title">
+      <header class="panel-heading">
+        <h2 id="forecast-title">"Crew and arrivals"</h2>
+        <p>"Click a cell and type, or paste a block from a spreadsheet."</p>
+      </header>
+      <OpeningHours/>
+      <ForecastGrid/>
+      <p class="muted">
+        <small>
+          "Each bar is the work that arrives, and its mark is the crew. Short waits take more people than the work alone."
+        </small>
+      </p>
+    </section>
+  </div>
+}

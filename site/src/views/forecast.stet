@@ -1,0 +1,121 @@
+// The opening hours, and each hour's crew and arrivals in a grid that works like a spreadsheet.
+import fields
+import extra/data_table
+import extra/data_table/grid
+import ../planner
+import ../rules/desk { Arrivals, Forecast, Hour, hours_a_day }
+import ../rules/outlook
+import ../rules/split { Channel, People }
+import ../words
+
+pub view OpeningHours() {
+  desk = planner.day.desk
+
+  <div class="opening-hours">
+    <HourSelect
+      label="Opens"
+      hour={desk.opens}
+      from={0}
+      to={desk.closes - 1}
+      on.choose={planner.change_desk(it => it.opens = value)}
+    />
+    <HourSelect
+      label="Closes"
+      hour={desk.closes}
+      from={desk.opens + 1}
+      to={hours_a_day}
+      on.choose={planner.change_desk(it => it.closes = value)}
+    />
+  </div>
+}
+
+view HourSelect(label: Str, hour: Int, from: Int, to: Int, on.choose: Int) {
+  <label>
+    {label}
+    <select value={hour} on.change={on.choose(value)}>
+      for choice in from..=to { <option value="{choice}">{words.clock(choice)}</option> }
+    </select>
+  </label>
+}
+
+// A cell that's cleared, or blank in a paste, counts as 0.
+data Row is fields.Fields {
+  hour: Hour,
+  time: Text,
+  on_duty: People?,
+  calls: Arrivals?,
+  chats: Arrivals?,
+  emails: Arrivals?,
+}
+
+live rows = planner.day.desk.open_hours().map(hour => {
+  Forecast { on_duty, calls, chats, emails } = planner.day.desk.forecast[hour]
+  Row { hour, time: words.clock(hour), on_duty, calls, chats, emails }
+})
+
+fn save(edits: [grid.Edit<Row>]) {
+  planner.change_desk(desk => {
+    for change in edits {
+      row = change.after
+      desk.forecast[row.hour] = Forecast {
+        on_duty: row.on_duty else 0,
+        calls: row.calls else 0,
+        chats: row.chats else 0,
+        emails: row.emails else 0,
+      }
+    }
+  })
+}
+
+fn can_edit(_: Row, field: Text) -> Bool { field is not "time" | "work" }
+
+pub view ForecastGrid() {
+  live columns = [
+    data_table.column("time", "Hour", sortable: false),
+    data_table.column("on_duty", "On duty", sortable: false, numeric: true),
+    data_table.column("calls", "Calls", sortable: false, numeric: true),
+    data_table.column("chats", "Chats", sortable: false, numeric: true),
+    data_table.column("emails", "Emails", sortable: false, numeric: true),
+    data_table.column("work", "Work, in people", sortable: false, width: 190, has_data: false),
+  ]
+  live table = data_table.table(@rows, row => "{row.hour}", @columns, is_paged: false)
+  live cursor = grid.cursor(@table, can_edit: can_edit, on.edit: save(value))
+
+  <grid.Grid
+    table={@table}
+    cursor={@cursor}
+    label="Crew and arrivals by hour"
+    style.max-height="70rem"
+  >
+    view cell(row, field) {
+      if field == "work" { <Workload hour={row.hour}/> } else { {@table.cell_text(row, field)} }
+    }
+  </grid.Grid>
+}
+
+fn total_work(hour: Hour) -> F64 {
+  Channel.all.sum(channel => outlook.workload(planner.day.desk, hour, channel))
+}
+
+live widest_bar =
+  @rows.map(row => max(total_work(row.hour), F64(row.on_duty else 0))).max() else 0.0
+
+// The bar is the work that arrives, and the mark is the crew on duty.
+view Workload(hour: Hour) {
+  desk = planner.day.desk
+  on_duty = F64(desk.forecast[hour].on_duty)
+  percent_each = 100.0 / max(1.0, @widest_bar)
+
+  <div class="workload">
+    <div class="track">
+      for channel in Channel.all {
+        <div
+          data-channel={channel.name}
+          style.width="{outlook.workload(desk, hour, channel) * percent_each}%"
+        ></div>
+      }
+      <span style.left="{on_duty * percent_each}%"></span>
+    </div>
+    <b class.danger={total_work(hour) > on_duty}>{total_work(hour).to_fixed(1)}</b>
+  </div>
+}

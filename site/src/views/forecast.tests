@@ -1,0 +1,74 @@
+import test_tabs { BrowserTab, css }
+import ./screen { open_forecast, readouts, split_at }
+
+with test_tabs
+
+// Rows are counted from the first open hour, and columns from the one with the time.
+fn cell(row: Int, column: Int) -> Text { css("td[id$='-{row}-{column}']") }
+
+fn enter(tab: BrowserTab, row: Int, column: Int, text: Str) {
+  tab.double_click(cell(row, column))
+  tab.type(css("td input"), text)
+  tab.press("enter")
+}
+
+test "the grid lists each hour's forecast, and the work that it makes" {
+  tab = open_forecast()
+
+  // That's 88 calls of 5 minutes, 34 chats at 15 a person, and 36 emails of 6 minutes.
+  expect [0, 1, 2, 3, 4, 5].flat_map(column => tab.texts(cell(2, column)))
+    == ["10:00", "16", "88", "34", "36", "13.2"]
+}
+
+test "new arrivals change that hour's wait" {
+  tab = open_forecast()
+  enter(tab, 2, 2, "96")
+  enter(tab, 0, 3, "")
+  tab.click("Plan the day")
+  expect readouts(tab, "phones").starts_with("46s, 25s, Overloaded, 52s")
+  expect readouts(tab, "chat").starts_with("None, 6s")
+}
+
+test "a change of crew is taken up by the plan" {
+  tab = open_forecast()
+  enter(tab, 2, 1, "10")
+  enter(tab, 3, 1, "0")
+  enter(tab, 4, 1, "17")
+  tab.click("Plan the day")
+  expect split_at(tab, 10) == ["8", "2", ""] and split_at(tab, 12) == ["8", "4", "5"]
+  expect split_at(tab, 11) == ["", "", ""]
+  expect readouts(tab, "email").starts_with("22, 26, 62, 92, 66")
+  tab.press_in("Phones and chat at 10:00", "right")
+  expect tab.is_focused("Phones and chat at 12:00")
+}
+
+test "a crew that isn't whole people is refused" {
+  tab = open_forecast()
+  enter(tab, 2, 1, each("2.5", "-1", "101", "ten"))
+  expect tab.has_text(css(".desk-screen"), "On duty: ")
+  tab.press("escape")
+  expect tab.texts(cell(2, 1)) == ["16"] and tab.is_disabled("Undo")
+}
+
+test "a block from a spreadsheet is pasted as one step" {
+  tab = open_forecast()
+  tab.click(cell(0, 2))
+  tab.paste(css("[role=grid]"), "1\t2\t3\n4\t\t6\n")
+  expect [2, 3, 4].flat_map(column => tab.texts(cell(1, column))) == ["4", "0", "6"]
+  expect tab.texts(cell(0, 4)) == ["3"]
+  tab.click("Undo")
+  expect tab.texts(cell(0, 4)) == ["22"] and tab.is_disabled("Undo")
+}
+
+test "shorter opening hours hide the others without losing them" {
+  tab = open_forecast()
+  tab.type("Opens", "10:00")
+  tab.type("Closes", "12:00")
+  tab.click("Plan the day")
+  expect tab.texts(css(".time")) == ["10:00", "11:00"] and readouts(tab, "email") == "16, 16"
+  tab.click("Forecast and targets")
+  tab.type("Opens", "08:00")
+  tab.type("Closes", "20:00")
+  tab.click("Plan the day")
+  expect tab.texts(css(".score b")) == ["86.8"]
+}
