@@ -32,7 +32,6 @@
 .masthead h1 span { color: var(--channel); }
 
 .panel {
-  --background: var(--card);
   display: grid;
   grid-template-columns: minmax(0, 1fr);
   align-content: start;
@@ -54,6 +53,8 @@
 }
 
 .panel-heading p { color: var(--muted-foreground); font-size: 0.82rem; }
+
+.panel tr:not(:hover) { --row-background: var(--card); }
 
 @media (prefers-reduced-motion: reduce) {
   * { transition: none !important; }

@@ -10,12 +10,12 @@ pub const seconds_an_hour = 3600
 pub type Hour = Int where 0 <= it < hours_a_day
 
 pub type Arrivals = Int where 0 <= it <= 9999, "must be a whole number from 0 to 9999"
-pub type Seconds = Int where 1 <= it <= 7200, "must be a whole number from 1 to 7200"
-pub type AtOnce = Int where 1 <= it <= 6, "must be a whole number from 1 to 6"
-pub type Slowdown = Int where 0 <= it <= 100, "must be a whole number from 0 to 100"
-pub type Hours = Int where 1 <= it <= hours_a_day, "must be a whole number from 1 to 24"
-pub type Percent = Int where 1 <= it <= 100, "must be a whole number from 1 to 100"
-pub type Weight = Int where 1 <= it <= 10, "must be a whole number from 1 to 10"
+pub type Seconds = Int where 1 <= it <= 7200
+pub type AtOnce = Int where 1 <= it <= 6
+pub type Slowdown = Int where 0 <= it <= 100
+pub type Hours = Int where 1 <= it <= hours_a_day
+pub type Percent = Int where 1 <= it <= 100
+pub type Weight = Int where 1 <= it <= 10
 
 pub data Forecast is Json { on_duty: People, calls: Arrivals, chats: Arrivals, emails: Arrivals }
 

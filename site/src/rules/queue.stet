@@ -57,6 +57,9 @@ pub fn workload(line: Line, arrivals: Arrivals) -> F64 {
   F64(effort(line, arrivals)) / F64(effort_of_one_person(line))
 }
 
+// The seconds that a conversation takes when its person holds as many as they may.
+pub fn slowest(line: Line) -> F64 { F64(line.handling * stretch(line, line.at_once)) / 100.0 }
+
 // Returns none if even the largest crew would miss the target.
 pub fn fewest_for_target(line: Line, arrivals: Arrivals) -> People? {
   for people in 0..=max_crew {

@@ -1,4 +1,4 @@
-.desk-screen {
+.desk-screen, .settings {
   display: grid;
   grid-template-columns: minmax(0, 1fr);
   align-items: start;

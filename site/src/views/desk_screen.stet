@@ -1,5 +1,6 @@
 // The screen on which the supervisor describes her desk.
 import ./forecast { ForecastGrid, OpeningHours }
+import ./settings { Settings }
 
 pub view DeskScreen() {
   <div class="desk-screen">
@@ -16,5 +17,6 @@ pub view DeskScreen() {
         </small>
       </p>
     </section>
+    <div class="settings"><Settings/></div>
   </div>
 }

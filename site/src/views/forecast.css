@@ -3,7 +3,7 @@
 label { display: flex; align-items: center; gap: 0.5rem; }
 select { width: auto; }
 
-.workload { display: flex; align-items: center; gap: 0.5rem; padding-left: 0.75rem; }
+.workload { display: flex; align-items: center; gap: 0.5rem; }
 .workload b { min-width: 2rem; font-weight: 400; text-align: right; }
 
 .track { position: relative; display: flex; flex: 1; min-width: 5rem; height: 10px; }

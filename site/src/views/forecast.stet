@@ -71,12 +71,12 @@ fn can_edit(_: Row, field: Text) -> Bool { field is not "time" | "work" }
 
 pub view ForecastGrid() {
   live columns = [
-    data_table.column("time", "Hour", sortable: false),
-    data_table.column("on_duty", "On duty", sortable: false, numeric: true),
-    data_table.column("calls", "Calls", sortable: false, numeric: true),
-    data_table.column("chats", "Chats", sortable: false, numeric: true),
-    data_table.column("emails", "Emails", sortable: false, numeric: true),
-    data_table.column("work", "Work, in people", sortable: false, width: 190, has_data: false),
+    data_table.column("time", "Hour", sortable: false, width: 72),
+    data_table.column("on_duty", "On duty", sortable: false, width: 88, numeric: true),
+    data_table.column("calls", "Calls", sortable: false, width: 88, numeric: true),
+    data_table.column("chats", "Chats", sortable: false, width: 88, numeric: true),
+    data_table.column("emails", "Emails", sortable: false, width: 88, numeric: true),
+    data_table.column("work", "Work, in people", sortable: false, width: 200, has_data: false),
   ]
   live table = data_table.table(@rows, row => "{row.hour}", @columns, is_paged: false)
   live cursor = grid.cursor(@table, can_edit: can_edit, on.edit: save(value))
