@@ -2,7 +2,7 @@
 import ./rules/day { Day }
 import ./rules/desk { Desk, Forecast, Line, Mailbox, Target, hours_a_day }
 import ./rules/split { Split }
-import ./rules/workbook { Workbook }
+import ./rules/workbook { SavedPlan, Workbook }
 
 const opens = 8
 
@@ -11,7 +11,19 @@ const calls = [38, 64, 88, 94, 78, 74, 84, 80, 66, 54, 40, 26]
 const chats = [14, 24, 34, 40, 44, 48, 42, 36, 34, 38, 30, 20]
 const emails = [22, 34, 36, 30, 24, 22, 26, 28, 22, 16, 12, 8]
 
-pub fn first_workbook() -> Workbook { Workbook { day: first_day() } }
+pub fn first_workbook() -> Workbook {
+  steady = day_with(on_phones: List.filled(on_duty.size, 7), on_chat: List.filled(on_duty.size, 3))
+  phones_first = day_with(on_phones: [6, 8, 11, 11, 10, 9, 10, 10, 9, 7, 6, 4], on_chat: [
+    2, 3, 3, 4, 4, 4, 4, 4, 3, 4, 3, 2,
+  ])
+  Workbook {
+    day: first_day(),
+    saved: [
+      SavedPlan { name: "Fixed teams", plan: steady.plan },
+      SavedPlan { name: "Email can wait", plan: phones_first.plan },
+    ],
+  }
+}
 
 fn first_day() -> Day {
   day_with(on_phones: [5, 8, 8, 10, 8, 6, 9, 10, 8, 7, 6, 4], on_chat: [

@@ -16,7 +16,8 @@ var history = undo.History<Workbook>.new(max_steps: 200)
 // A drag shows at once, but isn't kept until it ends.
 pub var drag: Stroke? = none
 
-pub live kept_day = @store.value.day
+pub live workbook = @store.value
+pub live kept_day = @workbook.day
 pub live day = if @drag is some(stroke) { stroke.applied_to(@kept_day) } else { @kept_day }
 pub live expected = outlook.of(@day)
 
@@ -36,9 +37,9 @@ pub live can_redo = @history.can_redo()
 // Saves a change, as one step for Undo.
 fn change(make_change: pure fn(edit Workbook)) {
   interrupt()
-  before = @store.change(workbook => {
-    unchanged = copy workbook
-    make_change(edit workbook)
+  before = @store.change(book => {
+    unchanged = copy book
+    make_change(edit book)
     unchanged
   })
 
@@ -59,34 +60,34 @@ fn start_afresh() {
 
 pub fn undo_change() {
   interrupt()
-  var workbook = copy @store.value
-  if @history.undo(edit workbook) { @store.set(workbook) }
+  var book = copy @store.value
+  if @history.undo(edit book) { @store.set(book) }
 }
 
 pub fn redo_change() {
   interrupt()
-  var workbook = copy @store.value
-  if @history.redo(edit workbook) { @store.set(workbook) }
+  var book = copy @store.value
+  if @history.redo(edit book) { @store.set(book) }
 }
 
 pub fn show_hour(hour: Hour) { @chosen_hour = hour }
 
 pub fn set_level(hour: Hour, boundary: Boundary, level: Int) {
-  change(workbook => workbook.day.set_level(hour, boundary, level))
+  change(book => book.day.set_level(hour, boundary, level))
 }
 
 // The plan is fitted to the crew that the desk then has.
 pub fn change_desk(make_change: pure fn(edit Desk)) {
-  change(workbook => {
-    var desk = copy workbook.day.desk
+  change(book => {
+    var desk = copy book.day.desk
     make_change(edit desk)
-    workbook.day = Day(desk, workbook.day.plan)
+    book.day = Day(desk, book.day.plan)
   })
 }
 
 pub fn make_move(move: Move) {
   show_hour(move.hour)
-  change(workbook => workbook.make(move))
+  change(book => book.make(move))
 }
 
 // Follows the advice until it runs out, as one step for Undo. Each move raises the score, so it
@@ -100,11 +101,17 @@ pub action improve() {
     move = best.move
     if made == 0 { @history.record(@store.value) }
     show_hour(move.hour)
-    @store.change(workbook => workbook.make(move))
+    @store.change(book => book.make(move))
     made += 1
     if @best_move is not none { await sleep(2s / (made + 4)) }
   }
 }
+
+pub fn save_plan(name: Str) { change(book => book.save(name)) }
+
+pub fn open_plan(name: Str) { change(book => book.open(name)) }
+
+pub fn delete_plan(name: Str) { change(book => book.delete(name)) }
 
 pub fn begin_drag(hour: Hour, boundary: Boundary) {
   interrupt()
@@ -119,5 +126,5 @@ pub fn drag_to(hour: Hour, level: Int) {
 
 pub fn end_drag() {
   stroke = @drag.take() else return
-  change(workbook => workbook.day = stroke.applied_to(workbook.day))
+  change(book => book.day = stroke.applied_to(book.day))
 }

@@ -1,6 +1,7 @@
 // What the supervisor knows about her desk: who is on duty, what arrives, how long it takes and
 // what service she is aiming for.
 import json { Json }
+import ./share { Share, whole }
 import ./split { Channel, People }
 
 pub const hours_a_day = 24
@@ -21,6 +22,8 @@ pub data Forecast is Json { on_duty: People, calls: Arrivals, chats: Arrivals, e
 
 // The share of customers who should be answered in time, and how much that counts in the score.
 pub data Target is Json { percent: Percent, weight: Weight }
+
+pub fn Target.is_met_by(self, on_time: Share) -> Bool { on_time * 100 >= @percent * whole }
 
 // A channel whose customers wait on the line. Each person holds up to `at_once` conversations, and
 // every one beyond the first adds `slowdown` percent to the length of them all.

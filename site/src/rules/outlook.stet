@@ -93,7 +93,7 @@ pub fn Outlook.served(self, channel: Channel) -> Served {
 }
 
 pub fn Outlook.meets_target(self, hour: HourOutlook, channel: Channel) -> Bool {
-  attainment(hour.served(channel).on_time, @desk.target(channel).percent) == whole
+  @desk.target(channel).is_met_by(hour.served(channel).on_time)
 }
 
 pub fn Outlook.left_at_close(self) -> Size { @at(@desk.closes - 1).email.carried_out }

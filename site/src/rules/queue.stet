@@ -63,9 +63,7 @@ pub fn slowest(line: Line) -> F64 { F64(line.handling * stretch(line, line.at_on
 // Returns none if even the largest crew would miss the target.
 pub fn fewest_for_target(line: Line, arrivals: Arrivals) -> People? {
   for people in 0..=max_crew {
-    if predict(line, arrivals, people).on_time() * 100 >= line.target.percent * whole {
-      return people
-    }
+    if line.target.is_met_by(predict(line, arrivals, people).on_time()) { return people }
   }
 
   none

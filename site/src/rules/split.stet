@@ -1,4 +1,5 @@
 // How one hour's crew is divided among the three channels.
+import fields
 import json { Json }
 
 pub const max_crew = 100
@@ -22,6 +23,7 @@ pub data Split { phones: People, chat: People, email: People }
   where phones + chat + email <= max_crew
 
 pub Split is Json
+pub Split is fields.Fields
 
 pub fn Split.total(self) -> People { @phones + @chat + @email }
 

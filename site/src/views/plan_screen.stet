@@ -1,6 +1,7 @@
 // The screen on which the day is planned.
 import ./board { Board }
 import ./hour_panel { HourPanel }
+import ./saved_plans { SavedPlans }
 import ./suggestion { Suggestion }
 import ./summary { Summary }
 
@@ -20,5 +21,6 @@ pub view PlanScreen() {
       <Suggestion/>
       <HourPanel/>
     </div>
+    <SavedPlans/>
   </div>
 }

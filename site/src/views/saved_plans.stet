@@ -1,0 +1,165 @@
+// Saving the plan on the board, and the table in which plans are compared.
+import icons { Icon }
+import unicode
+import extra/data_table
+import widgets/toasts
+import ../planner
+import ../rules/comparison { Entry }
+import ../rules/share { Share }
+import ../rules/split { Channel, Split }
+import ../words
+
+live entries = comparison.entries(planner.workbook)
+
+pub view SavedPlans() {
+  live columns = [
+    data_table.column("name", "Plan", width: 270),
+    data_table.column("shape", "Shape", sortable: false, width: 130, has_data: false),
+    data_table.column("score", "Score", width: 80, numeric: true),
+    data_table.column("phones", "Calls in time", width: 125, numeric: true),
+    data_table.column("chat", "Chats in time", width: 125, numeric: true),
+    data_table.column("email", "Emails in time", width: 125, numeric: true),
+    data_table.column("overloaded_hours", "Hours overloaded", width: 150, numeric: true),
+    data_table.column("left_at_close", "Emails left", width: 105, numeric: true),
+    data_table.actions_column("Actions", width: 110),
+  ]
+  live table = data_table.table(
+    @entries,
+    entry => "{entry.is_saved} {entry.name}",
+    @columns,
+    default_sort: "-score",
+    is_paged: false,
+  )
+
+  <section class="panel saved-plans" aria-labelledby="plans-title" tabindex="-1">
+    <header>
+      <hgroup>
+        <h2 id="plans-title">"Compare plans"</h2>
+        <p>"Every plan is scored against the present forecast and targets."</p>
+      </hgroup>
+      <SaveForm/>
+    </header>
+    <data_table.Table
+      table={@table}
+      label="Plans"
+      cell={Cell}
+      class="in-pane"
+      style.max-height="60rem"
+    />
+    if planner.workbook.saved.is_empty() {
+      <p class="muted">"Save this plan, and then try another to compare it with."</p>
+    }
+  </section>
+}
+
+view SaveForm() {
+  var typed = ""
+  live name = if unicode.trim(@typed).is_empty() {
+    planner.workbook.unused_name()
+  } else {
+    unicode.trim(@typed)
+  }
+
+  live is_taken = planner.workbook.find(@name) is not none
+
+  fn save() {
+    planner.save_plan(@name)
+    @typed = ""
+  }
+
+  <form on.submit={save()}>
+    <input aria-label="Name for this plan" placeholder={@name} maxlength="40" value={edit @typed}/>
+    <button>
+      if @is_taken { "Replace plan" } else { "Save plan" }
+    </button>
+  </form>
+}
+
+view Cell(entry: Entry, field: Text) {
+  match field {
+    "name" => <Name entry={entry}/>
+    "shape" => <Shape splits={entry.splits}/>
+    "score" => <b class="total">{words.score(entry.score)}</b>
+    "phones" => <InTime channel={:phones} share={entry.phones}/>
+    "chat" => <InTime channel={:chat} share={entry.chat}/>
+    "email" => <InTime channel={:email} share={entry.email}/>
+    "overloaded_hours" => <span class.danger={entry.overloaded_hours > 0}>
+      "{entry.overloaded_hours}"
+    </span>
+    "left_at_close" => "{entry.left_at_close.with_commas()}"
+    else => if entry.is_saved { <Buttons entry={entry}/> }
+  }
+}
+
+view Name(entry: Entry) {
+  is_best = @entries.all(other => other.score <= entry.score)
+    and @entries.any(other => other.score < entry.score)
+
+  <div class="name">
+    <span class.unsaved={not entry.is_saved}>{entry.name}</span>
+    if is_best { <span class="badge success">"Best"</span> }
+    if entry.is_on_board { <span class="badge">"On the board"</span> }
+    if entry.is_fitted {
+      <span
+        class="badge warning"
+        data-tip="It was saved for another crew. The difference is taken up by email, then chat, then phones."
+      >
+        "Fitted to this crew"
+      </span>
+    }
+  </div>
+}
+
+view InTime(channel: Channel, share: Share?) {
+  if share is some(on_time) {
+    <span class.warning={not planner.day.desk.target(channel).is_met_by(on_time)}>
+      {words.percent(on_time)}
+    </span>
+  } else {
+    "–"
+  }
+}
+
+// A small picture of the board.
+view Shape(splits: [Split]) {
+  tallest = max(1, splits.map(split => split.total()).max() else 0)
+
+  <div class="shape" aria-hidden="true">
+    for i, split in splits key i {
+      <div>
+        for channel in Channel.all {
+          <div
+            data-channel={channel.name}
+            style.height="{F64(split.on(channel) * 100) / F64(tallest)}%"
+          ></div>
+        }
+      </div>
+    }
+  </div>
+}
+
+view Buttons(entry: Entry) {
+  <div class="buttons">
+    <button
+      class="small"
+      aria-label="Open {entry.name}"
+      disabled={entry.is_on_board}
+      on.click={open(entry.name)}
+    >
+      "Open"
+    </button>
+    <button class="small ghost icon" aria-label="Delete {entry.name}" on.click={delete(entry.name)}>
+      <Icon name={icons.trash_2}/>
+    </button>
+  </div>
+}
+
+fn open(name: Text) {
+  planner.open_plan(name)
+  toasts.show("“{name}” is on the board. Undo brings back what was there.")
+}
+
+fn delete(name: Text) {
+  planner.delete_plan(name)
+  toasts.show("Deleted “{name}”. Undo brings it back.")
+}

@@ -1,0 +1,92 @@
+import test_tabs { BrowserTab, css, open_tab }
+import ./screen { split_at, staff_on }
+
+with test_tabs
+
+fn names(tab: BrowserTab) -> List<Text> { tab.texts(css(".name")) }
+
+fn scores(tab: BrowserTab) -> List<Text> { tab.texts(css(".total")) }
+
+fn save_as(tab: BrowserTab, name: Str) {
+  tab.type("Name for this plan", name)
+  tab.press("enter")
+}
+
+test "plans are listed with their figures, best first" {
+  tab = open_tab("/")
+  expect tab.texts(css(".saved-plans tbody tr:has(.name)")) == [
+    "Unsaved plan Best On the board 86.8 62% 84% 100% 1 0",
+    "Email can wait 86.6 84% 87% 34% 0 80 Open",
+    "Fixed teams 57.1 35% 49% 93% 5 20 Open",
+  ]
+  tab.click("Calls in time")
+  expect scores(tab) == ["57.1", "86.8", "86.6"]
+}
+
+test "a saved plan outlasts later changes and a reload, and can be opened again" {
+  tab = open_tab("/")
+  save_as(tab, "  Monday ")
+  expect names(tab) == ["Monday Best On the board", "Email can wait", "Fixed teams"]
+  tab.click("Make this move")
+  tab.reload()
+  expect names(tab) == ["Unsaved plan Best On the board", "Monday", "Email can wait", "Fixed teams"]
+  expect scores(tab) == ["88.9", "86.8", "86.6", "57.1"]
+  tab.click("Open Monday")
+  expect split_at(tab, 13) == ["6", "5", "3"] and tab.is_disabled("Open Monday")
+  tab.click("Undo")
+  expect split_at(tab, 13) == ["7", "5", "2"]
+}
+
+test "a blank name gets a number, and a name that's taken replaces that plan" {
+  tab = open_tab("/")
+  tab.click("Save plan")
+  tab.click("Make this move")
+  save_as(tab, " ")
+  expect names(tab)[..2] == ["Plan 2 Best On the board", "Plan 1"]
+  tab.type("Name for this plan", "fixed TEAMS")
+  tab.click("Replace plan")
+  expect scores(tab) == ["88.9", "88.9", "86.8", "86.6"]
+}
+
+test "a deleted plan is gone until Undo brings it back" {
+  tab = open_tab("/")
+  tab.click("Delete Fixed teams")
+  tab.click("Delete Email can wait")
+  expect names(tab) == ["Unsaved plan On the board"]
+  expect tab.is_visible("Save this plan, and then try another to compare it with.")
+  tab.click("Undo")
+  expect scores(tab) == ["86.8", "86.6"]
+}
+
+test "new weights rank the saved plans afresh" {
+  tab = open_tab("/")
+  tab.click("Forecast and targets")
+  tab.type("Weight of email", "1")
+  tab.click("Plan the day")
+  expect names(tab) == ["Email can wait Best", "Unsaved plan On the board", "Fixed teams"]
+}
+
+test "a plan that was saved for another crew is fitted to this one, and isn't harmed by that" {
+  tab = open_tab("/")
+  tab.click("Forecast and targets")
+  tab.click(css("td[id$='-0-1']"))
+  tab.paste(css("[role=grid]"), "4")
+  tab.click("Plan the day")
+  tab.click("Open Fixed teams")
+  expect split_at(tab, 8) == ["4", "", ""]
+  expect names(tab).has("Fixed teams On the board Fitted to this crew")
+
+  tab.click("Forecast and targets")
+  tab.click(css("td[id$='-0-1']"))
+  tab.paste(css("[role=grid]"), "10")
+  tab.click("Plan the day")
+  tab.click("Open Fixed teams")
+  expect split_at(tab, 8) == ["7", "3", ""] and names(tab).has("Fixed teams On the board")
+}
+
+test "a plan's shape is a small picture of its own splits" {
+  tab = open_tab("/")
+  bars = tab.bounding_boxes(css("tr:nth-child(3 of :has(.name)) .shape [data-channel=phones]"))
+  tallest = tab.bounding_boxes(css(".shape"))[0].height
+  expect bars.size == 12 and bars.all(bar => bar.height.is_near(tallest * 7.0 / 17.0, 0.1))
+}
