@@ -25,7 +25,7 @@ pub fn first_workbook() -> Workbook {
   }
 }
 
-fn first_day() -> Day {
+pub fn first_day() -> Day {
   day_with(on_phones: [5, 8, 8, 10, 8, 6, 9, 10, 8, 7, 6, 4], on_chat: [
     2, 3, 3, 4, 4, 5, 4, 3, 3, 3, 3, 2,
   ])

@@ -113,6 +113,9 @@ pub fn open_plan(name: Str) { change(book => book.open(name)) }
 
 pub fn delete_plan(name: Str) { change(book => book.delete(name)) }
 
+// The saved plans are left as they are.
+pub fn restore_example() { change(book => book.day = example.first_day()) }
+
 pub fn begin_drag(hour: Hour, boundary: Boundary) {
   interrupt()
   show_hour(hour)

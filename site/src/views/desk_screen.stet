@@ -1,4 +1,6 @@
 // The screen on which the supervisor describes her desk.
+import widgets/toasts
+import ../planner
 import ./forecast { ForecastGrid, OpeningHours }
 import ./settings { Settings }
 
@@ -9,7 +11,10 @@ pub view DeskScreen() {
         <h2 id="forecast-title">"Crew and arrivals"</h2>
         <p>"Click a cell and type, or paste a block from a spreadsheet."</p>
       </header>
-      <OpeningHours/>
+      <div class="row">
+        <OpeningHours/>
+        <button class="small ghost end" on.click={restore_example()}>"Restore the example"</button>
+      </div>
       <ForecastGrid/>
       <p class="muted">
         <small>
@@ -19,4 +24,9 @@ pub view DeskScreen() {
     </section>
     <div class="settings"><Settings/></div>
   </div>
+}
+
+fn restore_example() {
+  planner.restore_example()
+  toasts.show("The example is back. Undo returns to your own figures.")
 }

@@ -72,3 +72,12 @@ test "shorter opening hours hide the others without losing them" {
   tab.click("Plan the day")
   expect tab.texts(css(".score b")) == ["86.8"]
 }
+
+test "the example can be restored, and that can be undone" {
+  tab = open_forecast()
+  enter(tab, 2, 2, "5")
+  tab.click("Restore the example")
+  expect tab.texts(cell(2, 2)) == ["88"]
+  tab.click("Undo")
+  expect tab.texts(cell(2, 2)) == ["5"]
+}

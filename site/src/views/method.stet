@@ -1,0 +1,38 @@
+// A dialog that explains where the figures come from, and what they leave out.
+import widgets/dialog
+
+pub view Method(on.close) {
+  <dialog.Dialog class="method" aria-labelledby="method-title" on.close={on.close()}>
+    <h2 id="method-title" tabindex="-1" autofocus>"How the figures are worked out"</h2>
+    <h3 data-channel="phones">"Phones"</h3>
+    <p>
+      "Waits are averages from the Erlang C formula. Calls arrive at random, so a queue forms well "
+      "before everyone is fully busy, and the last person before that point matters far more than "
+      "the first. Each hour is taken by itself, and nobody hangs up."
+    </p>
+    <h3 data-channel="chat">"Chat"</h3>
+    <p>
+      "Chat queues in the same way, but each person holds several conversations. They're spread "
+      "evenly, and each extra one slows all that the person holds. A customer waits only when "
+      "everyone is at their limit."
+    </p>
+    <h3 class="danger">"Overloaded"</h3>
+    <p>
+      "When phones or chat get as much work as their people can do, or more, the queue never "
+      "settles. No wait is promised, and none of that hour's customers count as answered in time."
+    </p>
+    <h3 data-channel="email">"Email"</h3>
+    <p>
+      "The oldest email is answered first, and the rest is carried into the next hour. The hour in "
+      "which one arrives is the first of those that its target allows, and for overnight email "
+      "that's the opening hour. Whatever is left at closing counts as missed."
+    </p>
+    <h3>"The score"</h3>
+    <p>
+      "In each hour, a channel earns the part of its target that it reaches, so 60% against a "
+      "target of 80% earns three quarters. Beating a target earns nothing more. Hours count by "
+      "their customers, and channels by your weights. 100 means that every target is met in every hour."
+    </p>
+    <footer><button class="primary" on.click={on.close()}>"Close"</button></footer>
+  </dialog.Dialog>
+}
