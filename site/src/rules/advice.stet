@@ -1,44 +1,37 @@
 // Finds the move that raises a plan's score the most.
 import ./day { Day, Move }
 import ./outlook
+import ./queue
 import ./share { Share, whole }
-import ./split { Channel, People }
+import ./split { max_crew }
 
 // `score` is what the plan would earn after the move.
 pub data Advice { move: Move, score: Share }
 
-// One person may be too few to end an overload or to catch up with the inbox, and then gains
-// nothing. So groups are tried next, in sizes that grow quickly to keep the search short.
-const group_sizes: List<People> = [2, 3, 4, 6, 9, 14, 21, 32, 48]
-
-// The best move of one person, or if none helps, that of the smallest group that does.
+// The best move of one person, or if none helps, the best that's found for a group.
 pub fn best(day: Day) -> Advice? {
-  // Following advice never leaves a plan worse off.
+  spec score_now = outlook.of(day).score()
+
+  // Following advice never leaves a plan worse off, and no move of one person would do better.
   claim if result is some(advice) { is_helpful(day, advice) }
-
-  claim if best_of_size(day, 1) is some(single) { result == single }
-
-  if best_of_size(day, 1) is some(single) { return single }
-  for people in group_sizes {
-    if best_of_size(day, people) is some(group) { return group }
-  }
-
-  none
-}
-
-// Of two moves that help equally, the earlier one wins.
-fn best_of_size(day: Day, people: People) -> Advice? {
-  spec score_to_beat = result?.score else outlook.of(day).score()
   claim every move: Move {
-    if day.desk.opens <= move.hour < day.desk.closes and move.people == people {
-      (score_after(day, move) else 0) <= score_to_beat
+    if is_single(move, day.desk.opens, day.desk.closes) {
+      (score_after(day, move) else 0) <= (result?.score else score_now)
     }
   }
 
+  singles = single_moves(day)
+  if best_of(day, singles) is some(single) { return single }
+  best_of(day, singles.flat_map(move => group_moves(day, move)))
+}
+
+// Of two moves that help equally, the one that's listed first wins.
+fn best_of(day: Day, moves: [Move]) -> Advice? {
+  spec score_to_beat = result?.score else outlook.of(day).score()
+  claim every move in moves { (score_after(day, move) else 0) <= score_to_beat }
   claim if result is some(advice) { is_helpful(day, advice) }
 
   var found: Advice? = none, top_score = outlook.of(day).score()
-  moves = all_moves(day, people)
   for at, move in moves {
     invariant top_score == (found?.score else outlook.of(day).score())
     invariant if found is some(advice) { is_helpful(day, advice) }
@@ -52,33 +45,49 @@ fn best_of_size(day: Day, people: People) -> Advice? {
   found
 }
 
-// Some of these take more people from a channel than it has.
-fn all_moves(day: Day, people: People) -> List<Move> {
+// Some of these take a person from a channel that has nobody.
+fn single_moves(day: Day) -> List<Move> {
   claim every move: Move {
-    if is_one_of(move, people, day.desk.opens, day.desk.closes) { result.has(move) }
+    if is_single(move, day.desk.opens, day.desk.closes) { result.has(move) }
   }
 
   var moves = List<Move>()
   for hour in day.desk.opens..day.desk.closes {
     invariant every move: Move {
-      if is_one_of(move, people, day.desk.opens, hour) { moves.has(move) }
+      if is_single(move, day.desk.opens, hour) { moves.has(move) }
     }
 
     moves.extend([
-      Move { hour, from: :email, to: :phones, people },
-      Move { hour, from: :email, to: :chat, people },
-      Move { hour, from: :chat, to: :phones, people },
-      Move { hour, from: :chat, to: :email, people },
-      Move { hour, from: :phones, to: :chat, people },
-      Move { hour, from: :phones, to: :email, people },
+      Move { hour, from: :email, to: :phones },
+      Move { hour, from: :email, to: :chat },
+      Move { hour, from: :chat, to: :phones },
+      Move { hour, from: :chat, to: :email },
+      Move { hour, from: :phones, to: :chat },
+      Move { hour, from: :phones, to: :email },
     ])
   }
 
   moves
 }
 
-spec fn is_one_of(move: Move, people: People, from_hour: Int, to_hour: Int) -> Bool {
-  from_hour <= move.hour < to_hour and move.from != move.to and move.people == people
+// One person may be too few to end an overload or to catch up with the inbox, and then gains
+// nothing. Trying every size of group would be slow, so this picks a few that go the same way.
+fn group_moves(day: Day, single: Move) -> List<Move> {
+  (forecast, split) = (day.desk.forecast[single.hour], day.plan[single.hour])
+  available = split.on(single.from)
+  needed = match single.to {
+    :phones => queue.fewest_for_target(day.desk.phones, forecast.calls)
+    :chat => queue.fewest_for_target(day.desk.chat, forecast.chats)
+    :email => none
+  }
+
+  shortfall = min((needed else max_crew) - split.on(single.to), available)
+  sizes = [2, 3, 5, 8, shortfall].filter(size => 2 <= size <= available).sorted()
+  sizes.map(people => Move { ..single, people })
+}
+
+spec fn is_single(move: Move, from_hour: Int, to_hour: Int) -> Bool {
+  from_hour <= move.hour < to_hour and move.from != move.to and move.people == 1
 }
 
 spec fn is_helpful(day: Day, advice: Advice) -> Bool {

@@ -16,7 +16,19 @@ test "email left in one hour is made up for in the next" {
 
 test "a group is moved when one person can't end an overload" {
   day = day_of([(staff(1, 0, 5), (35, 0, 0))])
-  expect best(day)?.move == Move { hour: 9, from: :email, to: :phones, people: 3 }
+  expect best(day)?.move == Move { hour: 9, from: :email, to: :phones, people: 5 }
+}
+
+// These 600 calls are work for 60 people. By Erlang C's closed formula, 66 answer 81.0% in time
+// and 65 answer 74.5%.
+test "a group is as large as the target needs, and no larger" {
+  day = day_of([(staff(0, 0, 100), (600, 0, 0))])
+  expect best(day)?.move == Move { hour: 9, from: :email, to: :phones, people: 66 }
+}
+
+test "one person is advised whenever one helps, even if a group would help more" {
+  day = day_of([(staff(1, 0, 9), (9, 0, 0))])
+  expect best(day)?.move == Move { hour: 9, from: :email, to: :phones }
 }
 
 test "there's no advice when every target is met, or nobody can be spared" {

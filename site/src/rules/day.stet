@@ -16,7 +16,7 @@ pub type Day { pub readonly desk: Desk, pub readonly plan: Plan }
 pub Day is Json
 
 // The plan may have been made for another crew, so each hour is fitted to this one.
-pub fn Day.new(desk: Desk, plan: Plan) -> Day {
+pub fn Day.new(take desk: Desk, plan: Plan) -> Day {
   claim result.desk == desk
   claim every hour in 0..hours_a_day {
     if plan[hour].total() == desk.forecast[hour].on_duty { result.plan[hour] == plan[hour] }

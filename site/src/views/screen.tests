@@ -21,3 +21,15 @@ pub fn open_forecast() -> BrowserTab {
   tab.click("Forecast and targets")
   tab
 }
+
+// Opens the plan for a desk that never closes, with the largest crew that's allowed.
+pub fn open_largest_desk() -> BrowserTab {
+  tab = open_forecast()
+  tab.type("Opens", "00:00")
+  tab.type("Closes", "24:00")
+  tab.click(css("td[id$='-0-1']"))
+  rows = List.filled_by(24, hour => "100\t{500 + hour * 8}\t{300 + hour * 3}\t{260 - hour * 4}")
+  tab.paste(css("[role=grid]"), rows.join("\n"))
+  tab.click("Plan the day")
+  tab
+}

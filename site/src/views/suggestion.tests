@@ -1,5 +1,5 @@
 import test_tabs { css, open_tab, wait }
-import ./screen { split_at, staff_on }
+import ./screen { open_forecast, open_largest_desk, split_at, staff_on }
 
 with test_tabs
 
@@ -56,4 +56,30 @@ test "improving stops for good when it's interrupted" {
   plan = staff_on(tab, "phones")
   wait(10s)
   expect staff_on(tab, "phones") == plan and tab.is_visible("Keep improving")
+}
+
+test "a group is advised when one person is too few, and no move once every target is met" {
+  tab = open_forecast()
+  tab.type("Opens", "10:00")
+  tab.type("Closes", "11:00")
+  tab.click(css("td[id$='-0-1']"))
+  tab.paste(css("[role=grid]"), "40\t200\t0\t0")
+  tab.click("Plan the day")
+
+  // These calls are work for 16.7 people, and the target takes 21. There are 8 on phones.
+  expect tab.texts(css(".suggestion h2")) == ["One person isn't enough"]
+  expect tab.texts(css(".instruction")) == ["At 10:00, move 13 people from email to phones."]
+  tab.click("Make this move")
+  expect tab.texts(css(".suggestion h2")) == ["Every target is met"]
+  expect tab.texts(css(".tile .note"))
+    == ["No hour is overloaded", "Met in every hour", "No chats today", "Met in every hour"]
+}
+
+test "the largest desk is improved from nothing until no hour is overloaded" {
+  set_time_limit(180s)
+  tab = open_largest_desk()
+  expect tab.texts(css(".score .note")) == ["24 hours overloaded"]
+  tab.click("Keep improving")
+  wait(30s)
+  expect tab.texts(css(".score .note")) == ["No hour is overloaded"]
 }
