@@ -7,6 +7,13 @@
 :root, body { background: var(--sidebar); }
 
 /* Anything about one channel takes its colors from here. Amber and red are kept for trouble. */
+[data-channel] {
+  --channel-soft: light-dark(
+    color-mix(in oklab, var(--channel) 42%, #fff),
+    color-mix(in oklab, var(--channel) 52%, #10131a)
+  );
+}
+
 [data-channel="phones"] { --channel: light-dark(#2f62d6, #7aa5ff); }
 [data-channel="chat"] { --channel: light-dark(#0b8573, #45cdb5); }
 [data-channel="email"] { --channel: light-dark(#9350c2, #cf9cf2); }
@@ -42,6 +49,7 @@
   background: var(--card);
 }
 
+.panel p { margin: 0; }
 .panel h2 { font-size: 1rem; }
 
 .panel-heading {
@@ -55,6 +63,9 @@
 .panel-heading p { color: var(--muted-foreground); font-size: 0.82rem; }
 
 .panel tr:not(:hover) { --row-background: var(--card); }
+
+/* This keeps the grid's cursor off the text in its first column. */
+.panel [role="grid"] tr > :is(td, th):first-child { padding-inline: 0.4rem 0; }
 
 @media (prefers-reduced-motion: reduce) {
   * { transition: none !important; }

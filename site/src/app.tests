@@ -53,3 +53,21 @@ test "planning goes on when the browser can't save" {
   expect split_at(tab, 10) == ["10", "1", "5"]
   expect tab.has_text(css("body"), "save")
 }
+
+test "both screens fit a phone, where the board scrolls to the hour that's shown" {
+  tab = open_tab("/")
+  tab.resize(390, 800)
+  tab.reload()
+  shown = tab.bounding_box(css("[data-hour='13']"))
+  expect 100.0 < shown.x and shown.x + shown.width < 390.0
+  expect not tab.overflows_horizontally(css("html"))
+  tab.click("Forecast and targets")
+  expect not tab.overflows_horizontally(css("html"))
+}
+
+test "whatever is clicked and typed, the page doesn't panic" {
+  set_time_limit(180s)
+  tab = open_tab("/")
+  tab.run_random_steps(120)
+  expect tab.is_visible("Phones, Chat or Email")
+}

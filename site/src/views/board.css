@@ -18,7 +18,7 @@
   position: sticky;
   left: 0;
   z-index: 3;
-  flex: 0 0 5.5rem;
+  flex: 0 0 5.25rem;
   background: var(--card);
   font-size: 0.8rem;
   font-weight: 600;
@@ -48,7 +48,7 @@
 .hours {
   display: grid;
   flex: 1 0 auto;
-  grid-auto-columns: minmax(3.1rem, 1fr);
+  grid-auto-columns: minmax(3.35rem, 1fr);
   grid-auto-flow: column;
 }
 
@@ -94,8 +94,7 @@
 
 /* Each stripe is one person. */
 .band {
-  --ink: var(--channel);
-  --fill: color-mix(in oklab, var(--ink) 42%, var(--card));
+  --fill: var(--channel-soft);
   display: flex;
   flex: none;
   align-items: end;
@@ -105,11 +104,14 @@
   transition: height 0.12s;
 }
 
-.fine .band { background: var(--fill); }
+/* The counts keep away from the handles, and people too small to draw get no stripes. */
+.band[data-channel="email"] { align-items: start; }
+.fine .band { align-items: center; justify-content: center; background: var(--fill); }
+.fine .band span { padding: 0; }
 
 .band span {
   padding-left: 4px;
-  color: color-mix(in oklab, var(--ink) 35%, var(--foreground));
+  color: color-mix(in oklab, var(--channel) 25%, var(--foreground));
   font-size: 0.75rem;
   font-weight: 700;
   line-height: 14px;

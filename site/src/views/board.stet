@@ -1,5 +1,6 @@
 // The day as a column for each hour: its crew stacked by channel, and under that how it goes.
 import icons { Icon }
+import page
 import ../planner
 import ../rules/outlook { HourOutlook }
 import ../rules/split { Boundary, Channel }
@@ -14,8 +15,34 @@ live largest_crew = max(1, planner.expected.hours.map(hour => hour.split.total()
 // The height of one person, in pixels.
 live person_height = stack_height / F64(@largest_crew)
 
+// A day that's wider than the screen scrolls sideways, to keep the hour that's shown in sight.
+fn reveal_shown_hour() {
+  (some(board), some(gutter)) = (page.rect("#board"), page.rect("#board .gutter")) else return
+  (some(hours), some(shown)) = (page.rect("#board .hours"), page.rect("#board .shown")) else return
+  middle = shown.x + shown.width / 2.0
+  if gutter.x + gutter.width <= middle <= board.x + board.width { return }
+  Window.scroll(
+    "board",
+    (middle - hours.x - (board.width - gutter.width) / 2.0).to_int_clamped(),
+    0,
+  )
+}
+
 pub view Board() {
-  <div class="board" style.--stack-height="{stack_height}px" style.--person="{@person_height}px">
+  task follow_shown_hour {
+    run while planner.drag is none
+    restart on planner.shown_hour
+
+    await next_draw()
+    reveal_shown_hour()
+  }
+
+  <div
+    id="board"
+    class="board"
+    style.--stack-height="{stack_height}px"
+    style.--person="{@person_height}px"
+  >
     <div class="gutter" aria-hidden="true">
       <span></span>
       <ul class="legend">
@@ -31,6 +58,7 @@ pub view Board() {
       on.pointermove={grip.follow(event, @person_height)}
       on.pointerup={grip.release(event)}
       on.pointercancel={grip.lose(event)}
+      on.lostpointercapture={grip.lose(event)}
     >
       for hour in planner.expected.hours key hour.hour { <Column hour={hour}/> }
     </div>

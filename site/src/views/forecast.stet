@@ -71,26 +71,35 @@ fn can_edit(_: Row, field: Text) -> Bool { field is not "time" | "work" }
 
 pub view ForecastGrid() {
   live columns = [
-    data_table.column("time", "Hour", sortable: false, width: 72),
-    data_table.column("on_duty", "On duty", sortable: false, width: 88, numeric: true),
-    data_table.column("calls", "Calls", sortable: false, width: 88, numeric: true),
-    data_table.column("chats", "Chats", sortable: false, width: 88, numeric: true),
-    data_table.column("emails", "Emails", sortable: false, width: 88, numeric: true),
-    data_table.column("work", "Work, in people", sortable: false, width: 200, has_data: false),
+    data_table.column("time", "Hour", sortable: false, width: 58),
+    data_table.column("on_duty", "On duty", sortable: false, width: 78, numeric: true),
+    data_table.column("calls", "Calls", sortable: false, width: 68, numeric: true),
+    data_table.column("chats", "Chats", sortable: false, width: 68, numeric: true),
+    data_table.column("emails", "Emails", sortable: false, width: 68, numeric: true),
+    data_table.column("work", "Work, in people", sortable: false, has_data: false),
   ]
   live table = data_table.table(@rows, row => "{row.hour}", @columns, is_paged: false)
   live cursor = grid.cursor(@table, can_edit: can_edit, on.edit: save(value))
 
-  <grid.Grid
-    table={@table}
-    cursor={@cursor}
-    label="Crew and arrivals by hour"
-    style.max-height="70rem"
-  >
-    view cell(row, field) {
-      if field == "work" { <Workload hour={row.hour}/> } else { {@table.cell_text(row, field)} }
-    }
-  </grid.Grid>
+  // A finger can't begin an edit by typing, so a tap does that. The drag that the tap began has to
+  // be ended, or the next tap would carry it on and drop the edit.
+  fn edit_tapped_cell() {
+    @cursor.end_drag()
+    if @cursor.editing is none { _ = @cursor.begin() }
+  }
+
+  <div role="presentation" on.click={if event.touch { edit_tapped_cell() }}>
+    <grid.Grid
+      table={@table}
+      cursor={@cursor}
+      label="Crew and arrivals by hour"
+      style.max-height="70rem"
+    >
+      view cell(row, field) {
+        if field == "work" { <Workload hour={row.hour}/> } else { {@table.cell_text(row, field)} }
+      }
+    </grid.Grid>
+  </div>
 }
 
 fn total_work(hour: Hour) -> F64 {

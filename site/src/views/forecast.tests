@@ -1,4 +1,4 @@
-import test_tabs { BrowserTab, css }
+import test_tabs { BrowserTab, css, open_blank_tab }
 import ./screen { open_forecast, readouts, split_at }
 
 with test_tabs
@@ -80,4 +80,27 @@ test "the example can be restored, and that can be undone" {
   expect tab.texts(cell(2, 2)) == ["88"]
   tab.click("Undo")
   expect tab.texts(cell(2, 2)) == ["5"]
+}
+
+test "a tap begins an edit, and a tap on another cell keeps it" {
+  tab = open_blank_tab()
+  tab.add_touch_screen()
+  tab.visit("/")
+  tab.tap("Forecast and targets")
+  tab.tap(cell(2, 2))
+  tab.type(css("td input"), "70")
+  tab.tap(cell(3, 3))
+  tab.type(css("td input"), "9")
+  tab.press("enter")
+  expect tab.texts(cell(2, 2)) == ["70"] and tab.texts(cell(3, 3)) == ["9"]
+}
+
+test "the bar is each channel's work, on the same scale as the crew's mark" {
+  tab = open_forecast()
+  track = tab.bounding_box(css("td[id$='-2-5'] .track"))
+  parts = tab.bounding_boxes(css("td[id$='-2-5'] .track > div"))
+    .map(part => part.width * 17.0 / track.width)
+  expect parts.map(part => part.to_fixed(1)) == ["7.3", "2.3", "3.6"]
+  expect tab.bounding_box(css("td[id$='-2-5'] .track > span")).x
+    .is_near(track.x + track.width * 16.0 / 17.0, 1.0)
 }

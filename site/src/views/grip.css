@@ -37,9 +37,6 @@
 /* When the two boundaries are close, each takes half the width, so that both can be grabbed. */
 .crowded.lower { right: calc(50% + 1px); }
 .crowded.upper { left: calc(50% + 1px); }
-.crowded.lower::before { margin-right: calc(-100% - 2px); pointer-events: none; }
-.crowded.upper::before { margin-left: calc(-100% - 2px); pointer-events: none; }
-.crowded::after { z-index: 1; }
 
 @media (pointer: coarse) {
   .grip { height: 26px; }

@@ -16,10 +16,18 @@ h3 small { margin-left: 0.35rem; color: var(--muted-foreground); font-size: 0.78
   gap: 0.3rem;
 }
 
+.moves h3 { grid-column: 1 / -1; }
+
 .moves button {
   justify-content: space-between;
   gap: 0.2rem;
   padding-inline: 0.5rem;
   font-size: 0.76rem;
   font-variant-numeric: tabular-nums;
+}
+
+/* Under the board on a tablet, it has room for two columns. */
+@media (56rem <= width < 72rem) {
+  .hour-panel { grid-template-columns: 1fr 1fr; align-items: start; column-gap: 1.5rem; }
+  .panel-heading { grid-column: 1 / -1; }
 }

@@ -2,7 +2,7 @@
 import ../planner
 import ../rules/advice
 import ../rules/day { Move }
-import ../rules/desk { Arrivals, Line }
+import ../rules/desk { Arrivals, Hour, Line }
 import ../rules/inbox { Tally }
 import ../rules/queue
 import ../rules/split { Channel, Split, max_crew }
@@ -21,14 +21,7 @@ pub view HourPanel() {
     <LiveChannel channel={:phones} line={desk.phones} arrivals={hour.calls} split={hour.split}/>
     <LiveChannel channel={:chat} line={desk.chat} arrivals={hour.chats} split={hour.split}/>
     <Inbox tally={hour.email}/>
-    <h3>"Move one person" <small>"and the score changes by"</small></h3>
-    <div class="moves">
-      for to in Channel.all {
-        for from in Channel.all {
-          if from != to { <MoveButton move={Move { hour: hour.hour, from, to }}/> }
-        }
-      }
-    </div>
+    <Moves hour={hour.hour}/>
   </section>
 }
 
@@ -67,6 +60,17 @@ view Inbox(tally: Tally) {
       " + "
       <span><b>{tally.carried_out.with_commas()}</b> " carried on"</span>
     </p>
+  </div>
+}
+
+view Moves(hour: Hour) {
+  <div class="moves">
+    <h3>"Move one person" <small>"and the score changes by"</small></h3>
+    for to in Channel.all {
+      for from in Channel.all {
+        if from != to { <MoveButton move={Move { hour, from, to }}/> }
+      }
+    }
   </div>
 }
 

@@ -25,7 +25,7 @@ li {
   width: 70%;
   height: calc(2px + var(--part) * 2rem);
   border-radius: 3px 3px 0 0;
-  background: color-mix(in oklab, var(--channel) 42%, var(--card));
+  background: var(--channel-soft);
   transition: height 0.12s;
 }
 

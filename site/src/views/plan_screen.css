@@ -13,7 +13,7 @@ footer { display: flex; flex-wrap: wrap; align-items: center; align-self: end; g
 footer p { flex: 1 1 20rem; color: var(--muted-foreground); font-size: 0.82rem; }
 
 @media (min-width: 46rem) {
-  .side { grid-template-columns: 1fr 1fr; }
+  .side { grid-template-columns: minmax(19rem, 1fr) minmax(0, 2fr); }
 }
 
 @media (min-width: 72rem) {

@@ -35,9 +35,7 @@ view BoardFooter() {
   var is_explaining = false
 
   <footer>
-    <p>
-      "Each stripe is one person. Waits are averages, and ▾ marks an hour that misses its target."
-    </p>
+    <p>"The columns count people. Waits are averages, and ▾ marks a missed target."</p>
     <button class="small" on.click={@is_explaining = true}>
       <Icon name={icons.info}/>"How it works"
     </button>

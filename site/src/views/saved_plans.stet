@@ -13,13 +13,13 @@ live entries = comparison.entries(planner.workbook)
 
 pub view SavedPlans() {
   live columns = [
-    data_table.column("name", "Plan", width: 270),
+    data_table.column("name", "Plan"),
     data_table.column("shape", "Shape", sortable: false, width: 130, has_data: false),
     data_table.column("score", "Score", width: 80, numeric: true),
-    data_table.column("phones", "Calls in time", width: 125, numeric: true),
-    data_table.column("chat", "Chats in time", width: 125, numeric: true),
-    data_table.column("email", "Emails in time", width: 125, numeric: true),
-    data_table.column("overloaded_hours", "Hours overloaded", width: 150, numeric: true),
+    data_table.column("phones", "Calls", width: 85, numeric: true),
+    data_table.column("chat", "Chats", width: 85, numeric: true),
+    data_table.column("email", "Emails", width: 85, numeric: true),
+    data_table.column("overloaded_hours", "Overloaded", width: 115, numeric: true),
     data_table.column("left_at_close", "Emails left", width: 105, numeric: true),
     data_table.actions_column("Actions", width: 110),
   ]
@@ -35,7 +35,9 @@ pub view SavedPlans() {
     <header>
       <hgroup>
         <h2 id="plans-title">"Compare plans"</h2>
-        <p>"Every plan is scored against the present forecast and targets."</p>
+        <p>
+          "All are scored on the present forecast and targets. Percentages are those answered in time."
+        </p>
       </hgroup>
       <SaveForm/>
     </header>
@@ -84,7 +86,7 @@ view Cell(entry: Entry, field: Text) {
     "chat" => <InTime channel={:chat} share={entry.chat}/>
     "email" => <InTime channel={:email} share={entry.email}/>
     "overloaded_hours" => <span class.danger={entry.overloaded_hours > 0}>
-      "{entry.overloaded_hours}"
+      {entry.overloaded_hours.with_noun("hour")}
     </span>
     "left_at_close" => "{entry.left_at_close.with_commas()}"
     else => if entry.is_saved { <Buttons entry={entry}/> }
