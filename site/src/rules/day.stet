@@ -28,6 +28,7 @@ pub fn Day.new(take desk: Desk, plan: Plan) -> Day {
 
 pub fn Day.set_level(edit self, hour: Hour, boundary: Boundary, level: Int) {
   claim @desk == old @desk
+  claim @plan[hour] == (old @plan[hour]).with_level(boundary, level)
   claim every other in 0..hours_a_day { other == hour or @plan[other] == old @plan[other] }
 
   @plan[hour] = @plan[hour].with_level(boundary, level)
@@ -38,6 +39,7 @@ pub fn Day.after(self, move: Move) -> Day? {
   claim (result is none) == (move.from == move.to or @plan[move.hour].on(move.from) < move.people)
   claim if result is some(day) {
     day.desk == @desk
+      and @plan[move.hour].moved(move.from, move.to, move.people) == day.plan[move.hour]
       and every other in 0..hours_a_day { other == move.hour or day.plan[other] == @plan[other] }
   }
 

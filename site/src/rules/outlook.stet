@@ -23,6 +23,30 @@ pub data HourOutlook {
 pub data Outlook { desk: Desk, hours: List<HourOutlook> }
 
 pub fn of(day: Day) -> Outlook {
+  // Each open hour is worked out from its own people and its own arrivals.
+  claim result.desk == day.desk and result.hours.size == day.desk.closes - day.desk.opens
+  claim every i, hour in result.hours {
+    hour.hour == day.desk.opens + i
+      and hour.split == day.plan[hour.hour]
+      and hour.email.arrived == day.desk.forecast[hour.hour].emails
+  }
+
+  claim every hour in result.hours {
+    (hour.phones is :overloaded) == queue.is_overloaded(
+      day.desk.phones,
+      day.desk.forecast[hour.hour].calls,
+      hour.split.phones,
+    )
+      and (hour.chat is :overloaded)
+        == queue.is_overloaded(day.desk.chat, day.desk.forecast[hour.hour].chats, hour.split.chat)
+  }
+
+  // Each hour starts with just the email that the one before it left.
+  claim result.hours[0].email.carried_in == day.desk.email.at_opening
+  claim every i in 1..result.hours.size {
+    result.hours[i].email.carried_in == result.hours[i - 1].email.carried_out
+  }
+
   desk = day.desk
   open = desk.open_hours()
   shifts =

@@ -13,13 +13,17 @@ pub data Service { wait: F64, conversation: F64, on_time: Share }
 // An overloaded queue grows for as long as the hour lasts, so it has no wait to give.
 pub type Queue = quiet | flowing(Service) | overloaded
 
+// The work is every conversation at its slowest, and the capacity is every place for an hour. Both
+// are in hundredths of a second. Even work that exactly fills the hour has no finite mean wait.
+pub spec fn is_overloaded(line: Line, arrivals: Arrivals, people: People) -> Bool {
+  work = arrivals * line.handling * (100 + line.slowdown * (line.at_once - 1))
+  capacity = people * line.at_once * 3600 * 100
+  arrivals > 0 and work >= capacity
+}
+
 pub fn predict(line: Line, arrivals: Arrivals, people: People) -> Queue {
-  // The work is every conversation at its slowest, and the capacity is every place for an hour.
-  // Both are in hundredths of a second.
-  spec work = arrivals * line.handling * (100 + line.slowdown * (line.at_once - 1))
-  spec capacity = people * line.at_once * 3600 * 100
   claim (result is :quiet) == (arrivals == 0)
-  claim (result is :overloaded) == (arrivals > 0 and work >= capacity)
+  claim (result is :overloaded) == is_overloaded(line, arrivals, people)
 
   // A customer is never promised a wait when there's nobody to answer.
   claim if people == 0 { result is not :flowing(_) }
