@@ -52,6 +52,11 @@ view Page() {
       </tabs.Tabs>
       <UndoButtons/>
     </header>
+    if planner.is_unreadable {
+      <p class="alert warning" role="alert">
+        "What this browser had saved couldn't be read, so this is the example desk."
+      </p>
+    }
     <main>
       <tabs.Panel id="screens">
         match @screen {

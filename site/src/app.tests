@@ -43,6 +43,9 @@ test "a saved plan that doesn't add up is set aside for the example" {
   tab.store(:local, "workbook", saved.replace(`"phones":9,"chat":2`, `"phones":9,"chat":7`))
   tab.reload()
   expect split_at(tab, 10) == ["8", "3", "5"]
+  expect tab.has_text(css(".alert"), "couldn't be read")
+  raise_phones(tab)
+  expect tab.count(css(".alert")) == 0
 }
 
 test "planning goes on when the browser can't save" {

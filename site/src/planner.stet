@@ -31,6 +31,7 @@ var chosen_hour: Hour? = none
 pub live shown_hour: Hour =
   (@chosen_hour else @best_move?.move.hour else 0).clamp(@day.desk.opens, @day.desk.closes - 1)
 
+pub live is_unreadable = @store.is_unreadable
 pub live can_undo = @history.can_undo()
 pub live can_redo = @history.can_redo()
 
