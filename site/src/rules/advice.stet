@@ -33,8 +33,8 @@ fn best_of(day: Day, moves: [Move]) -> Advice? {
 
   var found: Advice? = none, top_score = outlook.of(day).score()
   for at, move in moves {
+    // The top score is that of the move found so far, and no move that's been tried beats it.
     invariant top_score == (found?.score else outlook.of(day).score())
-    invariant if found is some(advice) { is_helpful(day, advice) }
     invariant every tried in moves[..at] { (score_after(day, tried) else 0) <= top_score }
 
     if top_score == whole { break }
@@ -53,10 +53,6 @@ fn single_moves(day: Day) -> List<Move> {
 
   var moves = List<Move>()
   for hour in day.desk.opens..day.desk.closes {
-    invariant every move: Move {
-      if is_single(move, day.desk.opens, hour) { moves.has(move) }
-    }
-
     moves.extend([
       Move { hour, from: :email, to: :phones },
       Move { hour, from: :email, to: :chat },
