@@ -41,3 +41,10 @@ test "bands and piles are drawn to scale" {
   pile = tab.bounding_box(css("[data-hour='9'] .heap div")).height
   expect pile.is_near(tab.bounding_box(css("[data-hour='9'] .heap")).height * 26.0 / 36.0, 1.0)
 }
+
+test "an hour's email is marked only when too much of it is late" {
+  tab = open_tab("/")
+  expect tab.count(css(".missed[data-channel=email]")) == 0
+  tab.press_in("Chat and email at 19:00", "end")
+  expect tab.texts(css(".missed[data-channel=email] small")) == ["83%", "0%"]
+}

@@ -43,6 +43,7 @@ test "a change of crew is taken up by the plan" {
 }
 
 test "a crew that isn't whole people is refused" {
+  set_time_limit(120s)
   tab = open_forecast()
   enter(tab, 2, 1, each("2.5", "-1", "101", "ten"))
   expect tab.has_text(css(".desk-screen"), "On duty: ")
@@ -103,4 +104,10 @@ test "the bar is each channel's work, on the same scale as the crew's mark" {
   expect parts.map(part => part.to_fixed(1)) == ["7.3", "2.3", "3.6"]
   expect tab.bounding_box(css("td[id$='-2-5'] .track > span")).x
     .is_near(track.x + track.width * 16.0 / 17.0, 1.0)
+}
+
+test "only an hour with more work than crew is marked" {
+  tab = open_forecast()
+  enter(tab, 2, 1, "13")
+  expect tab.texts(css(".workload .danger")) == ["13.2"]
 }

@@ -90,3 +90,12 @@ test "a plan's shape is a small picture of its own splits" {
   tallest = tab.bounding_boxes(css(".shape"))[0].height
   expect bars.size == 12 and bars.all(bar => bar.height.is_near(tallest * 7.0 / 17.0, 0.1))
 }
+
+test "a percentage is marked when it's under its own channel's target" {
+  tab = open_tab("/")
+  expect tab.texts(css("td .warning")) == ["62%", "34%", "35%", "49%"]
+  tab.click("Forecast and targets")
+  tab.type("Calls to answer", "30")
+  tab.click("Plan the day")
+  expect tab.texts(css("td .warning")).sorted() == ["34%", "49%"]
+}

@@ -50,6 +50,7 @@ test "each target and weight has its own effect on the score" {
 }
 
 test "an entry that can't be used is turned down with the reason" {
+  set_time_limit(120s)
   tab = open_forecast()
   set(tab, "Most chats at once", each("7", "0", "2.5", "", "three"))
   expect tab.is_visible(

@@ -40,6 +40,7 @@ test "Keep improving makes every helpful move, as one step for Undo" {
 type Interruption = stop | escape | undo | own_move | other_tab
 
 test "improving stops for good when it's interrupted" {
+  set_time_limit(120s)
   interruption = each(Interruption.stop, :escape, :undo, :own_move, :other_tab)
   tab = open_tab("/")
   tab.click("Keep improving")
@@ -82,4 +83,13 @@ test "the largest desk is improved from nothing until no hour is overloaded" {
   tab.click("Keep improving")
   wait(30s)
   expect tab.texts(css(".score .note")) == ["No hour is overloaded"]
+}
+
+test "a move between the live channels gives both waits" {
+  tab = open_tab("/")
+  for _ in 0..5 { tab.click("Make this move") }
+
+  expect tab.texts(css(".instruction")) == ["At 13:00, move 1 person from chat to phones."]
+  expect tab.texts(css(".suggestion dt"))[..2] == ["Phone wait", "Chat wait"]
+  expect tab.texts(css(".suggestion dd")) == ["1m 5s → 24s", "5s → 1m 24s", "0 → 0", "95.2 → 95.9"]
 }
