@@ -64,6 +64,9 @@ view SaveForm() {
 
   live is_taken = planner.workbook.find(@name) is not none
 
+  // Without this, a double click would save the plan again under a number.
+  live is_needless = unicode.trim(@typed).is_empty() and @entries.all(entry => entry.is_saved)
+
   fn save() {
     planner.save_plan(@name)
     @typed = ""
@@ -71,7 +74,7 @@ view SaveForm() {
 
   <form on.submit={save()}>
     <input aria-label="Name for this plan" placeholder={@name} maxlength="40" value={edit @typed}/>
-    <button>
+    <button disabled={@is_needless}>
       if @is_taken { "Replace plan" } else { "Save plan" }
     </button>
   </form>

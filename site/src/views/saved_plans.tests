@@ -99,3 +99,10 @@ test "a percentage is marked when it's under its own channel's target" {
   tab.click("Plan the day")
   expect tab.texts(css("td .warning")).sorted() == ["34%", "49%"]
 }
+
+test "a double click saves the plan once" {
+  tab = open_tab("/")
+  tab.type("Name for this plan", "Monday")
+  tab.double_click("Save plan")
+  expect names(tab) == ["Monday Best On the board", "Email can wait", "Fixed teams"]
+}
