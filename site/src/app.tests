@@ -1,5 +1,5 @@
 import test_tabs { BrowserTab, css, open_tab }
-import ./views/screen { split_at }
+import ./views/screen { readouts, split_at }
 
 with test_tabs
 
@@ -46,6 +46,18 @@ test "a saved plan that doesn't add up is set aside for the example" {
   expect tab.has_text(css(".alert"), "couldn't be read")
   raise_phones(tab)
   expect tab.count(css(".alert")) == 0
+}
+
+test "saved work whose phones take several calls at once is set aside for the example" {
+  tab = open_tab("/")
+  raise_phones(tab)
+  saved = tab.stored(:local, "workbook") else panic("nothing was saved")
+  juggling = saved.replace(`"handling":300,"at_once":1`, `"handling":300,"at_once":3`)
+  expect juggling != saved
+  tab.store(:local, "workbook", juggling)
+  tab.reload()
+  expect readouts(tab, "phones").starts_with("46s, 25s, 5m 36s, 52s")
+  expect tab.has_text(css(".alert"), "couldn't be read")
 }
 
 test "planning goes on when the browser can't save" {

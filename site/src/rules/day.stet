@@ -12,11 +12,14 @@ pub data Move { hour: Hour, from: Channel, to: Channel, people: People = 1 }
 // functions here have to keep that true.
 pub type Day { pub readonly desk: Desk, pub readonly plan: Plan }
   claim every hour in 0..hours_a_day { @plan[hour].total() == @desk.forecast[hour].on_duty }
+  // A person takes one call at a time, which is what makes the phones' waits Erlang C.
+  claim @desk.phones.at_once == 1
 
 pub Day is Json
 
 // The plan may have been made for another crew, so each hour is fitted to this one.
 pub fn Day.new(take desk: Desk, plan: Plan) -> Day {
+  proved require desk.phones.at_once == 1
   claim result.desk == desk
   claim every hour in 0..hours_a_day {
     if plan[hour].total() == desk.forecast[hour].on_duty { result.plan[hour] == plan[hour] }

@@ -23,3 +23,10 @@ test "a saved day whose assignments don't add up isn't read" {
   expect json.try_decode<Day>(text) == two_hours()
   expect json.try_decode<Day>(text.replace(`"on_duty":5`, `"on_duty":6`)) is none
 }
+
+test "a saved day isn't read if a person on the phones takes more than one call at a time" {
+  for at_once in 1..=6 {
+    text = json.encode(two_hours()).replace(`"at_once":1`, "\"at_once\":{at_once}")
+    expect (json.try_decode<Day>(text) is none) == (at_once > 1)
+  }
+}
