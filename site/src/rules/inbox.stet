@@ -8,6 +8,39 @@ pub data Shift { arrivals: Arrivals, people: People }
 pub data Tally { carried_in: Size, arrived: Size, answered: Size, carried_out: Size }
   where carried_in + arrived == answered + carried_out
 
+// The seconds that a run of hours puts into finished replies, and the seconds that its people have.
+pub spec fn seconds_used(mailbox: Mailbox, tallies: [Tally]) -> Int {
+  tallies.sum(tally => tally.answered) * mailbox.handling
+}
+
+pub spec fn seconds_staffed(shifts: [Shift]) -> Int {
+  shifts.sum(shift => shift.people) * seconds_an_hour
+}
+
+// From opening, or from any hour that starts with an empty inbox, the replies up to any later time
+// fit in the time that was staffed. So no hour borrows from a later one, and idle time isn't saved.
+pub spec fn never_runs_ahead(mailbox: Mailbox, shifts: [Shift], tallies: [Tally]) -> Bool {
+  every to in 0..=tallies.size {
+    every from in 0..to {
+      if from == 0 or tallies[from].carried_in == 0 {
+        seconds_used(mailbox, tallies[from..to]) <= seconds_staffed(shifts[from..to])
+      }
+    }
+  }
+}
+
+// Over any run of hours that all carry email forward, there wasn't time for one more reply.
+pub spec fn never_falls_behind(mailbox: Mailbox, shifts: [Shift], tallies: [Tally]) -> Bool {
+  every to in 0..=tallies.size {
+    every from in 0..to {
+      if every i in from..to { tallies[i].carried_out > 0 } {
+        seconds_used(mailbox, tallies[from..to]) + mailbox.handling
+          > seconds_staffed(shifts[from..to])
+      }
+    }
+  }
+}
+
 pub fn work_through(mailbox: Mailbox, shifts: [Shift]) -> List<Tally> {
   claim result.size == shifts.size
   claim every i, tally in result { tally.arrived == shifts[i].arrivals }
@@ -29,6 +62,14 @@ pub fn work_through(mailbox: Mailbox, shifts: [Shift]) -> List<Tally> {
       or (tally.answered + 1) * mailbox.handling > shifts[i].people * seconds_an_hour
   }
 
+  // Those limits hold for each part of the day too, which settles how many each hour answers.
+  claim never_runs_ahead(mailbox, shifts, result) and never_falls_behind(mailbox, shifts, result)
+
+  // All that an hour gains from earlier ones is part of one reply, which somebody has to finish.
+  claim every i, tally in result {
+    (tally.answered - 1) * mailbox.handling < shifts[i].people * seconds_an_hour
+  }
+
   var tallies = List<Tally>(), waiting: Size = mailbox.at_opening
 
   // A reply that's half written when the hour ends is finished in a later one.
@@ -36,6 +77,24 @@ pub fn work_through(mailbox: Mailbox, shifts: [Shift]) -> List<Tally> {
   for at, shift in shifts {
     invariant tallies.sum(tally => tally.answered) * mailbox.handling + seconds_started
       <= shifts[..at].sum(done => done.people) * seconds_an_hour
+    invariant seconds_started < mailbox.handling and (waiting > 0 or seconds_started == 0)
+    invariant tallies.size == at
+    invariant every from in 0..at {
+      if from == 0 or tallies[from].carried_in == 0 {
+        seconds_used(mailbox, tallies[from..at]) + seconds_started
+          <= seconds_staffed(shifts[from..at])
+      }
+    }
+
+    invariant every from in 0..at {
+      if every i in from..at { tallies[i].carried_out > 0 } {
+        seconds_used(mailbox, tallies[from..at]) + seconds_started
+          >= seconds_staffed(shifts[from..at])
+      }
+    }
+
+    invariant never_runs_ahead(mailbox, shifts, tallies)
+    invariant never_falls_behind(mailbox, shifts, tallies)
 
     seconds = seconds_started + shift.people * seconds_an_hour
     (answered, seconds_left) = answer(waiting + shift.arrivals, seconds, mailbox.handling)
@@ -52,6 +111,7 @@ pub fn work_through(mailbox: Mailbox, shifts: [Shift]) -> List<Tally> {
 fn answer(waiting: Size, seconds: Size, handling: Seconds) -> (Size, Size) {
   claim result.0 <= waiting and result.0 * handling + result.1 <= seconds
   claim result.0 == waiting or (result.0 + 1) * handling > seconds
+  claim result.1 == if result.0 == waiting { 0 } else { seconds - result.0 * handling }
 
   if waiting <= seconds / handling {
     (waiting, 0)

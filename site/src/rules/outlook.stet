@@ -47,6 +47,16 @@ pub fn of(day: Day) -> Outlook {
     result.hours[i].email.carried_in == result.hours[i - 1].email.carried_out
   }
 
+  // The emails that are answered are those that each hour's own people on email have time for.
+  spec as_staffed =
+    result.hours.map(hour => Shift { arrivals: hour.email.arrived, people: hour.split.email })
+  spec as_worked = result.hours.map(hour => hour.email)
+  claim inbox.never_runs_ahead(day.desk.email, as_staffed, as_worked)
+  claim inbox.never_falls_behind(day.desk.email, as_staffed, as_worked)
+
+  // No email is shown as answered in an hour when nobody is there to do it.
+  claim every hour in result.hours { hour.split.email > 0 or hour.email.answered == 0 }
+
   desk = day.desk
   open = desk.open_hours()
   shifts =

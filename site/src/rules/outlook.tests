@@ -26,3 +26,13 @@ test "a lavish hour doesn't make up for an abandoned one" {
 test "a day with no customers meets every target" {
   expect of(day_of([(staff(0, 0, 0), (0, 0, 0))])).score() == whole
 }
+
+test "each hour's email is answered by that hour's people on email, and by nobody else" {
+  expected = of(day_of([
+    (staff(4, 5, 1), (0, 0, 40)),
+    (staff(2, 3, 0), (0, 0, 0)),
+    (staff(1, 1, 3), (0, 0, 0)),
+    (staff(0, 0, 9), (0, 0, 1)),
+  ]))
+  expect expected.hours.map(hour => hour.email.answered) == [6, 0, 18, 17]
+}
