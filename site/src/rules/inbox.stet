@@ -120,6 +120,30 @@ fn answer(waiting: Size, seconds: Size, handling: Seconds) -> (Size, Size) {
   }
 }
 
+// Each hour starts with what the one before it left.
+pub spec fn is_unbroken(mailbox: Mailbox, tallies: [Tally]) -> Bool {
+  every i, tally in tallies {
+    tally.carried_in == if i == 0 { mailbox.at_opening } else { tallies[i - 1].carried_out }
+  }
+}
+
+// How many emails have come before an hour. Those from overnight count with the opening hour's.
+pub spec fn came_before(mailbox: Mailbox, tallies: [Tally], index: Int) -> Int {
+  if index == 0 {
+    0
+  } else {
+    mailbox.at_opening + tallies[..index].sum(tally => tally.arrived)
+  }
+}
+
+// Number the emails as they come, which is the order in which they're answered. This counts those
+// of one hour whose numbers have been reached by their deadline, or by closing if that's sooner.
+pub spec fn reached_in_time(mailbox: Mailbox, tallies: [Tally], index: Int) -> Int {
+  reached = tallies[..min(index + mailbox.within, tallies.size)].sum(tally => tally.answered)
+  min(reached, came_before(mailbox, tallies, index + 1))
+    - min(reached, came_before(mailbox, tallies, index))
+}
+
 // The emails whose clock starts in this hour. Those from overnight start when the desk opens.
 pub fn starting_in(tallies: [Tally], index: Size) -> Size {
   tallies[index].arrived + if index == 0 { tallies[0].carried_in } else { 0 }
@@ -128,9 +152,28 @@ pub fn starting_in(tallies: [Tally], index: Size) -> Size {
 // How many of those are answered within the target's hours, counting their own as the first. Any
 // that are left at closing are missed, or a plan could score well by leaving them for tomorrow.
 pub fn answered_in_time(mailbox: Mailbox, tallies: [Tally], index: Size) -> Size {
+  proved require index < tallies.size and is_unbroken(mailbox, tallies)
   claim result <= starting_in(tallies, index)
+  claim result == reached_in_time(mailbox, tallies, index)
+
+  proof all_are_accounted_for(mailbox, tallies, index)
+  spec deadline = min(index + mailbox.within, tallies.size)
+  prove tallies[..deadline].sum(tally => tally.answered)
+    == tallies[..index].sum(tally => tally.answered)
+      + tallies[index..deadline].sum(tally => tally.answered)
+  prove came_before(mailbox, tallies, index + 1)
+    == came_before(mailbox, tallies, index) + starting_in(tallies, index)
 
   ahead = if index == 0 { 0 } else { tallies[index].carried_in }
   in_time = tallies[index..min(index + mailbox.within, tallies.size)].sum(tally => tally.answered)
   (in_time - ahead).clamp(0, starting_in(tallies, index))
+}
+
+// What an hour starts with is all that has come, less all that has been answered.
+proof fn all_are_accounted_for(mailbox: Mailbox, tallies: [Tally], index: Size) {
+  require index < tallies.size and is_unbroken(mailbox, tallies)
+  claim mailbox.at_opening + tallies[..index].sum(tally => tally.arrived)
+    == tallies[..index].sum(tally => tally.answered) + tallies[index].carried_in
+
+  if index > 0 { all_are_accounted_for(mailbox, tallies, index - 1) }
 }

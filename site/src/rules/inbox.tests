@@ -52,3 +52,38 @@ test "the counts match following each email through the inbox" (
     expect answered_in_time(Mailbox { ..mailbox, within }, tallies, hour) == count
   }
 }
+
+type Handling = Int where 100 <= it <= 7200
+
+test "the counts still match when replies run on from one hour into another" (
+  rows: List<(Few, Few)>,
+  handling: Handling,
+  at_opening: Few,
+  within: Few,
+) {
+  box = Mailbox { ..mailbox, handling, at_opening, within: 1 + within % 4 }
+  shifts = rows.map(((arrivals, people)) => Shift { arrivals, people: people % 4 })
+  tallies = work_through(box, shifts)
+
+  // Each email is the hour in which it came, and the seconds of work that it still needs.
+  var waiting = List.filled(at_opening, (0, Int(handling))), in_time = List.filled(shifts.size, 0)
+  for hour, shift in shifts {
+    waiting.grow_by(shift.arrivals, (hour, Int(handling)))
+    var seconds = shift.people * 3600, answered = 0
+    while seconds > 0 and not waiting.is_empty() {
+      (came, needed) = waiting.remove(0)
+      if needed > seconds {
+        waiting.insert(0, (came, needed - seconds))
+        break
+      }
+
+      seconds -= needed
+      answered += 1
+      if hour - came < box.within { in_time[came] += 1 }
+    }
+
+    expect tallies[hour].answered == answered and tallies[hour].carried_out == waiting.size
+  }
+
+  for hour, count in in_time { expect answered_in_time(box, tallies, hour) == count }
+}

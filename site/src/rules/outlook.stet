@@ -9,6 +9,11 @@ import ./split { Channel, Split }
 // Some customers, and the share of them who are answered in time.
 pub data Served { customers: Size, on_time: Share }
 
+// The share is rounded down, and nobody is late in an hour that has no customers.
+spec fn is_share_of(served: Served, in_time: Int) -> Bool {
+  served.on_time == if served.customers == 0 { whole } else { in_time * whole / served.customers }
+}
+
 pub data HourOutlook {
   hour: Hour,
   split: Split,
@@ -57,15 +62,34 @@ pub fn of(day: Day) -> Outlook {
   // No email is shown as answered in an hour when nobody is there to do it.
   claim every hour in result.hours { hour.split.email > 0 or hour.email.answered == 0 }
 
+  // Each email counts in the hour when it came, and is in time if its turn comes by its deadline.
+  claim every i, hour in result.hours {
+    hour.emails.customers == hour.email.arrived + if i == 0 { day.desk.email.at_opening } else { 0 }
+  }
+
+  claim every i, hour in result.hours {
+    is_share_of(hour.emails, inbox.reached_in_time(day.desk.email, as_worked, i))
+  }
+
   desk = day.desk
   open = desk.open_hours()
   shifts =
     open.map(hour => Shift { arrivals: desk.forecast[hour].emails, people: day.plan[hour].email })
   tallies = inbox.work_through(desk.email, shifts)
-  Outlook { desk, hours: List.filled_by(open.size, i => of_hour(day, open[i], tallies, i)) }
+  hours = List.filled_by(open.size, i => of_hour(day, open[i], tallies, i))
+  prove hours.map(hour => hour.email) == tallies
+  prove hours.map(hour => Shift { arrivals: hour.email.arrived, people: hour.split.email })
+    == shifts
+  Outlook { desk, hours }
 }
 
 fn of_hour(day: Day, hour: Hour, tallies: [Tally], index: Size) -> HourOutlook {
+  proved require index < tallies.size and inbox.is_unbroken(day.desk.email, tallies)
+  claim result.hour == hour and result.split == day.plan[hour] and result.email == tallies[index]
+  claim result.emails.customers
+    == tallies[index].arrived + if index == 0 { day.desk.email.at_opening } else { 0 }
+  claim is_share_of(result.emails, inbox.reached_in_time(day.desk.email, tallies, index))
+
   (forecast, split) = (day.desk.forecast[hour], day.plan[hour])
   emails = inbox.starting_in(tallies, index)
   in_time = inbox.answered_in_time(day.desk.email, tallies, index)

@@ -11,6 +11,7 @@ pub fn from_fraction(fraction: F64) -> Share {
 pub fn of(part: Int, total: Int) -> Share {
   require 0 <= part <= total
   claim (result == whole) == (part == total)
+  claim total == 0 or result * total <= part * whole < (result + 1) * total
 
   if total == 0 { whole } else { part * whole / total }
 }
