@@ -1,6 +1,7 @@
 // What the supervisor knows about her desk: who is on duty, what arrives, how long it takes and
 // what service she is aiming for.
 import json { Json }
+import ./scoring
 import ./share { Share, whole }
 import ./split { Channel, People }
 
@@ -55,6 +56,8 @@ pub fn Desk.open_hours(self) -> List<Hour> {
 }
 
 pub fn Desk.target(self, channel: Channel) -> Target {
+  claim result == scoring.target(self, channel)
+
   match channel {
     :phones => @phones.target
     :chat => @chat.target

@@ -3,6 +3,7 @@ import ./day { Day }
 import ./desk { Arrivals, Desk, Hour, Percent, seconds_an_hour }
 import ./inbox { Shift, Tally }
 import ./queue { Queue }
+import ./scoring
 import ./share { Part, Share, whole }
 import ./split { Channel, Split }
 
@@ -34,6 +35,13 @@ pub fn of(day: Day) -> Outlook {
     hour.hour == day.desk.opens + i
       and hour.split == day.plan[hour.hour]
       and hour.email.arrived == day.desk.forecast[hour.hour].emails
+  }
+
+  claim every hour in result.hours {
+    hour.calls == day.desk.forecast[hour.hour].calls
+      and hour.chats == day.desk.forecast[hour.hour].chats
+      and identical(hour.phones, queue.predict(day.desk.phones, hour.calls, hour.split.phones))
+      and identical(hour.chat, queue.predict(day.desk.chat, hour.chats, hour.split.chat))
   }
 
   claim every hour in result.hours {
@@ -116,6 +124,9 @@ pub fn workload(desk: Desk, hour: Hour, channel: Channel) -> F64 {
 }
 
 pub fn HourOutlook.served(self, channel: Channel) -> Served {
+  claim result.customers == scoring.customers(self, channel)
+  claim result.on_time == scoring.on_time(self, channel)
+
   match channel {
     :phones => Served { customers: @calls, on_time: @phones.on_time() }
     :chat => Served { customers: @chats, on_time: @chat.on_time() }
@@ -133,6 +144,8 @@ pub fn HourOutlook.live_queue(self, channel: Channel) -> Queue? {
 }
 
 pub fn HourOutlook.is_overloaded(self, channel: Channel) -> Bool {
+  claim result == scoring.is_overloaded(self, channel)
+
   @live_queue(channel) is some(:overloaded)
 }
 
@@ -142,8 +155,20 @@ pub fn Outlook.at(self, hour: Hour) -> HourOutlook {
   @hours[hour - @desk.opens]
 }
 
+pub spec fn is_mean_of_hours(expected: Outlook, channel: Channel, on_time: Int) -> Bool {
+  customers = scoring.all_customers(expected, channel)
+  customers == 0
+    or on_time
+      == expected.hours.sum(
+        hour => scoring.on_time(hour, channel) * scoring.customers(hour, channel)
+      ) / customers
+}
+
 // A channel's customers over the whole day.
 pub fn Outlook.served(self, channel: Channel) -> Served {
+  claim result.customers == scoring.all_customers(self, channel)
+  claim is_mean_of_hours(self, channel, result.on_time)
+
   parts = @hours
     .map(hour => hour.served(channel))
     .map(served => Part { share: served.on_time, weight: served.customers })
@@ -151,6 +176,8 @@ pub fn Outlook.served(self, channel: Channel) -> Served {
 }
 
 pub fn Outlook.meets_target(self, hour: HourOutlook, channel: Channel) -> Bool {
+  claim result == (scoring.earned(@desk, hour, channel) == whole)
+
   @desk.target(channel).is_met_by(hour.served(channel).on_time)
 }
 
@@ -158,6 +185,8 @@ pub fn Outlook.left_at_close(self) -> Size { @at(@desk.closes - 1).email.carried
 
 // The hours in which phones, chat or both are overloaded.
 pub fn Outlook.overloaded_hours(self) -> Size {
+  claim result == @hours.count(hour => hour.phones is :overloaded or hour.chat is :overloaded)
+
   @hours.count(hour => hour.is_overloaded(:phones) or hour.is_overloaded(:chat))
 }
 
@@ -171,6 +200,9 @@ fn attainment(on_time: Share, target: Percent) -> Share {
 
 // A channel's attainment over the day, in which each hour counts by its customers.
 fn Outlook.part(self, channel: Channel) -> Part {
+  claim result.share == scoring.channel_score(self, channel)
+  claim result.weight == scoring.weight(self, channel)
+
   target = @desk.target(channel)
   hours = @hours.map(hour => Part {
     share: attainment(hour.served(channel).on_time, target.percent),
@@ -182,6 +214,8 @@ fn Outlook.part(self, channel: Channel) -> Part {
 }
 
 pub fn Outlook.score(self) -> Share {
+  claim result == scoring.score(self)
+
   // A plan gets full marks exactly when no hour lets down the customers of any channel.
   claim (result == whole) == every channel: Channel {
     every hour in @hours {
