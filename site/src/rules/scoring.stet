@@ -1,10 +1,13 @@
 // The score as README.md defines it, for the claims to compare with. It's never run, and calls
 // none of the code that works the score out, so that one slip can't change both.
+import ./day { Day }
 import ./desk { Desk, Target }
 import ./outlook { HourOutlook, Outlook }
 import ./queue { Queue }
 import ./share { whole }
 import ./split { Channel }
+
+part proofs/scoring
 
 pub spec fn target(desk: Desk, channel: Channel) -> Target {
   match channel {
@@ -43,6 +46,8 @@ spec fn unless_quiet(queue: Queue) -> Int {
 
 // In each hour, a channel earns the part of its target that it reaches, and no more for beating it.
 pub spec fn earned(desk: Desk, hour: HourOutlook, channel: Channel) -> Int {
+  claim 0 <= result <= whole
+
   min(whole, on_time(hour, channel) * 100 / target(desk, channel).percent)
 }
 
@@ -67,10 +72,63 @@ pub spec fn all_weight(expected: Outlook) -> Int {
 }
 
 // Channels count by their weights.
-pub spec fn score(expected: Outlook) -> Int {
-  if all_weight(expected) == 0 { return whole }
-  points = channel_score(expected, :phones) * weight(expected, :phones)
+spec fn points(expected: Outlook) -> Int {
+  channel_score(expected, :phones) * weight(expected, :phones)
     + channel_score(expected, :chat) * weight(expected, :chat)
     + channel_score(expected, :email) * weight(expected, :email)
-  points / all_weight(expected)
+}
+
+pub spec fn score(expected: Outlook) -> Int {
+  if all_weight(expected) == 0 { whole } else { points(expected) / all_weight(expected) }
+}
+
+// What follows is what a supervisor would be misled by, whatever the formula.
+
+pub spec fn overloaded_customers(expected: Outlook, channel: Channel) -> Int {
+  expected.hours.sum(hour => if is_overloaded(hour, channel) {
+    customers(hour, channel)
+  } else {
+    0
+  })
+}
+
+// An overloaded hour earns nothing. So the score falls short of 100 by at least those customers'
+// part of their channel, times that channel's part of the weight.
+pub proof fn overloads_cost_their_whole_part(expected: Outlook, channel: Channel) {
+  claim (whole - expected.score()) * all_weight(expected) * all_customers(expected, channel)
+    >= whole * weight(expected, channel) * overloaded_customers(expected, channel)
+
+  overloads_cost_their_channel(expected, channel)
+  a_channel_costs_the_day(expected, channel)
+  chain_of_parts(
+    whole - score(expected),
+    all_weight(expected),
+    whole - channel_score(expected, channel),
+    weight(expected, channel),
+    all_customers(expected, channel),
+    overloaded_customers(expected, channel),
+  )
+}
+
+pub proof fn an_overload_rules_out_full_marks(day: Day) {
+  claim if outlook.of(day).overloaded_hours() > 0 { outlook.of(day).score() < whole }
+}
+
+// Of two plans for the same day, one that serves every hour at least as well never scores less.
+pub proof fn better_service_never_scores_less(worse: Outlook, better: Outlook) {
+  require worse.desk == better.desk and worse.hours.size == better.hours.size
+  require every channel: Channel {
+    every i in 0..worse.hours.size {
+      customers(worse.hours[i], channel) == customers(better.hours[i], channel)
+        and on_time(worse.hours[i], channel) <= on_time(better.hours[i], channel)
+    }
+  }
+
+  claim worse.score() <= better.score()
+
+  better_service_in_one_channel(worse, better, :phones)
+  better_service_in_one_channel(worse, better, :chat)
+  better_service_in_one_channel(worse, better, :email)
+  prove points(worse) <= points(better)
+  prove score(worse) <= score(better)
 }
