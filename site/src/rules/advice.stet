@@ -2,6 +2,7 @@
 import ./day { Day, Move }
 import ./outlook
 import ./queue
+import ./scoring
 import ./share { Share, whole }
 import ./split { max_crew }
 
@@ -20,6 +21,17 @@ pub fn best(day: Day) -> Advice? {
     }
   }
 
+  // The advice is for an hour when the desk is open, and is for a group only if one person won't
+  // do.
+  claim if result is some(advice) { day.desk.opens <= advice.move.hour < day.desk.closes }
+  claim if result is some(advice) and advice.move.people != 1 {
+    every move: Move {
+      if is_single(move, day.desk.opens, day.desk.closes) {
+        (score_after(day, move) else 0) <= score_now
+      }
+    }
+  }
+
   singles = single_moves(day)
   if best_of(day, singles) is some(single) { return single }
   best_of(day, singles.flat_map(move => group_moves(day, move)))
@@ -29,7 +41,7 @@ pub fn best(day: Day) -> Advice? {
 fn best_of(day: Day, moves: [Move]) -> Advice? {
   spec score_to_beat = result?.score else outlook.of(day).score()
   claim every move in moves { (score_after(day, move) else 0) <= score_to_beat }
-  claim if result is some(advice) { is_helpful(day, advice) }
+  claim if result is some(advice) { is_helpful(day, advice) and moves.has(advice.move) }
 
   var found: Advice? = none, top_score = outlook.of(day).score()
   for at, move in moves {
@@ -48,7 +60,7 @@ fn best_of(day: Day, moves: [Move]) -> Advice? {
 // Some of these take a person from a channel that has nobody.
 fn single_moves(day: Day) -> List<Move> {
   claim every move: Move {
-    if is_single(move, day.desk.opens, day.desk.closes) { result.has(move) }
+    is_single(move, day.desk.opens, day.desk.closes) == result.has(move)
   }
 
   var moves = List<Move>()
@@ -69,6 +81,8 @@ fn single_moves(day: Day) -> List<Move> {
 // One person may be too few to end an overload or to catch up with the inbox, and then gains
 // nothing. Trying every size of group would be slow, so this picks a few that go the same way.
 fn group_moves(day: Day, single: Move) -> List<Move> {
+  claim every move in result { move.hour == single.hour }
+
   (forecast, split) = (day.desk.forecast[single.hour], day.plan[single.hour])
   available = split.on(single.from)
   needed = match single.to {
@@ -91,4 +105,10 @@ spec fn is_helpful(day: Day, advice: Advice) -> Bool {
 }
 
 // Returns none if the move can't be made.
-pub fn score_after(day: Day, move: Move) -> Share? { outlook.of(try day.after(move)).score() }
+pub fn score_after(day: Day, move: Move) -> Share? {
+  claim (result is none)
+    == (move.from == move.to or day.plan[move.hour].on(move.from) < move.people)
+  claim if day.after(move) is some(moved) { (result else -1) == scoring.score(outlook.of(moved)) }
+
+  outlook.of(try day.after(move)).score()
+}

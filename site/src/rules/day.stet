@@ -22,6 +22,10 @@ pub fn Day.new(take desk: Desk, plan: Plan) -> Day {
   proved require desk.phones.at_once == 1
   claim result.desk == desk
   claim every hour in 0..hours_a_day {
+    result.plan[hour] == plan[hour].fitted(desk.forecast[hour].on_duty)
+  }
+
+  claim every hour in 0..hours_a_day {
     if plan[hour].total() == desk.forecast[hour].on_duty { result.plan[hour] == plan[hour] }
   }
 

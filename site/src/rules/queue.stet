@@ -66,11 +66,24 @@ pub fn slowest(line: Line) -> F64 { F64(line.handling * stretch(line, line.at_on
 
 // Returns none if even the largest crew would miss the target.
 pub fn fewest_for_target(line: Line, arrivals: Arrivals) -> People? {
+  claim if result is some(people) { reaches_target(line, arrivals, people) }
+  claim every enough: People {
+    if reaches_target(line, arrivals, enough) { result is some(people) and people <= enough }
+  }
+
   for people in 0..=max_crew {
     if line.target.is_met_by(predict(line, arrivals, people).on_time()) { return people }
   }
 
   none
+}
+
+spec fn reaches_target(line: Line, arrivals: Arrivals, people: People) -> Bool {
+  match predict(line, arrivals, people) {
+    :quiet => true
+    :flowing(service) => service.on_time * 100 >= line.target.percent * whole
+    :overloaded => false
+  }
 }
 
 // How long a conversation takes for someone who holds `held` of them, in percent of a lone one.

@@ -25,9 +25,15 @@ pub data Split { phones: People, chat: People, email: People }
 pub Split is Json
 pub Split is fields.Fields
 
-pub fn Split.total(self) -> People { @phones + @chat + @email }
+pub fn Split.total(self) -> People {
+  claim result == @on(:phones) + @on(:chat) + @on(:email)
+
+  @phones + @chat + @email
+}
 
 pub fn Split.on(self, channel: Channel) -> People {
+  claim result == [@phones, @chat, @email][Int(channel)]
+
   match channel {
     :phones => @phones
     :chat => @chat
@@ -37,6 +43,8 @@ pub fn Split.on(self, channel: Channel) -> People {
 
 // How many people are below a boundary.
 pub fn Split.level(self, boundary: Boundary) -> People {
+  claim result == if boundary == :lower { @phones } else { @total() - @email }
+
   match boundary {
     :lower => @phones
     :upper => @phones + @chat
@@ -86,6 +94,9 @@ pub fn Split.fitted(self, on_duty: People) -> Split {
   claim result.total() == on_duty
   claim if on_duty == @total() { result == self }
   claim if on_duty >= @phones + @chat { result.phones == @phones and result.chat == @chat }
+  claim if on_duty < @phones + @chat {
+    result.email == 0 and result.phones == min(@phones, on_duty)
+  }
 
   phones = min(@phones, on_duty)
   chat = min(@chat, on_duty - phones)
