@@ -60,6 +60,18 @@ test "saved work whose phones take several calls at once is set aside for the ex
   expect tab.has_text(css(".alert"), "couldn't be read")
 }
 
+test "saved work with two plans of one name is set aside, and kept" {
+  tab = open_tab("/")
+  raise_phones(tab)
+  saved = tab.stored(:local, "workbook") else panic("nothing was saved")
+  twins = saved.replace("Email can wait", "FIXED teams")
+  tab.store(:local, "workbook", twins)
+  tab.reload()
+  expect split_at(tab, 10) == ["8", "3", "5"] and tab.has_text(css(".alert"), "couldn't be read")
+  raise_phones(tab)
+  expect tab.stored(:local, "workbook.unread") == twins
+}
+
 test "planning goes on when the browser can't save" {
   tab = open_tab("/")
   tab.set_storage_full(true)

@@ -2,7 +2,7 @@
 import ./rules/day { Day }
 import ./rules/desk { Desk, Forecast, Line, Mailbox, Target, hours_a_day }
 import ./rules/split { Split }
-import ./rules/workbook { SavedPlan, Workbook }
+import ./rules/workbook { Workbook }
 
 const opens = 8
 
@@ -16,13 +16,12 @@ pub fn first_workbook() -> Workbook {
   phones_first = day_with(on_phones: [6, 8, 11, 11, 10, 9, 10, 10, 9, 7, 6, 4], on_chat: [
     2, 3, 3, 4, 4, 4, 4, 4, 3, 4, 3, 2,
   ])
-  Workbook {
-    day: first_day(),
-    saved: [
-      SavedPlan { name: "Fixed teams", plan: steady.plan },
-      SavedPlan { name: "Email can wait", plan: phones_first.plan },
-    ],
-  }
+  var book = Workbook(steady)
+  book.save("Fixed teams")
+  book.day = phones_first
+  book.save("Email can wait")
+  book.day = first_day()
+  book
 }
 
 pub fn first_day() -> Day {

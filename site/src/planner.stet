@@ -8,9 +8,15 @@ import ./rules/desk { Desk, Hour }
 import ./rules/outlook
 import ./rules/split { Boundary }
 import ./rules/stroke { Stroke }
-import ./rules/workbook { Workbook }
+import ./rules/workbook { Workbook, read_saved }
 
-live store = storage.slot("workbook", example.first_workbook(), on.outside_change: start_afresh())
+live store = storage.slot(
+  "workbook",
+  example.first_workbook(),
+  from_text: read_saved,
+  on.outside_change: start_afresh(),
+)
+
 var history = undo.History<Workbook>.new(max_steps: 200)
 
 // A drag shows at once, but isn't kept until it ends.

@@ -106,3 +106,18 @@ test "a double click saves the plan once" {
   tab.double_click("Save plan")
   expect names(tab) == ["Monday Best On the board", "Email can wait", "Fixed teams"]
 }
+
+test "two tabs that save and delete in turn keep each other's plans" {
+  (first, second) = (open_tab("/"), open_tab("/"))
+  first.type("Name for this plan", "Monday")
+  second.click("Make this move")
+  save_as(second, "Tuesday")
+  second.click("Delete Fixed teams")
+  first.click("Open Email can wait")
+  first.click("Delete Email can wait")
+  first.click("Save plan")
+  for tab in [first, second] {
+    expect names(tab) == ["Tuesday Best", "Monday On the board"]
+    expect scores(tab) == ["88.9", "86.6"]
+  }
+}
