@@ -97,12 +97,9 @@ view Cell(entry: Entry, field: Text) {
 }
 
 view Name(entry: Entry) {
-  is_best = @entries.all(other => other.score <= entry.score)
-    and @entries.any(other => other.score < entry.score)
-
   <div class="name">
     <span class.unsaved={not entry.is_saved}>{entry.name}</span>
-    if is_best { <span class="badge success">"Best"</span> }
+    if entry.is_best_of(@entries) { <span class="badge success">"Best"</span> }
     if entry.is_on_board { <span class="badge">"On the board"</span> }
     if entry.is_fitted {
       <span

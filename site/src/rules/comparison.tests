@@ -1,0 +1,38 @@
+import ./samples { day_of, staff }
+
+type Level = Int where 0 <= it <= 6
+
+test "each plan is listed with the score that the board has once it's opened" (
+  saved: List<(Level, Level)>,
+  on_duty: Level,
+) {
+  var book = Workbook(day_of([(staff(2, 2, 2), (12, 5, 9)), (staff(2, 2, 2), (25, 9, 14))]))
+  for (lower, upper) in saved {
+    book.day.set_level(9, :lower, lower)
+    book.day.set_level(10, :upper, upper)
+    book.save("{lower} and {upper}")
+  }
+
+  var desk = book.day.desk
+  desk.forecast[10].on_duty = on_duty
+  book.day = Day(desk, book.day.plan)
+  expect entries(book).any(it => it.is_on_board)
+  for listed in entries(book) {
+    var opened = copy book
+    if listed.is_saved { opened.open(listed.name) }
+    expect listed.score == outlook.of(opened.day).score()
+    expect listed.is_on_board == (opened.day == book.day)
+    expect listed.is_fitted == (listed.is_saved and on_duty != 6)
+  }
+}
+
+test "a plan that differs only while the desk is closed is on the board, with the same figures" {
+  var book = Workbook(day_of([(staff(2, 2, 2), (12, 5, 9)), (staff(2, 2, 2), (25, 9, 14))]))
+  book.save("Long day")
+  book.day.set_level(10, :lower, 6)
+  var desk = book.day.desk
+  desk.closes = 10
+  book.day = Day(desk, book.day.plan)
+  expect entries(book).map(it => (it.is_on_board, it.score))
+    == [(true, outlook.of(book.day).score())]
+}
