@@ -21,3 +21,26 @@ test "a boundary that was pushed comes back" {
   stroke.reach(9, 2)
   expect stroke.applied_to(day) == day
 }
+
+type Level = Int where -2 <= it <= 11
+
+test "a whole sweep, however it doubles back, changes only the hours that it crossed" (
+  boundary: Boundary,
+  start: Hour,
+  path: List<(Hour, Level)>,
+) {
+  var desk = day_of([(staff(0, 0, 0), (0, 0, 0))]).desk
+  for edit forecast in desk.forecast { forecast.on_duty = 9 }
+
+  before = Day(desk, List.filled(hours_a_day, staff(2, 3, 4)))
+  var stroke = Stroke(boundary, start, before.plan[start].level(boundary))
+  var first = start, last = start
+  for (hour, level) in path {
+    stroke.reach(hour, level)
+    (first, last) = (min(first, hour), max(last, hour))
+    after = stroke.applied_to(before)
+    expect after.plan[hour].level(boundary) == level.clamp(0, 9)
+    expect after.plan[..first] == before.plan[..first]
+    expect after.plan[last + 1..] == before.plan[last + 1..]
+  }
+}

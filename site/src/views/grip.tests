@@ -40,6 +40,23 @@ test "a sweep sets every hour that it crosses, as far as each crew allows" {
   expect split_at(tab, 19) == ["8", "", ""]
 }
 
+test "a sweep off the edge of the board leaves closed hours and saved plans alone" {
+  tab = open_tab("/")
+  tab.click("Forecast and targets")
+  tab.type("Closes", "18:00")
+  tab.click("Plan the day")
+  hold(tab, 16, 8)
+  point(tab, 16, 2)
+  point(tab, 17, 2, x: 300.0)
+  tab.pointer_up()
+  tab.click("Forecast and targets")
+  tab.type("Closes", "20:00")
+  tab.click("Plan the day")
+  expect staff_on(tab, "phones") == "5 8 8 10 8 6 9 10 2 2 6 4"
+  tab.click("Open Fixed teams")
+  expect staff_on(tab, "phones") == "7 7 7 7 7 7 7 7 7 7 7 7"
+}
+
 test "taking people off email piles it up in later hours" {
   tab = open_tab("/")
   hold(tab, 10, 11)
