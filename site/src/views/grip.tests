@@ -98,6 +98,16 @@ test "a finger drags too, a second one is ignored, and an interrupted touch is c
   expect staff_on(tab, "phones") == first_phones
 }
 
+// test/mouse_buttons.py drags with the other buttons, which a test here can't hold down.
+test "a right click on a handle doesn't take hold of it, as a press of the main button does" {
+  tab = open_tab("/")
+  tab.click("Keep improving")
+  tab.right_click("Phones and chat at 08:00")
+  expect tab.is_visible("Stop")
+  tab.click("Phones and chat at 08:00")
+  expect not tab.is_visible("Stop")
+}
+
 test "boundaries that have met can each be grabbed" {
   tab = open_tab("/")
   tab.press_in("Chat and email at 10:00", "home")
