@@ -1,3 +1,5 @@
+import ./desk { Desk, Forecast, Line, Mailbox, hours_a_day }
+import ./split { People }
 import ./samples { day_of, staff }
 
 test "a spare person goes where the score gains most" {
@@ -34,4 +36,27 @@ test "one person is advised whenever one helps, even if a group would help more"
 test "there's no advice when every target is met, or nobody can be spared" {
   expect best(day_of([(staff(3, 2, 1), (5, 4, 6))])) is none
   expect best(day_of([(staff(1, 0, 0), (35, 0, 0))])) is none
+}
+
+// The proofs are about calls that return, so this looks for a day on which one doesn't.
+test "any day that the page accepts can be scored and advised on" (
+  hours: List<(Forecast, People, People)>,
+  phones: Line,
+  chat: Line,
+  email: Mailbox,
+) {
+  var forecast = List.filled(hours_a_day, Forecast { on_duty: 0, calls: 0, chats: 0, emails: 0 })
+  closes = hours.size.clamp(1, hours_a_day)
+  for i in 0..min(hours.size, closes) { forecast[i] = hours[i].0 }
+
+  desk = Desk { opens: 0, closes, forecast, phones: Line { ..phones, at_once: 1 }, chat, email }
+  var day = Day(desk, List.filled(hours_a_day, staff(0, 0, 0)))
+  for i in 0..min(hours.size, closes) {
+    day.set_level(i, :upper, hours[i].1)
+    day.set_level(i, :lower, hours[i].2)
+  }
+
+  advice = best(day) else return
+  moved = day.after(advice.move) else panic("the advised move can't be made")
+  expect outlook.of(moved).score() == advice.score and advice.score > outlook.of(day).score()
 }

@@ -53,6 +53,8 @@ pub fn Queue.on_time(self) -> Share {
 }
 
 pub fn Queue.wait(self) -> F64? {
+  claim if self is :overloaded { result is none }
+
   if self is :flowing(service) { service.wait } else { none }
 }
 

@@ -50,6 +50,9 @@ pub fn Setting.write(self, edit desk: Desk, value: Int) {
     other.read(desk) == if other == self { value } else { other.read(old desk) }
   }
 
+  claim desk.opens == old desk.opens and desk.closes == old desk.closes
+  claim desk.forecast == old desk.forecast
+
   match self {
     :call_time => desk.phones.handling = value
     :call_target => desk.phones.target.percent = value
