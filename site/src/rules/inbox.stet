@@ -157,12 +157,6 @@ pub fn answered_in_time(mailbox: Mailbox, tallies: [Tally], index: Size) -> Size
   claim result == reached_in_time(mailbox, tallies, index)
 
   proof all_are_accounted_for(mailbox, tallies, index)
-  spec deadline = min(index + mailbox.within, tallies.size)
-  prove tallies[..deadline].sum(tally => tally.answered)
-    == tallies[..index].sum(tally => tally.answered)
-      + tallies[index..deadline].sum(tally => tally.answered)
-  prove came_before(mailbox, tallies, index + 1)
-    == came_before(mailbox, tallies, index) + starting_in(tallies, index)
 
   ahead = if index == 0 { 0 } else { tallies[index].carried_in }
   in_time = tallies[index..min(index + mailbox.within, tallies.size)].sum(tally => tally.answered)

@@ -1,5 +1,5 @@
-// The score as README.md defines it, for the claims to compare with. It's never run, and calls
-// none of the code that works the score out, so that one slip can't change both.
+// The score as README.md defines it, for the claims to compare with. The definition is never run,
+// and calls none of the code that works the score out, so that one slip can't change both.
 import ./day { Day }
 import ./desk { Desk, Target }
 import ./outlook { HourOutlook, Outlook }
@@ -82,7 +82,7 @@ pub spec fn score(expected: Outlook) -> Int {
   if all_weight(expected) == 0 { whole } else { points(expected) / all_weight(expected) }
 }
 
-// What follows is what a supervisor would be misled by, whatever the formula.
+// The rest rules out scores that would mislead a supervisor, whatever the formula is.
 
 pub spec fn overloaded_customers(expected: Outlook, channel: Channel) -> Int {
   expected.hours.sum(hour => if is_overloaded(hour, channel) {
@@ -129,6 +129,5 @@ pub proof fn better_service_never_scores_less(worse: Outlook, better: Outlook) {
   better_service_in_one_channel(worse, better, :phones)
   better_service_in_one_channel(worse, better, :chat)
   better_service_in_one_channel(worse, better, :email)
-  prove points(worse) <= points(better)
   prove score(worse) <= score(better)
 }

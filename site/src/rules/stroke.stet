@@ -40,7 +40,6 @@ pub fn Stroke.reach(edit self, hour: Hour, level: Int) {
   steps = (hour - @hour).abs()
   direction = if hour > @hour { 1 } else { -1 }
   for step in 1..steps {
-    invariant @boundary == old @boundary and @hour == old @hour and @level == old @level
     invariant every other: Hour {
       if is_between(other, @hour, hour) and (other - @hour).abs() < step {
         @left_at(other) is some(filled)
@@ -51,7 +50,6 @@ pub fn Stroke.reach(edit self, hour: Hour, level: Int) {
     }
 
     climb = (2 * (level - @level) * step + steps).floor_div(2 * steps)
-    prove -steps <= 2 * (climb * steps - (level - @level) * step) <= steps
     prove is_on_line(@hour + direction * step, @level + climb, (@hour, @level), (hour, level))
     @levels[@hour + direction * step] = @level + climb
   }
@@ -82,7 +80,6 @@ pub fn Stroke.applied_to(self, take day: Day) -> Day {
   }
 
   for hour, level in @levels {
-    invariant day.desk == old day.desk
     invariant every other in 0..hours_a_day {
       day.plan[other]
         == if @left_at(other) is some(left) and not _rest.has(other) {

@@ -45,9 +45,6 @@ proof fn chain_of_parts(
   require its_weight >= 0 and all >= 0
   require day_loss * weights >= loss * its_weight and loss * all >= whole * lost
   claim day_loss * weights * all >= whole * its_weight * lost
-
-  prove day_loss * weights * all >= loss * its_weight * all
-  prove loss * all * its_weight >= whole * lost * its_weight
 }
 
 proof fn better_hours_earn_more(
@@ -68,7 +65,6 @@ proof fn better_hours_earn_more(
   if worse.size > 0 {
     last = worse.size - 1
     better_hours_earn_more(desk, worse[..last], better[..last], channel)
-    prove earned(desk, worse[last], channel) <= earned(desk, better[last], channel)
     prove earned(desk, worse[last], channel) * customers(worse[last], channel)
       <= earned(desk, better[last], channel) * customers(better[last], channel)
   }
@@ -86,6 +82,5 @@ proof fn better_service_in_one_channel(worse: Outlook, better: Outlook, channel:
     <= channel_score(better, channel) * weight(better, channel)
 
   better_hours_earn_more(worse.desk, worse.hours, better.hours, channel)
-  only_flowing_hours_earn(worse.desk, worse.hours, channel)
   prove channel_score(worse, channel) <= channel_score(better, channel)
 }
