@@ -6,10 +6,11 @@ long one. It runs in the browser with no server, and keeps your work there.
 
 It's written in Stet, whose pages are experimental. It has only been tried in Chromium.
 
-    stet run --watch    # serves it at http://127.0.0.1:8080
-    stet prove          # proves the claims
-    stet test           # runs the tests, which need Node 22.15 or later and Chromium
-    stet release        # writes the site to site/dist
+    stet run --watch       # serves it at http://127.0.0.1:8080
+    stet prove             # proves the claims
+    stet test              # runs the tests, which need Node 22.15 or later and Chromium
+    stet test --scripts    # also drags with each mouse button, which needs Python 3.10 or later
+    stet release           # writes the site to site/dist
 
 ## Using it
 
@@ -22,35 +23,60 @@ It opens on an example desk.
 - Click an hour to see its waits with more or fewer people, and what each move there is worth.
 - **Best single move** names the move of one person that raises the score most. **Keep improving**
   makes such moves until none helps, which gives a good plan but not always the best one.
-- **Compare plans** saves plans and ranks them. Undo takes back any change since the page was opened.
+- **Compare plans** saves plans and ranks them. Undo takes back the last 200 changes since the page
+  was opened, or since another tab changed the work.
 
 ## The rules that it keeps
 
 These are proved, for every desk and plan that the page accepts. A proof covers the calls that
-return, and doesn't show that none can panic.
+return, and doesn't show that none can panic. It ends at the figures: what the page draws from them,
+and which rule a button or a pointer calls, is only tested.
 
 - **Each hour's assignments are whole people, and add up to those on duty,** after any drag, move,
-  change of crew or opening of a saved plan.
+  change of crew or opening of a saved plan. A smaller crew comes out of email, then chat, then phones.
+- **A person on the phones takes one call at a time.** Nothing on the page can change that.
 - **Phones or chat are overloaded exactly when they have customers, and at least as much work as
-  their people can do.** An overloaded hour has no wait in it for the page to show.
+  their people can do.** An overloaded hour has no wait in it for the page to show. Each hour's queue
+  is worked out from its own arrivals and people, but the formula for its wait is only tested.
 - **Every email is answered or carried forward.** Each hour starts with what the one before left.
-  The inbox never answers more than its people have time for over the day, and carries nothing
-  forward that an hour's people had time to answer.
-- **The score is 100 exactly when every channel's share in time reaches its target in every hour
-  that has customers.** Working out those shares is only tested.
+- **Each hour answers just the email that its own people on email have time for.** No hour uses a
+  later one's time, idle time isn't saved up, and no time is wasted while email waits. All that passes
+  from one hour to another is a half-written reply, and an hour with nobody on email answers none.
+- **An email counts as in time exactly when its turn, oldest first, comes by its deadline** and
+  before closing.
+- **The score is weighted as described below:** hours by their customers, and channels by their
+  weights. It's 100 exactly when every channel's share in time reaches its target in every hour that
+  has customers. A channel earns nothing for an hour when it's overloaded, and a plan that serves
+  every channel at least as well in every hour never scores less. The share in time of phones or chat
+  that aren't overloaded is only tested.
 - **The advised move raises the score, to the figure that's given, and no move of one person would
-  raise it more.** If there's no advice, no move of one person helps.
+  raise it more.** It's for an open hour, and for a group only if no one person helps. If there's no
+  advice, no move of one person helps. The size of a group is only tested, and may not be the best.
+- **A sweep changes no hour that it didn't cross.** Those that it jumps over are set along a straight
+  line, as far as their crews allow. Turning the pointer's place into an hour and a level is only
+  tested.
+- **Saving or deleting a plan leaves the board and every other plan as they were.** Opening one puts
+  that plan on the board, fitted to the crew, and changes no saved plan or forecast. No other rule
+  changes the saved plans, and no two get the same name. Which spellings count as one name is only
+  tested, and so is Undo, which puts back the whole of the work.
+- **Each saved plan is compared under its own name, with its own figures on the present forecast.**
+  "Best" marks those with the top score, unless all tie. The order of the rows is only tested.
+
+Saved work is checked each time that it's read. It's set aside for the example, with a warning, if a
+number is out of range, the board's assignments don't add up, its phones take several calls at once,
+or two plans have one name.
 
 These are only tested.
 
-- Phone waits match the textbook's Erlang C figures. Phone and chat waits match a plain sum over every
-  length of queue, are finite, and never grow when a person is added.
-- The count of emails answered in time matches following each email through the inbox.
-- The score's weighting, the number of people that the inbox is given, the choice of a group when one
-  person can't help, and the comparison of saved plans.
-- All that the page draws, and its dragging, keys, touch, Undo, saving and second tabs. The tests read
-  its figures back and compare them with answers that were worked out separately. They also check
-  that saved work whose assignments don't add up is refused.
+- Phone waits and shares in time match the textbook's Erlang C figures, and the closed formula for
+  every crew from 1 to 100.
+- The wait, the share in time and the length of a call or chat match a plain sum over every length of
+  queue, for drawn settings, up to 100 people and up to 99.9% of their capacity. Waits are finite, and
+  never grow when a person is added.
+- Drawn days can be scored and advised on without a panic, and each setting changes the field that
+  it's named for.
+- All that the page draws, and its dragging, mouse buttons, keys, touch, Undo, storage and second
+  tabs. The tests read its figures back and compare them with answers that were worked out separately.
 
 ## Where the brief is silent
 
@@ -64,7 +90,8 @@ These are only tested.
   allows, and what's left at closing counts as missed.
 - In each hour, a channel earns the part of its target that it reaches, and no more for beating it.
   Hours count by their customers, and channels by their weights. Scores and percentages are rounded
-  down, so a near miss never looks like a hit.
+  down, so a near miss doesn't look like a hit. Before that, the share in time of phones or chat is
+  taken to the nearest millionth, which is how they can meet a target of 100%.
 - The best move goes by the score alone, so it may overload a lightly weighted channel. It says so.
 - When the crew changes, email takes the difference, then chat, then phones. Saved plans are fitted
   in the same way to be compared, and stay as they were saved. Saving under a name that's taken
@@ -75,7 +102,8 @@ These are only tested.
 ## The code
 
 site/src/rules/ has the rules and their claims, with no page in them. planner.stet has the state, and
-views/ draws it.
+views/ draws it. rules/scoring.stet defines the score a second time, for the claims alone, so keep it
+apart from the code that it checks.
 
 Both tables are extra/data_table, and the forecast is its grid. The page also uses Stet's look, icons,
 tabs, dialog, toasts, tooltips, shortcuts and extra/undo. It leaves out these parts:
