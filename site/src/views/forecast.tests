@@ -111,3 +111,13 @@ test "only an hour with more work than crew is marked" {
   enter(tab, 2, 1, "13")
   expect tab.texts(css(".workload .danger")) == ["13.2"]
 }
+
+// A refused entry keeps its field open, however long the supervisor is away from it.
+test "correcting a refused entry keeps what another tab has entered in that hour" {
+  (first, second) = (open_forecast(), open_forecast())
+  enter(first, 0, 2, "7x")
+  enter(second, 0, 3, "99")
+  first.type(css("td input"), "7")
+  first.press("enter")
+  expect [2, 3].flat_map(column => second.texts(cell(0, column))) == ["7", "99"]
+}
