@@ -121,3 +121,28 @@ test "correcting a refused entry keeps what another tab has entered in that hour
   first.press("enter")
   expect [2, 3].flat_map(column => second.texts(cell(0, column))) == ["7", "99"]
 }
+
+type Meanwhile = other_tab | undo
+
+test "an edit changes its own cell alone, whatever became of the row while it was open" {
+  set_time_limit(180s)
+  (column, meanwhile) = (each(1..=4), each(Meanwhile.other_tab, :undo))
+  tab = open_forecast()
+  paste_first_hour(tab, "1\t2\t3\t4")
+  enter(tab, 0, column, "7x")
+  match meanwhile {
+    :other_tab => paste_first_hour(open_forecast(), "10\t38\t14\t22")
+    :undo => tab.click("Undo")
+  }
+
+  tab.type(css("td input"), "7")
+  tab.press("enter")
+  var expected: List<Text> = ["08:00", "10", "38", "14", "22"]
+  expected[column] = "7"
+  expect [0, 1, 2, 3, 4].flat_map(other => tab.texts(cell(0, other))) == expected
+}
+
+fn paste_first_hour(tab: BrowserTab, cells: Str) {
+  tab.click(cell(0, 1))
+  tab.paste(css("[role=grid]"), cells)
+}
