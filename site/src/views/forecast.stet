@@ -53,15 +53,20 @@ live rows = planner.day.desk.open_hours().map(hour => {
   Row { hour, time: words.clock(hour), on_duty, calls, chats, emails }
 })
 
+// An edit's row dates from when the edit began, so its other figures may be out of date.
 fn save(edits: [grid.Edit<Row>]) {
   planner.change_desk(desk => {
     for change in edits {
       row = change.after
-      desk.forecast[row.hour] = Forecast {
-        on_duty: row.on_duty else 0,
-        calls: row.calls else 0,
-        chats: row.chats else 0,
-        emails: row.emails else 0,
+      edit forecast = desk.forecast[row.hour]
+      for field in change.fields {
+        match field {
+          "on_duty" => forecast.on_duty = row.on_duty else 0
+          "calls" => forecast.calls = row.calls else 0
+          "chats" => forecast.chats = row.chats else 0
+          "emails" => forecast.emails = row.emails else 0
+          else => panic("only the forecast's own columns can be edited")
+        }
       }
     }
   })
