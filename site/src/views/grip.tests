@@ -1,5 +1,5 @@
 import test_tabs { BrowserTab, css, open_blank_tab, open_tab, wait }
-import ./screen { readouts, split_at, staff_on }
+import ./screen { open_largest_desk, readouts, split_at, staff_on }
 
 with test_tabs
 
@@ -55,6 +55,21 @@ test "a sweep off the edge of the board leaves closed hours and saved plans alon
   expect staff_on(tab, "phones") == "5 8 8 10 8 6 9 10 2 2 6 4"
   tab.click("Open Fixed teams")
   expect staff_on(tab, "phones") == "7 7 7 7 7 7 7 7 7 7 7 7"
+}
+
+test "a sweep that overshoots a scrolling board stops at the last hour in sight" {
+  tab = open_largest_desk()
+  tab.resize(1400, 1000)
+  tab.click("00:00")
+  board = tab.bounding_box(css("#board"))
+  expect tab.bounding_box(crew_at(17)).x > board.x + board.width
+
+  tab.hover("Phones and chat at 14:00")
+  tab.pointer_down()
+  tab.point_at(crew_at(14), 25.0, 136.0)
+  tab.point_at(crew_at(18), 25.0, 136.0)
+  tab.pointer_up()
+  expect [15, 17, 18].map(hour => split_at(tab, hour)[0]) == ["50", "7", "6"]
 }
 
 test "taking people off email piles it up in later hours" {
