@@ -72,6 +72,30 @@ test "a sweep that overshoots a scrolling board stops at the last hour in sight"
   expect [15, 17, 18].map(hour => split_at(tab, hour)[0]) == ["50", "7", "6"]
 }
 
+test "a sweep to either edge of any window sets the hours in sight on its way, and no others" {
+  set_time_limit(180s)
+  (width, is_leftward) = (each(390, 1400), each(true, false))
+  tab = open_largest_desk()
+  tab.resize(width, 1600)
+  tab.click("00:00")
+  tab.scroll_by(css("#board"), 200.0, 0.0)
+  tab.hover("Phones and chat at 06:00")
+  (board, gutter) = (tab.bounding_box(css("#board")), tab.bounding_box(css(".gutter")))
+  (left, right) = (gutter.x + gutter.width, board.x + board.width)
+  columns = tab.bounding_boxes(css(".hour"))
+
+  tab.pointer_down()
+  tab.point_at(crew_at(6), 25.0, 136.0)
+  edge = if is_leftward { 1.0 } else { F64(width) - 20.0 }
+  tab.point_at(crew_at(6), edge - columns[6].x, 136.0)
+  tab.pointer_up()
+  for hour, column in columns {
+    is_in_sight = column.x + column.width > left and column.x < right
+    is_on_the_way = if is_leftward { hour <= 6 } else { hour >= 6 }
+    expect (hour, split_at(tab, hour)[0] == "50") == (hour, is_in_sight and is_on_the_way)
+  }
+}
+
 test "taking people off email piles it up in later hours" {
   tab = open_tab("/")
   hold(tab, 10, 11)
