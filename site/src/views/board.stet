@@ -15,17 +15,19 @@ live largest_crew = max(1, planner.expected.hours.map(hour => hour.split.total()
 // The height of one person, in pixels.
 live person_height = stack_height / F64(@largest_crew)
 
+// The left and right edges, in the window, between which the hours can be seen.
+fn edges_in_sight() -> (F64, F64)? {
+  (board, gutter) = (try page.rect("#board"), try page.rect("#board .gutter"))
+  (gutter.x + gutter.width, board.x + board.width)
+}
+
 // A day that's wider than the screen scrolls sideways, to keep the hour that's shown in sight.
 fn reveal_shown_hour() {
-  (some(board), some(gutter)) = (page.rect("#board"), page.rect("#board .gutter")) else return
+  (left, right) = edges_in_sight() else return
   (some(hours), some(shown)) = (page.rect("#board .hours"), page.rect("#board .shown")) else return
   middle = shown.x + shown.width / 2.0
-  if gutter.x + gutter.width <= middle <= board.x + board.width { return }
-  Window.scroll(
-    "board",
-    (middle - hours.x - (board.width - gutter.width) / 2.0).to_int_clamped(),
-    0,
-  )
+  if left <= middle <= right { return }
+  Window.scroll("board", (middle - hours.x - (right - left) / 2.0).to_int_clamped(), 0)
 }
 
 pub view Board() {
@@ -55,7 +57,9 @@ pub view Board() {
     <div
       class="hours"
       class.fine={@person_height < 7.0}
-      on.pointermove={grip.follow(event, @person_height)}
+      on.pointermove={
+        if edges_in_sight() is some(edges) { grip.follow(event, edges, @person_height) }
+      }
       on.pointerup={grip.release(event)}
       on.pointercancel={grip.lose(event)}
       on.lostpointercapture={grip.lose(event)}

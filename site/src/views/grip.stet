@@ -17,12 +17,14 @@ fn is_holding(event: PointerEvent) -> Bool {
   planner.drag is not none and event.id == @grab.pointer
 }
 
-// The event is from the element that the columns fill.
-pub fn follow(event: PointerEvent, person_height: F64) {
+// The event is from the element that the columns fill. That may run on beyond the edges of what's
+// in sight, where a sweep stops.
+pub fn follow(event: PointerEvent, edges: (F64, F64), person_height: F64) {
   if not is_holding(event) { return }
   stroke = planner.drag else return
   (opens, closes) = (planner.day.desk.opens, planner.day.desk.closes)
-  time = F64(opens) + event.x / event.width * F64(closes - opens)
+  overshoot = event.client_x - max(edges.0, min(event.client_x, edges.1 - 1.0))
+  time = F64(opens) + (event.x - overshoot) / event.width * F64(closes - opens)
   is_same_hour = -slack <= time - F64(stroke.hour) <= 1.0 + slack
   hour = if is_same_hour { stroke.hour } else { time.floor().to_int_clamped(opens, closes - 1) }
   climb = ((@grab.y - event.client_y) / person_height).round().to_int_clamped(-1000, 1000)
