@@ -1,5 +1,5 @@
 import test_tabs { BrowserTab, css, open_tab }
-import ./screen { split_at, staff_on }
+import ./screen { set_opening_crew, split_at, staff_on }
 
 with test_tabs
 
@@ -68,20 +68,22 @@ test "new weights rank the saved plans afresh" {
 
 test "a plan that was saved for another crew is fitted to this one, and isn't harmed by that" {
   tab = open_tab("/")
-  tab.click("Forecast and targets")
-  tab.click(css("td[id$='-0-1']"))
-  tab.paste(css("[role=grid]"), "4")
-  tab.click("Plan the day")
+  set_opening_crew(tab, 4)
   tab.click("Open Fixed teams")
   expect split_at(tab, 8) == ["4", "", ""]
   expect names(tab).has("Fixed teams On the board Fitted to this crew")
 
-  tab.click("Forecast and targets")
-  tab.click(css("td[id$='-0-1']"))
-  tab.paste(css("[role=grid]"), "10")
-  tab.click("Plan the day")
+  set_opening_crew(tab, 10)
   tab.click("Open Fixed teams")
   expect split_at(tab, 8) == ["7", "3", ""] and names(tab).has("Fixed teams On the board")
+}
+
+test "what fitting does to a plan can be read without a mouse" {
+  note = "A fitted plan was saved for another crew. The difference is taken up by email, then chat, then phones."
+  tab = open_tab("/")
+  expect not tab.is_visible(note)
+  set_opening_crew(tab, 4)
+  expect tab.is_visible(note)
 }
 
 test "a plan's shape is a small picture of its own splits" {

@@ -22,6 +22,13 @@ pub fn open_forecast() -> BrowserTab {
   tab
 }
 
+pub fn set_opening_crew(tab: BrowserTab, people: Int) {
+  tab.click("Forecast and targets")
+  tab.click(css("td[id$='-0-1']"))
+  tab.paste(css("[role=grid]"), "{people}")
+  tab.click("Plan the day")
+}
+
 // Opens the plan for a desk that never closes, with the largest crew that's allowed.
 pub fn open_largest_desk() -> BrowserTab {
   tab = open_forecast()
