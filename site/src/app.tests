@@ -1,5 +1,5 @@
 import test_tabs { BrowserTab, css, open_tab }
-import ./views/screen { readouts, split_at }
+import ./views/screen { readouts, set_opening_crew, split_at }
 
 with test_tabs
 
@@ -90,6 +90,14 @@ test "both screens fit a phone, where the board scrolls to the hour that's shown
   expect not tab.overflows_horizontally(css("html"))
   tab.click("Forecast and targets")
   expect not tab.overflows_horizontally(css("html"))
+}
+
+test "every tooltip on either screen is on something that the keyboard can reach" {
+  tab = open_tab("/")
+  set_opening_crew(tab, 4)
+  tab.click(each("Plan the day", "Forecast and targets"))
+  expect tab.count(css("[data-tip]")) > 0
+  expect tab.texts(css("[data-tip]:not(button, a[href], input, select, [tabindex='0'])")) == []
 }
 
 test "whatever is clicked and typed, the page doesn't panic" {
