@@ -48,6 +48,11 @@ pub view SavedPlans() {
       class="in-pane"
       style.max-height="60rem"
     />
+    if @entries.any(entry => entry.is_fitted) {
+      <p class="muted">
+        "A fitted plan was saved for another crew. The difference is taken up by email, then chat, then phones."
+      </p>
+    }
     if planner.workbook.saved.is_empty() {
       <p class="muted">"Save this plan, and then try another to compare it with."</p>
     }
@@ -101,14 +106,7 @@ view Name(entry: Entry) {
     <span class.unsaved={not entry.is_saved}>{entry.name}</span>
     if entry.is_best_of(@entries) { <span class="badge success">"Best"</span> }
     if entry.is_on_board { <span class="badge">"On the board"</span> }
-    if entry.is_fitted {
-      <span
-        class="badge warning"
-        data-tip="It was saved for another crew. The difference is taken up by email, then chat, then phones."
-      >
-        "Fitted to this crew"
-      </span>
-    }
+    if entry.is_fitted { <span class="badge warning">"Fitted to this crew"</span> }
   </div>
 }
 
