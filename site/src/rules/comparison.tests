@@ -36,3 +36,17 @@ test "a plan that differs only while the desk is closed is on the board, with th
   expect entries(book).map(it => (it.is_on_board, it.score))
     == [(true, outlook.of(book.day).score())]
 }
+
+test "two plans that are each late with 3 emails of 24 tie, so neither is best" {
+  day = day_of([(staff(0, 0, 2), (0, 0, 9)), (staff(0, 0, 3), (0, 0, 15))])
+  var desk = day.desk
+  desk.email.within = 1
+  var book = Workbook(Day(desk, day.plan))
+  book.day.set_level(9, :upper, 1)
+  book.save("Late in the first hour")
+  book.day.set_level(9, :upper, 0)
+  book.day.set_level(10, :upper, 1)
+  book.save("Late in the second")
+  all = entries(book)
+  expect all.map(it => (it.score, it.is_best_of(all))) == [(875_000, false), (875_000, false)]
+}

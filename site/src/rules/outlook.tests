@@ -36,3 +36,9 @@ test "each hour's email is answered by that hour's people on email, and by nobod
   ]))
   expect expected.hours.map(hour => hour.email.answered) == [6, 0, 18, 17]
 }
+
+test "9 emails in time out of 10 is 90%, however they're divided among the hours" {
+  expected = of(day_of([(staff(0, 0, 1), (0, 0, 3)), (staff(0, 0, 1), (0, 0, 7))]))
+  expect expected.served(:email).on_time == 900_000
+  expect expected.score() == 900_000
+}
