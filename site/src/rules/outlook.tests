@@ -1,3 +1,4 @@
+import ./desk { Target }
 import ./samples { day_of, staff }
 
 // One person with 5 calls of 6 minutes is busy half the time, and 1 - 0.5 exp(-0.05) of the calls,
@@ -41,4 +42,52 @@ test "9 emails in time out of 10 is 90%, however they're divided among the hours
   expected = of(day_of([(staff(0, 0, 1), (0, 0, 3)), (staff(0, 0, 1), (0, 0, 7))]))
   expect expected.served(:email).on_time == 900_000
   expect expected.score() == 900_000
+}
+
+type Few = Int where 0 <= it <= 3
+type Several = Int where 0 <= it <= 20
+
+test "the day's shares and score are the exact fractions, rounded down once" (
+  rows: List<((Few, Few, Few), (Several, Several, Several))>,
+  targets: (Target, Target, Target),
+) {
+  if rows.is_empty() { return }
+  day = day_of(
+    rows[..min(rows.size, 15)].map(
+      ((people, arrivals)) => (
+        staff(people.0, people.1, people.2),
+        (Int(arrivals.0), Int(arrivals.1), Int(arrivals.2)),
+      )
+    )
+  )
+  var desk = day.desk
+  (desk.phones.target, desk.chat.target, desk.email.target) = targets
+  expected = of(Day(desk, day.plan))
+  tallies = expected.hours.map(hour => hour.email)
+
+  // The weighted sum of the channels' scores so far is `above / below`.
+  var above: i128 = 0, below: i128 = 1, weight = 0
+  for channel in Channel.all {
+    target = desk.target(channel)
+    var customers = 0, in_time = 0, earned = 0
+    for i, hour in expected.hours {
+      (came, millionths) = match channel {
+        :phones => (Int(hour.calls), hour.phones.on_time() * hour.calls)
+        :chat => (Int(hour.chats), hour.chat.on_time() * hour.chats)
+        :email => (Int(hour.email.arrived), inbox.answered_in_time(desk.email, tallies, i) * whole)
+      }
+
+      customers += came
+      in_time += millionths
+      earned += min(millionths * 100, came * target.percent * whole)
+    }
+
+    if customers == 0 { continue }
+    expect expected.served(channel).on_time == in_time / customers
+    above = above * customers * target.percent + below * earned * target.weight
+    below *= customers * target.percent
+    weight += target.weight
+  }
+
+  if weight > 0 { expect i128(expected.score()) == above / (below * weight) }
 }
