@@ -83,7 +83,9 @@ spec fn describes(found: Entry, board: Day, plan: Plan) -> Bool {
 
 spec fn is_on_time(share: Share?, expected: outlook.Outlook, channel: Channel) -> Bool {
   (share is none) == (scoring.all_customers(expected, channel) == 0)
-    and if share is some(in_time) { outlook.is_mean_of_hours(expected, channel, in_time) }
+    and if share is some(shown) {
+      shown == scoring.all_in_time(expected, channel) / scoring.all_customers(expected, channel)
+    }
 }
 
 fn entry(board: Day, name: Str, plan: Plan) -> Entry {
@@ -115,5 +117,5 @@ fn entry(board: Day, name: Str, plan: Plan) -> Entry {
 
 fn on_time(expected: outlook.Outlook, channel: Channel) -> Share? {
   served = expected.served(channel)
-  if served.customers > 0 { served.on_time } else { none }
+  if served.customers > 0 { served.on_time() } else { none }
 }

@@ -1,18 +1,22 @@
 // How a whole day is expected to go under its plan, and the score that it earns.
 import ./day { Day }
-import ./desk { Arrivals, Desk, Hour, Percent, seconds_an_hour }
+import ./desk { Arrivals, Desk, Hour, seconds_an_hour }
 import ./inbox { Shift, Tally }
 import ./queue { Queue }
 import ./scoring
 import ./share { Part, Share, whole }
 import ./split { Channel, Split }
 
-// Some customers, and the share of them who are answered in time.
-pub data Served { customers: Size, on_time: Share }
+// Some customers, and how many of them are answered in time. That's in millionths of a customer, so
+// that hours can be added up with no rounding.
+pub data Served { customers: Size, in_time: Size } where in_time <= customers * whole
 
-// The share is rounded down, and nobody is late in an hour that has no customers.
-spec fn is_share_of(served: Served, in_time: Int) -> Bool {
-  served.on_time == if served.customers == 0 { whole } else { in_time * whole / served.customers }
+// The share is rounded down, and nobody is late when there are no customers.
+pub fn Served.on_time(self) -> Share {
+  claim if @customers == 0 { result == whole }
+  claim if @customers > 0 { result * @customers <= @in_time < (result + 1) * @customers }
+
+  if @customers == 0 { whole } else { @in_time / @customers }
 }
 
 pub data HourOutlook {
@@ -76,7 +80,7 @@ pub fn of(day: Day) -> Outlook {
   }
 
   claim every i, hour in result.hours {
-    is_share_of(hour.emails, inbox.reached_in_time(day.desk.email, as_worked, i))
+    hour.emails.in_time == inbox.reached_in_time(day.desk.email, as_worked, i) * whole
   }
 
   desk = day.desk
@@ -96,7 +100,7 @@ fn of_hour(day: Day, hour: Hour, tallies: [Tally], index: Size) -> HourOutlook {
   claim result.hour == hour and result.split == day.plan[hour] and result.email == tallies[index]
   claim result.emails.customers
     == tallies[index].arrived + if index == 0 { day.desk.email.at_opening } else { 0 }
-  claim is_share_of(result.emails, inbox.reached_in_time(day.desk.email, tallies, index))
+  claim result.emails.in_time == inbox.reached_in_time(day.desk.email, tallies, index) * whole
 
   (forecast, split) = (day.desk.forecast[hour], day.plan[hour])
   emails = inbox.starting_in(tallies, index)
@@ -109,7 +113,7 @@ fn of_hour(day: Day, hour: Hour, tallies: [Tally], index: Size) -> HourOutlook {
     email: tallies[index],
     calls: forecast.calls,
     chats: forecast.chats,
-    emails: Served { customers: emails, on_time: share.of(in_time, emails) },
+    emails: Served { customers: emails, in_time: in_time * whole },
   }
 }
 
@@ -125,11 +129,11 @@ pub fn workload(desk: Desk, hour: Hour, channel: Channel) -> F64 {
 
 pub fn HourOutlook.served(self, channel: Channel) -> Served {
   claim result.customers == scoring.customers(self, channel)
-  claim result.on_time == scoring.on_time(self, channel)
+  claim result.in_time == scoring.in_time(self, channel)
 
   match channel {
-    :phones => Served { customers: @calls, on_time: @phones.on_time() }
-    :chat => Served { customers: @chats, on_time: @chat.on_time() }
+    :phones => Served { customers: @calls, in_time: @calls * @phones.on_time() }
+    :chat => Served { customers: @chats, in_time: @chats * @chat.on_time() }
     :email => @emails
   }
 }
@@ -155,30 +159,21 @@ pub fn Outlook.at(self, hour: Hour) -> HourOutlook {
   @hours[hour - @desk.opens]
 }
 
-pub spec fn is_mean_of_hours(expected: Outlook, channel: Channel, on_time: Int) -> Bool {
-  customers = scoring.all_customers(expected, channel)
-  customers == 0
-    or on_time
-      == expected.hours.sum(
-        hour => scoring.on_time(hour, channel) * scoring.customers(hour, channel)
-      ) / customers
-}
-
 // A channel's customers over the whole day.
 pub fn Outlook.served(self, channel: Channel) -> Served {
   claim result.customers == scoring.all_customers(self, channel)
-  claim is_mean_of_hours(self, channel, result.on_time)
+  claim result.in_time == scoring.all_in_time(self, channel)
 
-  parts = @hours
-    .map(hour => hour.served(channel))
-    .map(served => Part { share: served.on_time, weight: served.customers })
-  Served { customers: parts.sum(part => part.weight), on_time: share.weighted_mean(parts) }
+  Served {
+    customers: @hours.sum(hour => hour.served(channel).customers),
+    in_time: @hours.sum(hour => hour.served(channel).in_time),
+  }
 }
 
 pub fn Outlook.meets_target(self, hour: HourOutlook, channel: Channel) -> Bool {
-  claim result == (scoring.earned(@desk, hour, channel) == whole)
+  claim result == scoring.meets_target(@desk, hour, channel)
 
-  @desk.target(channel).is_met_by(hour.served(channel).on_time)
+  @desk.target(channel).is_met_by(hour.served(channel).on_time())
 }
 
 pub fn Outlook.left_at_close(self) -> Size { @at(@desk.closes - 1).email.carried_out }
@@ -190,27 +185,24 @@ pub fn Outlook.overloaded_hours(self) -> Size {
   @hours.count(hour => hour.is_overloaded(:phones) or hour.is_overloaded(:chat))
 }
 
-// How much of a target is reached. Beating it earns nothing more, so that a lavish hour can't make
-// up for an abandoned one.
-fn attainment(on_time: Share, target: Percent) -> Share {
-  claim (result == whole) == (on_time * 100 >= target * whole)
-
-  min(whole, on_time * 100 / target)
-}
-
-// A channel's attainment over the day, in which each hour counts by its customers.
+// How much of its target a channel reaches over the day, in which each hour counts by its
+// customers. Beating it earns nothing more, so that a lavish hour can't make up for an abandoned
+// one.
 fn Outlook.part(self, channel: Channel) -> Part {
-  claim result.share == scoring.channel_score(self, channel)
+  claim result.millionths == scoring.all_earned(self, channel)
+  claim result.divisor == scoring.divisor(self, channel)
   claim result.weight == scoring.weight(self, channel)
 
   target = @desk.target(channel)
-  hours = @hours.map(hour => Part {
-    share: attainment(hour.served(channel).on_time, target.percent),
-    weight: hour.served(channel).customers,
+  customers = @served(channel).customers
+  if customers == 0 { return Part { millionths: 0, divisor: 1, weight: 0 } }
+
+  millionths = @hours.sum(hour => {
+    served = hour.served(channel)
+    min(served.in_time * 100, served.customers * target.percent * whole)
   })
 
-  has_customers = hours.any(hour => hour.weight > 0)
-  Part { share: share.weighted_mean(hours), weight: if has_customers { target.weight } else { 0 } }
+  Part { millionths, divisor: customers * target.percent, weight: target.weight }
 }
 
 pub fn Outlook.score(self) -> Share {
@@ -218,11 +210,9 @@ pub fn Outlook.score(self) -> Share {
 
   // A plan gets full marks exactly when no hour lets down the customers of any channel.
   claim (result == whole) == every channel: Channel {
-    every hour in @hours {
-      hour.served(channel).customers == 0
-        or hour.served(channel).on_time * 100 >= @desk.target(channel).percent * whole
-    }
+    every hour in @hours { scoring.meets_target(@desk, hour, channel) }
   }
 
-  share.weighted_mean([@part(:phones), @part(:chat), @part(:email)])
+  proof scoring.full_marks_take_every_hour(self)
+  share.weighted_mean(@part(:phones), @part(:chat), @part(:email))
 }

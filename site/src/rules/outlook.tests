@@ -1,4 +1,4 @@
-import ./desk { Target }
+import ./desk { Forecast, Line, Mailbox, Target }
 import ./samples { day_of, staff }
 
 // One person with 5 calls of 6 minutes is busy half the time, and 1 - 0.5 exp(-0.05) of the calls,
@@ -8,9 +8,9 @@ fn hard_morning() -> Outlook {
 }
 
 test "each channel's service counts its hours by their customers" {
-  expect hard_morning().served(:phones) == Served { customers: 20, on_time: 131_096 }
-  expect hard_morning().served(:chat) == Served { customers: 4, on_time: 732_712 }
-  expect hard_morning().served(:email) == Served { customers: 20, on_time: 300_000 }
+  served = Channel.all.map(channel => hard_morning().served(channel))
+  expect served.map(it => (it.customers, it.on_time()))
+    == [(20, 131_096), (4, 732_712), (20, 300_000)]
   expect hard_morning().left_at_close() == 14
   expect hard_morning().overloaded_hours() == 1
 }
@@ -40,8 +40,25 @@ test "each hour's email is answered by that hour's people on email, and by nobod
 
 test "9 emails in time out of 10 is 90%, however they're divided among the hours" {
   expected = of(day_of([(staff(0, 0, 1), (0, 0, 3)), (staff(0, 0, 1), (0, 0, 7))]))
-  expect expected.served(:email).on_time == 900_000
+  expect expected.served(:email).on_time() == 900_000
   expect expected.score() == 900_000
+}
+
+// All the calls and chats are in time, as are 3,600 of the 9,999 emails that wait at opening.
+test "the largest day that's allowed is scored exactly" {
+  target = Target { percent: 100, weight: 10 }
+  line = Line { handling: 1, within: 7200, target }
+  desk = Desk {
+    opens: 0,
+    closes: 24,
+    forecast: List.filled(24, Forecast { on_duty: 100, calls: 9999, chats: 9999, emails: 9999 }),
+    phones: line,
+    chat: line,
+    email: Mailbox { handling: 2, at_opening: 9999, within: 1, target },
+  }
+
+  score = of(Day(desk, List.filled(24, staff(49, 49, 2)))).score()
+  expect score == (2 * whole + whole * 3600 / (25 * 9999)) / 3
 }
 
 type Few = Int where 0 <= it <= 3
@@ -83,7 +100,7 @@ test "the day's shares and score are the exact fractions, rounded down once" (
     }
 
     if customers == 0 { continue }
-    expect expected.served(channel).on_time == in_time / customers
+    expect expected.served(channel).on_time() == in_time / customers
     above = above * customers * target.percent + below * earned * target.weight
     below *= customers * target.percent
     weight += target.weight

@@ -61,6 +61,6 @@ view InTime(hour: HourOutlook, channel: Channel) {
   served = hour.served(channel)
 
   if served.customers > 0 {
-    <small>{words.percent(served.on_time)}</small>
+    <small>{words.percent(served.on_time())}</small>
   }
 }

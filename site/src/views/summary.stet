@@ -56,11 +56,11 @@ view ChannelTile(channel: Channel) {
       <p class="note">"No {channel.contact}s today"</p>
     } else {
       <p class="figure">
-        <b>{words.percent(served.on_time)}</b>
+        <b>{words.percent(served.on_time())}</b>
         " within {words.deadline(expected.desk, channel)}"
       </p>
       <div class="meter">
-        <div style.width="{F64(served.on_time) / 10_000.0}%"></div>
+        <div style.width="{F64(served.on_time()) / 10_000.0}%"></div>
         <span style.left="{target.percent}%"></span>
       </div>
       <p class="note" class.warning={missed > 0}>
