@@ -38,12 +38,6 @@ proof fn cancel(a: Int, b: Int, factor: Int) {
   claim a >= b
 }
 
-proof fn round_down(sum: Int, divisor: Int) {
-  require sum >= 0 and divisor > 0
-  claim sum / divisor * divisor <= sum
-  claim if sum == whole * divisor { sum / divisor == whole }
-}
-
 proof fn a_shortfall_costs_the_mean(a: Term, b: Term, c: Term) {
   require is_in_range(a) and is_in_range(b) and is_in_range(c)
 
@@ -53,14 +47,14 @@ proof fn a_shortfall_costs_the_mean(a: Term, b: Term, c: Term) {
   claim if shortfall(a) == 0 and shortfall(b) == 0 and shortfall(c) == 0 { mean(a, b, c) == whole }
 
   if weights == 0 { return }
+
+  // What the points lack of full marks is the three shortfalls, and none of those is negative.
   common = weights * a.divisor * b.divisor * c.divisor
-  prove common > 0 and points(a, b, c) >= 0
   prove whole * common - points(a, b, c)
     == shortfall(a) * (b.divisor * c.divisor)
       + shortfall(b) * (a.divisor * c.divisor)
       + shortfall(c) * (a.divisor * b.divisor)
   prove shortfall(b) * (a.divisor * c.divisor) >= 0 and shortfall(c) * (a.divisor * b.divisor) >= 0
-  round_down(points(a, b, c), common)
   cancel((whole - mean(a, b, c)) * weights * a.divisor, shortfall(a), b.divisor * c.divisor)
 }
 
@@ -100,6 +94,7 @@ pub proof fn full_marks_take_every_hour(expected: Outlook) {
     every hour in expected.hours { meets_target(expected.desk, hour, channel) }
   }
 
+  // The score is whole just when no channel falls short, and one does just when it misses an hour.
   a_channel_costs_the_day(expected, :phones)
   a_shortfall_is_a_missed_hour(expected, :phones)
   a_shortfall_is_a_missed_hour(expected, :chat)
@@ -158,6 +153,8 @@ proof fn more_earned_never_lowers_the_mean(worse: (Term, Term, Term), better: (T
   (a, b, c) = worse
   weights = a.weight + b.weight + c.weight
   if weights == 0 { return }
+
+  // Each of the three terms of the points can only grow.
   prove (better.0.earned - a.earned) * (a.weight * b.divisor * c.divisor) >= 0
   prove (better.1.earned - b.earned) * (b.weight * a.divisor * c.divisor) >= 0
   prove (better.2.earned - c.earned) * (c.weight * a.divisor * b.divisor) >= 0
