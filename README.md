@@ -12,6 +12,32 @@ It's written in Stet, whose pages are experimental. It has only been tried in Ch
     stet test --scripts    # also drags with each mouse button, which needs Python 3.10 or later
     stet release           # writes the site to site/dist
 
+## Questions for the owner
+
+The brief doesn't settle these, and each could mislead a supervisor or cost her work.
+
+1. **Should advice try every size of group?** It tries a few. Take one hour with 37 calls, 76 chats
+   and all 10 people on chat, and weigh the two equally. The page offers no move, though moving 4
+   people takes the score from 50.0 to 77.3. Trying them all would be slower on a large desk.
+2. **May advice overload a channel?** It goes by the score alone. With 60 calls, 20 chats, 5 people on
+   phones and 2 on chat, it empties chat. It shows that first, but Keep improving doesn't stop to ask.
+3. **Should an overloaded hour's callers spill into the next?** They don't, so after 200 calls for 8
+   people, a quiet hour shows a wait of a second. And just short of an overload, the steady state gives
+   a wait that one hour is too short to build up: 58 minutes, for 95 calls.
+4. **Can several people share one email?** Their time is pooled, so two people answer a two-hour email
+   within the hour. That flatters a desk with few, long emails.
+5. **Should email that's forecast for closed hours count?** It doesn't. Opening the example at 10:00
+   drops the 56 emails of 08:00 and 09:00, unless she adds them to "Waiting at opening".
+6. **Should the board remember a larger crew's split?** Typing 1 for a crew of 16, and then 16 again,
+   leaves 15 on email. Only Undo or a saved plan brings the split back.
+7. **Is Undo enough of a safety net?** Open, Replace plan, Delete and Restore the example don't ask
+   first, and a reload or a change in another tab ends Undo. A board that differs from a saved plan
+   only in closed hours is listed as that plan, so its changes look saved. Work that couldn't be read
+   stays in the browser, but the page has no way to fetch it.
+8. **Should a paste go by its own column of hours?** It goes by position, as in a spreadsheet. A block
+   that starts at 07:00, pasted at 08:00, lands an hour late. The page says only that the hours'
+   cells can't be edited.
+
 ## Using it
 
 It opens on an example desk.
@@ -19,7 +45,7 @@ It opens on an example desk.
 - **Forecast and targets** takes the opening hours, each hour's crew and arrivals, and each channel's
   handling time, target and weight. A block can be pasted from a spreadsheet.
 - **Plan the day** has a column for each hour. Drag a handle up or down to move a boundary, and sweep
-  sideways to set several hours. The arrow keys work too, and Escape calls off a drag.
+  sideways to set several of the hours in sight. The arrow keys work too, and Escape calls off a drag.
 - Click an hour to see its waits with more or fewer people, and what each move there is worth.
 - **Best single move** names the move of one person that raises the score most. **Keep improving**
   makes such moves until none helps, which gives a good plan but not always the best one.
@@ -38,7 +64,8 @@ and which rule a button or a pointer calls, is only tested.
 - **Phones or chat are overloaded exactly when they have customers, and at least as much work as
   their people can do.** An overloaded hour has no wait in it for the page to show. Each hour's queue
   is worked out from its own arrivals and people, but the formula for its wait is only tested.
-- **Every email is answered or carried forward.** Each hour starts with what the one before left.
+- **Every email is answered or carried forward,** whether it waited at opening or came in an open
+  hour. Each hour starts with what the one before left.
 - **Each hour answers just the email that its own people on email have time for.** No hour uses a
   later one's time, idle time isn't saved up, and no time is wasted while email waits. All that passes
   from one hour to another is a half-written reply, and an hour with nobody on email answers none.
@@ -49,9 +76,12 @@ and which rule a button or a pointer calls, is only tested.
   has customers. A channel earns nothing for an hour when it's overloaded, and a plan that serves
   every channel at least as well in every hour never scores less. The share in time of phones or chat
   that aren't overloaded is only tested.
+- **The day's score and shares in time are worked out exactly from its hours,** and only then rounded
+  down to a millionth. So 9 emails in time out of 10 is 90%, however the hours divide them.
 - **The advised move raises the score, to the figure that's given, and no move of one person would
   raise it more.** It's for an open hour, and for a group only if no one person helps. If there's no
-  advice, no move of one person helps. The size of a group is only tested, and may not be the best.
+  advice, no move of one person helps, though a group's might. The size of a group is only tested,
+  and may not be the best.
 - **A sweep changes no hour that it didn't cross.** Those that it jumps over are set along a straight
   line, as far as their crews allow. Turning the pointer's place into an hour and a level is only
   tested.
@@ -73,8 +103,9 @@ These are only tested.
 - The wait, the share in time and the length of a call or chat match a plain sum over every length of
   queue, for drawn settings, up to 100 people and up to 99.9% of their capacity. Waits are finite, and
   never grow when a person is added.
-- Drawn days can be scored and advised on without a panic, and each setting changes the field that
-  it's named for.
+- Drawn days can be scored and advised on without a panic, and the largest day can be scored.
+- Each setting changes the field that it's named for, and an edit of the forecast changes only its own
+  cells, even if Undo or another tab has changed that hour meanwhile.
 - All that the page draws, and its dragging, mouse buttons, keys, touch, Undo, storage and second
   tabs. The tests read its figures back and compare them with answers that were worked out separately.
 
@@ -86,8 +117,8 @@ These are only tested.
 - Arrivals and crews are by the hour, and each channel has one handling time for the day.
 - Chats are spread evenly among people, and each extra one that a person holds adds a set percentage
   to the length of them all. With one chat at a time, that's Erlang C.
-- Email is answered oldest first. The hour in which it arrives is the first of those that its target
-  allows, and what's left at closing counts as missed.
+- Email is answered oldest first, from the pooled time of those on it. The hour in which it arrives is
+  the first of those that its target allows, and what's left at closing counts as missed.
 - In each hour, a channel earns the part of its target that it reaches, and no more for beating it.
   Hours count by their customers, and channels by their weights. Scores and percentages are rounded
   down, so a near miss doesn't look like a hit. Before that, the share in time of phones or chat is
