@@ -32,6 +32,13 @@ pub fn best(day: Day) -> Advice? {
     }
   }
 
+  // If there's no advice, no move of any size helps. If it's for a group, none would do better.
+  claim if result is none or result?.move.people != 1 {
+    every move: Move {
+      (score_after(day, move) else 0) <= (result?.score else score_now)
+    }
+  }
+
   singles = single_moves(day)
   if best_of(day, singles) is some(single) { return single }
   best_of(day, singles.flat_map(move => group_moves(day, move)))

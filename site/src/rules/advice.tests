@@ -1,5 +1,5 @@
 import ./desk { Desk, Forecast, Line, Mailbox, hours_a_day }
-import ./split { People }
+import ./split { Channel, People }
 import ./samples { day_of, staff }
 
 test "a spare person goes where the score gains most" {
@@ -36,6 +36,58 @@ test "one person is advised whenever one helps, even if a group would help more"
 test "there's no advice when every target is met, or nobody can be spared" {
   expect best(day_of([(staff(3, 2, 1), (5, 4, 6))])) is none
   expect best(day_of([(staff(1, 0, 0), (35, 0, 0))])) is none
+}
+
+// Ties go to the earliest hour, then to the first of these, and then to the smallest group.
+const directions: List<(Channel, Channel)> = [
+  (:email, :phones),
+  (:email, :chat),
+  (:chat, :phones),
+  (:chat, :email),
+  (:phones, :chat),
+  (:phones, :email),
+]
+
+// Scores each move of `fewest` to `most` people from scratch, and takes the first of the best.
+fn plain_best(day: Day, fewest: Int, most: Int) -> Advice? {
+  var helpful = List<Advice>()
+  for hour in day.desk.open_hours() {
+    for (from, to) in directions {
+      for people in fewest..=most {
+        move = Move { hour, from, to, people }
+        score = outlook.of(day.after(move) else continue).score()
+        if score > outlook.of(day).score() { helpful.push(Advice { move, score }) }
+      }
+    }
+  }
+
+  helpful.sorted_by(advice => -advice.score).first()
+}
+
+type Team = Int where 0 <= it <= 7
+type Tens = Int where 0 <= it <= 8
+
+// One person usually helps a drawn day, so the advice is followed until groups have had their turn.
+// The first hour comes again at the end, so that some moves tie.
+test "each piece of advice is the first of the best moves, of one person or else of any number" (
+  first: ((Team, Team, Team), (Tens, Tens, Tens)),
+  second: ((Team, Team, Team), (Tens, Tens, Tens)),
+) {
+  var day = day_of(
+    [first, second, first].map(
+      ((people, tens)) => (
+        staff(people.0, people.1, people.2),
+        (tens.0 * 10, tens.1 * 10, tens.2 * 10),
+      )
+    )
+  )
+  loop {
+    advice = best(day)
+    expect advice
+      == if plain_best(day, 1, 1) is some(single) { single } else { plain_best(day, 2, 21) }
+    move = advice?.move else return
+    day = day.after(move) else panic("the advised move can't be made")
+  }
 }
 
 // The proofs are about calls that return, so this looks for a day on which one doesn't.
