@@ -16,9 +16,6 @@ It's written in Stet, whose pages are experimental. It has only been tried in Ch
 
 The brief doesn't settle these, and each could mislead a supervisor or cost her work.
 
-1. **Should advice try every size of group?** It tries a few. Take one hour with 37 calls, 76 chats
-   and all 10 people on chat, and weigh the two equally. The page offers no move, though moving 4
-   people takes the score from 50.0 to 77.3. Trying them all would be slower on a large desk.
 2. **May advice overload a channel?** It goes by the score alone. With 60 calls, 20 chats, 5 people on
    phones and 2 on chat, it empties chat. It shows that first, but Keep improving doesn't stop to ask.
 3. **Should an overloaded hour's callers spill into the next?** They don't, so after 200 calls for 8
@@ -47,8 +44,9 @@ It opens on an example desk.
 - **Plan the day** has a column for each hour. Drag a handle up or down to move a boundary, and sweep
   sideways to set several of the hours in sight. The arrow keys work too, and Escape calls off a drag.
 - Click an hour to see its waits with more or fewer people, and what each move there is worth.
-- **Best single move** names the move of one person that raises the score most. **Keep improving**
-  makes such moves until none helps, which gives a good plan but not always the best one.
+- **Best single move** names the move of one person that raises the score most. If none helps, it
+  names the best group of any size, from one channel to another in one hour. **Keep improving** makes
+  such moves until none helps, which gives a good plan but not always the best one.
 - **Compare plans** saves plans and ranks them. Undo takes back the last 200 changes since the page
   was opened, or since another tab changed the work.
 
@@ -79,9 +77,10 @@ and which rule a button or a pointer calls, is only tested.
 - **The day's score and shares in time are worked out exactly from its hours,** and only then rounded
   down to a millionth. So 9 emails in time out of 10 is 90%, however the hours divide them.
 - **The advised move raises the score, to the figure that's given, and no move of one person would
-  raise it more.** It's for an open hour, and for a group only if no one person helps. If there's no
-  advice, no move of one person helps, though a group's might. The size of a group is only tested,
-  and may not be the best.
+  raise it more.** It's for an open hour, and for a group only if no one person helps.
+- **If there's no advice, no move of any number of people between two channels in one hour raises the
+  score. If a group is advised, no such move raises it more.** Which of two equal moves is advised is
+  only tested.
 - **A sweep changes no hour that it didn't cross.** Those that it jumps over are set along a straight
   line, as far as their crews allow. Turning the pointer's place into an hour and a level is only
   tested.
@@ -124,6 +123,9 @@ These are only tested.
   down, so a near miss doesn't look like a hit. Before that, the share in time of phones or chat is
   taken to the nearest millionth, which is how they can meet a target of 100%.
 - The best move goes by the score alone, so it may overload a lightly weighted channel. It says so.
+- Of equal moves, the advice is for the earliest hour, then the first of these directions, and then
+  the smallest group: email to phones, email to chat, chat to phones, chat to email, phones to chat,
+  phones to email.
 - When the crew changes, email takes the difference, then chat, then phones. Saved plans are fitted
   in the same way to be compared, and stay as they were saved. Saving under a name that's taken
   replaces that plan.

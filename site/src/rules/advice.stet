@@ -1,15 +1,13 @@
 // Finds the move that raises a plan's score the most.
 import ./day { Day, Move }
 import ./outlook
-import ./queue
 import ./scoring
 import ./share { Share, whole }
-import ./split { max_crew }
 
 // `score` is what the plan would earn after the move.
 pub data Advice { move: Move, score: Share }
 
-// The best move of one person, or if none helps, the best that's found for a group.
+// The best move of one person, or if none helps, the best move of a group of any size.
 pub fn best(day: Day) -> Advice? {
   spec score_now = outlook.of(day).score()
 
@@ -39,9 +37,8 @@ pub fn best(day: Day) -> Advice? {
     }
   }
 
-  singles = single_moves(day)
-  if best_of(day, singles) is some(single) { return single }
-  best_of(day, singles.flat_map(move => group_moves(day, move)))
+  if best_of(day, single_moves(day)) is some(single) { return single }
+  best_of(day, group_moves(day))
 }
 
 // Of two moves that help equally, the one that's listed first wins.
@@ -86,21 +83,36 @@ fn single_moves(day: Day) -> List<Move> {
 }
 
 // One person may be too few to end an overload or to catch up with the inbox, and then gains
-// nothing. Trying every size of group would be slow, so this picks a few that go the same way.
-fn group_moves(day: Day, single: Move) -> List<Move> {
-  claim every move in result { move.hour == single.hour }
+// nothing. The groups go in the order of the single moves, and then from the smallest up.
+fn group_moves(day: Day) -> List<Move> {
+  claim every move: Move { is_group(day, move) == result.has(move) }
 
-  (forecast, split) = (day.desk.forecast[single.hour], day.plan[single.hour])
-  available = split.on(single.from)
-  needed = match single.to {
-    :phones => queue.fewest_for_target(day.desk.phones, forecast.calls)
-    :chat => queue.fewest_for_target(day.desk.chat, forecast.chats)
-    :email => none
+  singles = single_moves(day)
+  var moves = List<Move>()
+  for at, single in singles {
+    invariant every move: Move {
+      moves.has(move) == (is_group(day, move) and singles[..at].has(Move { ..move, people: 1 }))
+    }
+
+    for people in 2..=day.plan[single.hour].on(single.from) {
+      invariant every move: Move {
+        moves.has(move)
+          == (is_group(day, move)
+            and (singles[..at].has(Move { ..move, people: 1 })
+              or (Move { ..move, people: 1 } == single and move.people < people)))
+      }
+
+      moves.push(Move { ..single, people })
+    }
   }
 
-  shortfall = min((needed else max_crew) - split.on(single.to), available)
-  sizes = [2, 3, 5, 8, shortfall].filter(size => 2 <= size <= available).sorted()
-  sizes.map(people => Move { ..single, people })
+  moves
+}
+
+spec fn is_group(day: Day, move: Move) -> Bool {
+  day.desk.opens <= move.hour < day.desk.closes
+    and move.from != move.to
+    and 2 <= move.people <= day.plan[move.hour].on(move.from)
 }
 
 spec fn is_single(move: Move, from_hour: Int, to_hour: Int) -> Bool {

@@ -23,7 +23,7 @@ pub view Suggestion() {
     } else {
       <h2><Icon name={icons.scale}/>"No single move helps"</h2>
       <p class="muted">
-        "Moving any one person would cost at least as much as it gained. It may take several changes at once to do better, or more people on duty."
+        "Moving one person or any group would cost at least as much as it gained. It may take several changes at once to do better, or more people on duty."
       </p>
     }
   </section>
