@@ -3,86 +3,22 @@
 
 A page test can only hold the main button, so this sends the others by the DevTools protocol.
 """
-import contextlib
-import functools
-import http.server
-import json
-import os
-import shutil
-import signal
-import subprocess
-import sys
-import tempfile
-import threading
-import time
+from chromium import open_site
 
 FIRST_PHONES = "5 8 8 10 8 6 9 10 8 7 6 4"
 SWEPT_PHONES = "5 8 10 10 10 6 9 10 8 7 6 4"
-BUTTON_BITS = {"left": 1, "right": 2, "middle": 4}
 PERSON_HEIGHT = 16
 
 
-class Tab:
-    def __init__(self, chromium):
-        self.chromium, self.session, self.calls, self.held = chromium, None, 0, []
-        target = self.call("Target.createTarget", url="about:blank")["targetId"]
-        self.session = self.call("Target.attachToTarget", targetId=target, flatten=True)["sessionId"]
-
-    def call(self, method, **params):
-        self.calls += 1
-        message = {"id": self.calls, "method": method, "params": params}
-        if self.session:
-            message["sessionId"] = self.session
-        self.chromium.stdin.write(json.dumps(message).encode() + b"\0")
-        self.chromium.stdin.flush()
-        while True:
-            reply = json.loads(b"".join(iter(self.next_byte, b"\0")))
-            if reply.get("id") == self.calls:
-                assert "result" in reply, reply
-                return reply["result"]
-
-    def next_byte(self):
-        return self.chromium.stdout.read(1) or sys.exit("Chromium has stopped")
-
-    def value(self, code):
-        answer = self.call("Runtime.evaluate", expression=code, awaitPromise=True, returnByValue=True)
-        assert "exceptionDetails" not in answer, answer
-        return answer["result"].get("value")
-
-    def mouse(self, kind, point, button="none"):
-        buttons = sum(BUTTON_BITS[held] for held in self.held)
-        self.call("Input.dispatchMouseEvent", type=kind, **point, button=button, buttons=buttons)
-
-    def press(self, button, point):
-        self.held.append(button)
-        self.mouse("mousePressed", point, button)
-
-    def move(self, point):
-        self.mouse("mouseMoved", point, self.held[0] if self.held else "none")
-
-    def release(self, button, point):
-        self.held.remove(button)
-        self.mouse("mouseReleased", point, button)
-
-    def grip(self, hour):
-        return self.value(f"""{{
-          const box = document.getElementById("grip-{hour}-lower").getBoundingClientRect();
-          ({{ x: box.x + box.width / 2, y: box.y + box.height / 2 }})
-        }}""")
-
-    def expect_phones(self, expected, when):
-        # Two frames are enough for the page to have drawn the last event.
-        shown = self.value("""
-          new Promise(drawn => requestAnimationFrame(() => requestAnimationFrame(drawn))).then(() =>
-            [...document.querySelectorAll(".band[data-channel=phones]")]
-              .map(band => band.textContent).join(" "))""")
-        assert shown == expected, f"{when}, the phones have {shown} and not {expected}"
+def expect_phones(tab, expected, when):
+    shown = tab.phones()
+    assert shown == expected, f"{when}, the phones have {shown} and not {expected}"
 
 
 def check_buttons(tab):
-    start = tab.grip(10)
+    start = tab.middle("#grip-10-lower")
     raised = {**start, "y": start["y"] - 2 * PERSON_HEIGHT}
-    end = {**raised, "x": tab.grip(12)["x"]}
+    end = {**raised, "x": tab.middle("#grip-12-lower")["x"]}
 
     # The main button goes last, to show that this same gesture does move the boundary.
     for button, expected in [("right", FIRST_PHONES), ("middle", FIRST_PHONES), ("left", SWEPT_PHONES)]:
@@ -90,47 +26,11 @@ def check_buttons(tab):
         tab.press(button, start)
         tab.move(raised)
         tab.move(end)
-        tab.expect_phones(expected, f"while the {button} button is held")
+        expect_phones(tab, expected, f"while the {button} button is held")
         tab.release(button, end)
         tab.move(start)
-        tab.expect_phones(expected, f"after a drag with the {button} button")
+        expect_phones(tab, expected, f"after a drag with the {button} button")
 
 
-class QuietFiles(http.server.SimpleHTTPRequestHandler):
-    def log_message(self, *_):
-        pass
-
-
-@contextlib.contextmanager
-def open_site():
-    program = os.environ.get("CHROME") or os.environ.get("CHROME_PATH") or shutil.which("chromium")
-    assert program, "this needs Chromium, on PATH or in CHROME_PATH"
-    files = functools.partial(QuietFiles, directory=os.environ["SITE"])
-    server = http.server.ThreadingHTTPServer(("127.0.0.1", 0), files)
-    threading.Thread(target=server.serve_forever, daemon=True).start()
-    with tempfile.TemporaryDirectory(ignore_cleanup_errors=True) as profile:
-        flags = ["--headless", "--remote-debugging-pipe", "--window-size=1400,1000"]
-        flags += ["--disable-background-networking", f"--user-data-dir={profile}"]
-
-        # Chromium keeps its sandbox, unless it's been turned off for the page tests too.
-        if os.environ.get("STET_NO_BROWSER_SANDBOX"):
-            flags.append("--no-sandbox")
-
-        # It reads the protocol from descriptor 3, and writes it to 4.
-        command = ["sh", "-c", 'exec "$@" 3<&0 4>&1 </dev/null >&2', "sh", program, *flags]
-        pipes = {"stdin": subprocess.PIPE, "stdout": subprocess.PIPE, "stderr": subprocess.DEVNULL}
-        with subprocess.Popen(command, start_new_session=True, **pipes) as chromium:
-            try:
-                tab = Tab(chromium)
-                tab.call("Page.navigate", url=f"http://127.0.0.1:{server.server_port}/")
-                while not tab.value("document.querySelector('.grip') !== null"):
-                    time.sleep(0.1)
-                yield tab
-            finally:
-                os.killpg(chromium.pid, signal.SIGKILL)
-
-
-signal.signal(signal.SIGALRM, lambda *_: sys.exit("this took more than two minutes"))
-signal.alarm(120)
 with open_site() as site:
     check_buttons(site)
