@@ -42,27 +42,28 @@ class Tab:
         assert "exceptionDetails" not in answer, answer
         return answer["result"].get("value")
 
-    def mouse(self, kind, point, button="none"):
+    def mouse(self, kind, point, button="none", **more):
         buttons = sum(BUTTON_BITS[held] for held in self.held)
-        self.call("Input.dispatchMouseEvent", type=kind, **point, button=button, buttons=buttons)
+        self.call("Input.dispatchMouseEvent", type=kind, **point, button=button, buttons=buttons, **more)
 
     def press(self, button, point):
         self.held.append(button)
-        self.mouse("mousePressed", point, button)
+        self.mouse("mousePressed", point, button, clickCount=1)
 
     def move(self, point):
         self.mouse("mouseMoved", point, self.held[0] if self.held else "none")
 
     def release(self, button, point):
         self.held.remove(button)
-        self.mouse("mouseReleased", point, button)
+        self.mouse("mouseReleased", point, button, clickCount=1)
 
-    def phones(self):
-        # Two frames are enough for the page to have drawn the last event.
+    def on_phones(self):
+        # Two frames are enough for the page to have drawn the last event. A thin band has no
+        # number in it, so this reads the labels.
         return self.value("""
           new Promise(drawn => requestAnimationFrame(() => requestAnimationFrame(drawn))).then(() =>
             [...document.querySelectorAll(".band[data-channel=phones]")]
-              .map(band => band.textContent).join(" "))""")
+              .map(band => parseInt(band.ariaLabel)))""")
 
     def middle(self, selector):
         return self.value(f"""{{

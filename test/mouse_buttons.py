@@ -5,13 +5,13 @@ A page test can only hold the main button, so this sends the others by the DevTo
 """
 from chromium import open_site
 
-FIRST_PHONES = "5 8 8 10 8 6 9 10 8 7 6 4"
-SWEPT_PHONES = "5 8 10 10 10 6 9 10 8 7 6 4"
+FIRST_PHONES = [5, 8, 8, 10, 8, 6, 9, 10, 8, 7, 6, 4]
+SWEPT_PHONES = [5, 8, 10, 10, 10, 6, 9, 10, 8, 7, 6, 4]
 PERSON_HEIGHT = 16
 
 
 def expect_phones(tab, expected, when):
-    shown = tab.phones()
+    shown = tab.on_phones()
     assert shown == expected, f"{when}, the phones have {shown} and not {expected}"
 
 

@@ -1,6 +1,6 @@
 // Finds the move that raises a plan's score the most.
 import ./day { Day, Move }
-import ./outlook
+import ./outlook { LiveHour }
 import ./scoring
 import ./share { Share, whole }
 
@@ -47,6 +47,7 @@ fn best_of(day: Day, moves: [Move]) -> Advice? {
   claim every move in moves { (score_after(day, move) else 0) <= score_to_beat }
   claim if result is some(advice) { is_helpful(day, advice) and moves.has(advice.move) }
 
+  before = outlook.live_hours(day)
   var found: Advice? = none, top_score = outlook.of(day).score()
   for at, move in moves {
     // The top score is that of the move found so far, and no move that's been tried beats it.
@@ -54,7 +55,7 @@ fn best_of(day: Day, moves: [Move]) -> Advice? {
     invariant every tried in moves[..at] { (score_after(day, tried) else 0) <= top_score }
 
     if top_score == whole { break }
-    score = score_after(day, move) else continue
+    score = quick_score_after(day, before, move) else continue
     if score > top_score { (found, top_score) = (Advice { move, score }, score) }
   }
 
@@ -130,4 +131,12 @@ pub fn score_after(day: Day, move: Move) -> Share? {
   claim if day.after(move) is some(moved) { (result else -1) == scoring.score(outlook.of(moved)) }
 
   outlook.of(try day.after(move)).score()
+}
+
+// There may be thousands of groups to try, so they share the hours that they don't change.
+fn quick_score_after(day: Day, before: [LiveHour], move: Move) -> Share? {
+  proved require identical(before, outlook.live_hours(day))
+  claim result == score_after(day, move)
+
+  outlook.after(day, before, move)?.score()
 }

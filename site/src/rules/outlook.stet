@@ -1,5 +1,5 @@
 // How a whole day is expected to go under its plan, and the score that it earns.
-import ./day { Day }
+import ./day { Day, Move }
 import ./desk { Arrivals, Desk, Hour, seconds_an_hour }
 import ./inbox { Shift, Tally }
 import ./queue { Queue }
@@ -83,33 +83,64 @@ pub fn of(day: Day) -> Outlook {
     hour.emails.in_time == inbox.reached_in_time(day.desk.email, as_worked, i) * whole
   }
 
-  desk = day.desk
-  open = desk.open_hours()
-  shifts =
-    open.map(hour => Shift { arrivals: desk.forecast[hour].emails, people: day.plan[hour].email })
+  with_email(day.desk, live_hours(day))
+}
+
+// The outlook after a move, or none if it can't be made. The queues are most of the work, and a
+// move changes only those of its own hour, so the others are taken from `before`.
+pub fn after(day: Day, before: [LiveHour], move: Move) -> Outlook? {
+  proved require identical(before, live_hours(day))
+  claim (result is none) == (day.after(move) is none)
+  claim if day.after(move) is some(moved) { identical(result, some(of(moved))) }
+
+  moved = try day.after(move)
+  hours = before.map(it => if it.hour == move.hour { live_hour(moved, it.hour) } else { it })
+  prove identical(hours, live_hours(moved))
+  with_email(moved.desk, hours)
+}
+
+// The part of an hour's outlook that no other hour affects.
+pub data LiveHour { hour: Hour, split: Split, phones: Queue, chat: Queue }
+
+pub fn live_hours(day: Day) -> List<LiveHour> {
+  day.desk.open_hours().map(hour => live_hour(day, hour))
+}
+
+fn live_hour(day: Day, hour: Hour) -> LiveHour {
+  (forecast, split) = (day.desk.forecast[hour], day.plan[hour])
+  LiveHour {
+    hour,
+    split,
+    phones: queue.predict(day.desk.phones, forecast.calls, split.phones),
+    chat: queue.predict(day.desk.chat, forecast.chats, split.chat),
+  }
+}
+
+fn with_email(desk: Desk, open: [LiveHour]) -> Outlook {
+  shifts = open.map(it => Shift { arrivals: desk.forecast[it.hour].emails, people: it.split.email })
   tallies = inbox.work_through(desk.email, shifts)
-  hours = List.filled_by(open.size, i => of_hour(day, open[i], tallies, i))
+  hours = List.filled_by(open.size, i => of_hour(desk, open[i], tallies, i))
   prove hours.map(hour => hour.email) == tallies
   prove hours.map(hour => Shift { arrivals: hour.email.arrived, people: hour.split.email })
     == shifts
   Outlook { desk, hours }
 }
 
-fn of_hour(day: Day, hour: Hour, tallies: [Tally], index: Size) -> HourOutlook {
-  proved require index < tallies.size and inbox.is_unbroken(day.desk.email, tallies)
-  claim result.hour == hour and result.split == day.plan[hour] and result.email == tallies[index]
+fn of_hour(desk: Desk, hour: LiveHour, tallies: [Tally], index: Size) -> HourOutlook {
+  proved require index < tallies.size and inbox.is_unbroken(desk.email, tallies)
+  claim result.hour == hour.hour and result.split == hour.split and result.email == tallies[index]
   claim result.emails.customers
-    == tallies[index].arrived + if index == 0 { day.desk.email.at_opening } else { 0 }
-  claim result.emails.in_time == inbox.reached_in_time(day.desk.email, tallies, index) * whole
+    == tallies[index].arrived + if index == 0 { desk.email.at_opening } else { 0 }
+  claim result.emails.in_time == inbox.reached_in_time(desk.email, tallies, index) * whole
 
-  (forecast, split) = (day.desk.forecast[hour], day.plan[hour])
+  forecast = desk.forecast[hour.hour]
   emails = inbox.starting_in(tallies, index)
-  in_time = inbox.answered_in_time(day.desk.email, tallies, index)
+  in_time = inbox.answered_in_time(desk.email, tallies, index)
   HourOutlook {
-    hour,
-    split,
-    phones: queue.predict(day.desk.phones, forecast.calls, split.phones),
-    chat: queue.predict(day.desk.chat, forecast.chats, split.chat),
+    hour: hour.hour,
+    split: hour.split,
+    phones: hour.phones,
+    chat: hour.chat,
     email: tallies[index],
     calls: forecast.calls,
     chats: forecast.chats,

@@ -1,0 +1,80 @@
+#!/usr/bin/env python3
+"""Times the advice on the largest desk, and stops Keep improving there, in Chromium.
+
+A page test's clock stands still while the page works, so it can't show either of these.
+"""
+import json
+import statistics
+import time
+
+from chromium import open_site
+
+# The processor is slowed by this much, so that a supervisor's older computer has time too.
+SLOWDOWN = 2
+
+
+def open_desk(tab, calls, emails):
+    """Everyone holds six chats at once, which is the slowest queue to work out."""
+    target = {"percent": 100, "weight": 5}
+    line = {"handling": 300, "at_once": 1, "slowdown": 0, "within": 20, "target": target}
+    desk = {
+        "opens": 0,
+        "closes": 24,
+        "forecast": [{"on_duty": 100, "calls": calls, "chats": 10, "emails": emails}] * 24,
+        "phones": line,
+        "chat": {**line, "at_once": 6, "slowdown": 25},
+        "email": {"handling": 7200, "at_opening": 0, "within": 24, "target": target},
+    }
+    plan = [{"phones": 0, "chat": 100, "email": 0}] * 24
+    saved = json.dumps({"day": {"desk": desk, "plan": plan}, "saved": []})
+    tab.value(f"localStorage.setItem('workbook', {json.dumps(saved)}); document.body.remove()")
+    tab.call("Page.reload")
+    while not tab.value("document.querySelector('#grip-23-lower') !== null"):
+        time.sleep(0.1)
+
+
+def advice(tab):
+    return tab.value("document.querySelector('.suggestion').innerText")
+
+
+def click(tab, selector):
+    point = tab.middle(selector)
+    tab.press("left", point)
+    tab.release("left", point)
+
+
+def check_advice_time(tab):
+    # No one person helps here and no move earns full marks, so every group has to be tried.
+    open_desk(tab, calls=9999, emails=9999)
+    tab.value("document.querySelector('#grip-3-lower').focus()")
+    seconds = []
+    for people in range(1, 6):
+        start = time.monotonic()
+        tab.call("Input.dispatchKeyEvent", type="keyDown", key="ArrowUp")
+        shown = tab.on_phones()
+        seconds.append(time.monotonic() - start)
+        assert shown[3] == people and "One person isn't enough" in advice(tab), (shown, advice(tab))
+
+    print("the advice took", " ".join(f"{each:.2f}s" for each in seconds))
+    assert statistics.median(seconds) < 1, "that's over a second"
+
+
+def check_stop(tab):
+    # Each hour needs a group on the phones, so every move starts the whole search again.
+    open_desk(tab, calls=600, emails=0)
+    button = ".suggestion button:not(.primary)"
+    click(tab, button)
+    while tab.on_phones()[2] == 0:
+        time.sleep(0.05)
+
+    click(tab, button)
+    stopped = tab.on_phones()
+    time.sleep(2)
+    assert tab.on_phones() == stopped and stopped[-1] == 0, f"it wasn't stopped at {stopped}"
+    assert "Keep improving" in advice(tab), advice(tab)
+
+
+with open_site() as site:
+    site.call("Emulation.setCPUThrottlingRate", rate=SLOWDOWN)
+    check_advice_time(site)
+    check_stop(site)
