@@ -37,6 +37,12 @@ pub fn best(day: Day) -> Advice? {
     }
   }
 
+  prove every move: Move {
+    if is_idle(day, move) { (score_after(day, move) else 0) <= score_now }
+  } by {
+    idle_moves_gain_nothing(day, move)
+  }
+
   if best_of(day, single_moves(day)) is some(single) { return single }
   best_of(day, group_moves(day))
 }
@@ -114,6 +120,18 @@ spec fn is_group(day: Day, move: Move) -> Bool {
   day.desk.opens <= move.hour < day.desk.closes
     and move.from != move.to
     and 2 <= move.people <= day.plan[move.hour].on(move.from)
+}
+
+// These are the moves that aren't tried, though they can be made.
+spec fn is_idle(day: Day, move: Move) -> Bool {
+  move.people == 0 or move.hour < day.desk.opens or move.hour >= day.desk.closes
+}
+
+proof fn idle_moves_gain_nothing(day: Day, move: Move) {
+  require is_idle(day, move)
+  claim (score_after(day, move) else 0) <= outlook.of(day).score()
+
+  if day.after(move) is some(moved) { outlook.closed_hours_make_no_difference(day, moved) }
 }
 
 spec fn is_single(move: Move, from_hour: Int, to_hour: Int) -> Bool {

@@ -99,6 +99,14 @@ pub fn after(day: Day, before: [LiveHour], move: Move) -> Outlook? {
   with_email(moved.desk, hours)
 }
 
+pub proof fn closed_hours_make_no_difference(a: Day, b: Day) {
+  require a.desk == b.desk
+  require every hour in a.desk.opens..a.desk.closes { a.plan[hour] == b.plan[hour] }
+  claim if of(a) returns first and of(b) returns second { identical(first, second) }
+
+  prove identical(live_hours(a), live_hours(b))
+}
+
 // The part of an hour's outlook that no other hour affects.
 pub data LiveHour { hour: Hour, split: Split, phones: Queue, chat: Queue }
 
