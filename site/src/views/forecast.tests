@@ -61,6 +61,44 @@ test "a block from a spreadsheet is pasted as one step" {
   expect tab.texts(cell(0, 4)) == ["22"] and tab.is_disabled("Undo")
 }
 
+fn paste_at(tab: BrowserTab, row: Int, column: Int, text: Str) {
+  tab.click(cell(row, column))
+  tab.paste(css("[role=grid]"), text)
+}
+
+// A row's crew, calls, chats and emails.
+fn figures(tab: BrowserTab, row: Int) -> Text {
+  [1, 2, 3, 4].flat_map(column => tab.texts(cell(row, column))).join(" ")
+}
+
+// What the page says of the last paste.
+fn news(tab: BrowserTab) -> List<Text> {
+  tab.texts(css(".desk-screen :is([role=status], [role=alert])")).filter(text => text != "")
+}
+
+test "a paste whose hours aren't those of its rows is refused whole" {
+  tab = open_forecast()
+  paste_at(tab, 0, 0, "09:00\t12\t50\t20\t30\n10:00\t15\t70\t25\t35")
+  expect figures(tab, 0) == "10 38 14 22" and figures(tab, 1) == "14 64 24 34"
+  expect news(tab) == [
+    "Nothing was changed. The 08:00 row was given “09:00”, and its hour must be 08:00, 8:00 or 8.",
+  ]
+  paste_at(tab, 1, 0, "09:00\t12\t50\t20\t30\n11:00\t15\t70\t25\t35")
+  expect figures(tab, 1) == "14 64 24 34" and tab.is_disabled("Undo")
+  expect news(tab)
+    == ["Nothing was changed. The 10:00 row was given “11:00”, and its hour must be 10:00 or 10."]
+}
+
+test "a paste with its rows' hours goes in as one step, with no complaint" {
+  tab = open_forecast()
+  paste_at(tab, 1, 0, "9:00\t12\t50\t20\t30\n10\t15\t70\t25\t35")
+  expect figures(tab, 1) == "12 50 20 30" and figures(tab, 2) == "15 70 25 35"
+  expect news(tab) == ["Changed 8 cells"]
+  tab.click("Undo")
+  expect figures(tab, 1) == "14 64 24 34" and figures(tab, 2) == "16 88 34 36"
+  expect tab.is_disabled("Undo")
+}
+
 test "shorter opening hours hide the others without losing them" {
   tab = open_forecast()
   tab.type("Opens", "10:00")
