@@ -99,6 +99,29 @@ test "a paste with its rows' hours goes in as one step, with no complaint" {
   expect tab.is_disabled("Undo")
 }
 
+// Each pasted crew is 50 more than the hour that it's for, so it can be traced wherever it lands.
+test "whatever hours a paste names, it fills just those rows or none" {
+  set_time_limit(180s)
+  opens = each(8, 9)
+  tab = open_forecast()
+  tab.type("Opens", "{opens.zero_pad(2)}:00")
+  crews = tab.texts(css("td[id$='-1']"))
+  for first in 8..=11 {
+    for second in 8..=11 {
+      written = ["{first.zero_pad(2)}:00", "{first}:00", "{first}"][second % 3]
+      paste_at(tab, 1, 0, "{written}\t{50 + first}\n{second}\t{50 + second}\n")
+      var expected = copy crews
+      if (first, second) == (opens + 1, opens + 2) {
+        expected[first - opens] = "{50 + first}"
+        expected[second - opens] = "{50 + second}"
+      }
+
+      expect tab.texts(css("td[id$='-1']")) == expected
+      if expected != crews { tab.click("Undo") }
+    }
+  }
+}
+
 test "shorter opening hours hide the others without losing them" {
   tab = open_forecast()
   tab.type("Opens", "10:00")
