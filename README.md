@@ -31,16 +31,14 @@ The brief doesn't settle these, and each could mislead a supervisor or cost her 
    first, and a reload or a change in another tab ends Undo. A board that differs from a saved plan
    only in closed hours is listed as that plan, so its changes look saved. Work that couldn't be read
    stays in the browser, but the page has no way to fetch it.
-8. **Should a paste go by its own column of hours?** It goes by position, as in a spreadsheet. A block
-   that starts at 07:00, pasted at 08:00, lands an hour late. The page says only that the hours'
-   cells can't be edited.
 
 ## Using it
 
 It opens on an example desk.
 
 - **Forecast and targets** takes the opening hours, each hour's crew and arrivals, and each channel's
-  handling time, target and weight. A block can be pasted from a spreadsheet.
+  handling time, target and weight. A block can be pasted from a spreadsheet. One that covers the Hour
+  column goes in only if each pasted hour is that of the row that it lands on.
 - **Plan the day** has a column for each hour. Drag a handle up or down to move a boundary, and sweep
   sideways to set several of the hours in sight. The arrow keys work too, and Escape calls off a drag.
 - Click an hour to see its waits with more or fewer people, and what each move there is worth.
@@ -84,6 +82,9 @@ and which rule a button or a pointer calls, is only tested.
 - **A sweep changes no hour that it didn't cross.** Those that it jumps over are set along a straight
   line, as far as their crews allow. Turning the pointer's place into an hour and a level is only
   tested.
+- **A paste's hours pass just when each is its row's, and none passes that reads as another hour.**
+  Otherwise the first row that doesn't match is named. Catching the paste, laying it over the rows and
+  putting its figures in are only tested.
 - **Saving or deleting a plan leaves the board and every other plan as they were.** Opening one puts
   that plan on the board, fitted to the crew, and changes no saved plan or forecast. No other rule
   changes the saved plans, and no two get the same name. Which spellings count as one name is only
@@ -129,6 +130,9 @@ These are only tested.
 - When the crew changes, email takes the difference, then chat, then phones. Saved plans are fitted
   in the same way to be compared, and stay as they were saved. Saving under a name that's taken
   replaces that plan.
+- A pasted hour has to be written as 09:00, 9:00 or 9. Any other spelling, such as 09, 9am or 09:00:00,
+  doesn't match, and nor does a blank or a row of headings. A paste that starts to the right of the
+  Hour column goes by position alone.
 - A day lies between one midnight and the next. An hour has up to 100 people, and 9,999 arrivals on
   each channel.
 

@@ -67,6 +67,9 @@
 /* This keeps the grid's cursor off the text in its first column. */
 .panel [role="grid"] tr > :is(td, th):first-child { padding-inline: 0.4rem 0; }
 
+/* The grid never saw that paste, so its own line is about an earlier one. */
+.paste-refused [role="status"] { display: none; }
+
 @media (prefers-reduced-motion: reduce) {
   * { transition: none !important; }
 }

@@ -1,10 +1,14 @@
 // The opening hours, and each hour's crew and arrivals in a grid that works like a spreadsheet.
+import browser
 import fields
 import extra/data_table
+import extra/data_table/cells { Block }
+import extra/data_table/clipboard_text
 import extra/data_table/grid
 import ../planner
 import ../rules/desk { Arrivals, Forecast, Hour, hours_a_day }
 import ../rules/outlook
+import ../rules/paste { Mismatch }
 import ../rules/split { Channel, People }
 import ../words
 
@@ -74,6 +78,16 @@ fn save(edits: [grid.Edit<Row>]) {
 
 fn can_edit(_: Row, field: Text) -> Bool { field is not "time" | "work" }
 
+// Hour is the first column, and the work is this one.
+const work_column = 5
+
+// What a paste puts in each row, from the top of the selected block. A lone value fills the block.
+fn pasted_rows(text: Str, block: Block) -> List<List<Text>> {
+  values = clipboard_text.read(text)
+  [[only]] = values else return values
+  List.filled(block.bottom - block.top + 1, List.filled(block.right - block.left + 1, only))
+}
+
 pub view ForecastGrid() {
   live columns = [
     data_table.column("time", "Hour", sortable: false, width: 58),
@@ -86,6 +100,43 @@ pub view ForecastGrid() {
   live table = data_table.table(@rows, row => "{row.hour}", @columns, is_paged: false)
   live cursor = grid.cursor(@table, can_edit: can_edit, on.edit: save(value))
 
+  var mismatch: Mismatch? = none
+
+  task forget_mismatch {
+    restart on @rows, @cursor.news
+
+    @mismatch = none
+  }
+
+  // The grid pastes by position alone, so a paste over the Hour column is caught on its way there.
+  fn catch_paste(event: ClipboardEvent) {
+    if event.target?.as<HTMLInputElement>() is not none { return }
+    @mismatch = none
+    block = @cursor.block else return
+    if block.left > 0 { return }
+    event.prevent_default()
+    event.stop_propagation()
+    paste_with_hours(event.clipboard_data?.get_data("text/plain") else "", block)
+  }
+
+  fn paste_with_hours(text: Str, block: Block) {
+    var pasted = pasted_rows(text, block)
+    hours = @rows[block.top..].map(row => row.hour)
+
+    // If there are more rows than hours, the grid says that they don't fit.
+    landed = min(pasted.size, hours.size)
+    @mismatch = paste.first_mismatch(pasted[..landed].map(row => row[0]), hours)
+    if @mismatch is not none { return }
+
+    // The grid complains of a cell that can't be edited, unless it's given what's there already.
+    for i in 0..landed {
+      pasted[i][0] = words.clock(hours[i])
+      if pasted[i].size > work_column { pasted[i][work_column] = "" }
+    }
+
+    @cursor.paste(TextEvent { text: clipboard_text.write(pasted) })
+  }
+
   // A finger can't begin an edit by typing, so a tap does that. The drag that the tap began has to
   // be ended, or the next tap would carry it on and drop the edit.
   fn edit_tapped_cell() {
@@ -93,7 +144,12 @@ pub view ForecastGrid() {
     if @cursor.editing is none { _ = @cursor.begin() }
   }
 
-  <div role="presentation" on.click={if event.touch { edit_tapped_cell() }}>
+  <div
+    role="presentation"
+    class.paste-refused={@mismatch is not none}
+    on.click={if event.touch { edit_tapped_cell() }}
+    on.mount={element.on_paste(pasting => catch_paste(pasting), capture: true)}
+  >
     <grid.Grid
       table={@table}
       cursor={@cursor}
@@ -104,7 +160,18 @@ pub view ForecastGrid() {
         if field == "work" { <Workload hour={row.hour}/> } else { {@table.cell_text(row, field)} }
       }
     </grid.Grid>
+    if @mismatch is some(wrong) { <Refusal wrong={wrong}/> }
   </div>
+}
+
+view Refusal(wrong: Mismatch) {
+  given = if wrong.given.is_blank() { "a blank" } else { "“{wrong.given}”" }
+  ways = paste.spellings(wrong.hour)
+
+  <p class="alert warning refusal" role="alert">
+    "Nothing was changed. The {words.clock(wrong.hour)} row was given {given}, "
+    "and its hour must be {ways[..ways.size - 1].join(", ")} or {ways[ways.size - 1]}."
+  </p>
 }
 
 fn total_work(hour: Hour) -> F64 {

@@ -99,6 +99,52 @@ test "a paste with its rows' hours goes in as one step, with no complaint" {
   expect tab.is_disabled("Undo")
 }
 
+test "a paste is checked from the corner of the selected block, which a lone value fills" {
+  tab = open_forecast()
+  tab.click(cell(1, 0))
+  tab.press("shift+right")
+  tab.press("shift+down")
+  tab.paste(css("[role=grid]"), "9")
+  expect news(tab)[0].contains("The 10:00 row was given “9”") and tab.is_disabled("Undo")
+  tab.paste(css("[role=grid]"), "9\t1\n10\t2")
+  expect figures(tab, 1) == "1 64 24 34" and figures(tab, 2) == "2 88 34 36"
+}
+
+test "whole rows can be pasted with their work, and a refusal gives way to the next news" {
+  tab = open_forecast()
+  paste_at(tab, 0, 0, "8\t1\t2\t\t4\t6.3\r\n9\t5\r\n")
+  expect figures(tab, 0) == "1 2 0 4" and figures(tab, 1) == "5 64 24 34"
+  expect news(tab) == ["Changed 5 cells"]
+  paste_at(tab, 0, 0, "8\t7\n\n10\t7")
+  expect news(tab) == [
+    "Nothing was changed. The 09:00 row was given a blank, and its hour must be 09:00, 9:00 or 9.",
+  ]
+  enter(tab, 0, 1, "9")
+  expect tab.count(css(".refusal")) == 0
+}
+
+test "a paste with the right hours is still refused for a bad figure, or if it doesn't fit" {
+  tab = open_forecast()
+  paste_at(tab, 10, 0, "18\t5\n19\t-1")
+  expect news(tab)[0].starts_with("Nothing was changed. In 19:00, On duty: ")
+  paste_at(tab, 11, 0, "19\t5\n20\t5")
+  expect news(tab) == ["Nothing was pasted, since it doesn't fit here."]
+  paste_at(tab, 11, 0, "18\t5\n19\t5")
+  expect news(tab)[0].contains("The 19:00 row was given “18”")
+  paste_at(tab, 11, 0, "19\t1\t2\t3\t4\t5\t6")
+  expect news(tab) == ["Nothing was pasted, since it doesn't fit here."]
+  expect tab.is_disabled("Undo")
+}
+
+test "a paste into a cell that's being edited goes to its field" {
+  tab = open_forecast()
+  tab.double_click(cell(0, 1))
+  tab.type(css("td input"), "")
+  tab.paste(css("td input"), "12")
+  tab.press("enter")
+  expect figures(tab, 0) == "12 38 14 22"
+}
+
 // Each pasted crew is 50 more than the hour that it's for, so it can be traced wherever it lands.
 test "whatever hours a paste names, it fills just those rows or none" {
   set_time_limit(180s)
@@ -203,7 +249,4 @@ test "an edit changes its own cell alone, whatever became of the row while it wa
   expect [0, 1, 2, 3, 4].flat_map(other => tab.texts(cell(0, other))) == expected
 }
 
-fn paste_first_hour(tab: BrowserTab, cells: Str) {
-  tab.click(cell(0, 1))
-  tab.paste(css("[role=grid]"), cells)
-}
+fn paste_first_hour(tab: BrowserTab, cells: Str) { paste_at(tab, 0, 1, cells) }
