@@ -1,5 +1,5 @@
 import test_tabs { css, open_tab, wait }
-import ./screen { split_at }
+import ./screen { set_opening_crew, split_at }
 
 with test_tabs
 
@@ -40,6 +40,15 @@ test "the panel follows the handle that has the focus, and can't move people who
   expect tab.is_disabled("Move one person from email to chat")
   expect not tab.is_disabled("Move one person from phones to chat")
   expect tab.texts(css(".ladder .people")).join(" ") == "4 5 6 7 8 0 1 2 3 4"
+}
+
+test "the panel says who's where, even when the bands are too thin for their numbers" {
+  tab = open_tab("/")
+  set_opening_crew(tab, 100)
+  tab.click("18:00")
+  expect tab.texts(css(".staffing li")) == ["6 on phones", "3 on chat", "1 on email"]
+  tab.click("Move one person from email to phones")
+  expect tab.texts(css(".staffing li")) == ["7 on phones", "3 on chat", "0 on email"]
 }
 
 test "the bars are as tall as the waits" {
