@@ -1,5 +1,5 @@
-import test_tabs { css, open_tab, wait }
-import ./screen { set_opening_crew, split_at }
+import test_tabs { BrowserTab, css, open_tab, wait }
+import ./screen { open_forecast, set_opening_crew, split_at }
 
 with test_tabs
 
@@ -49,6 +49,46 @@ test "the panel says who's where, even when the bands are too thin for their num
   expect tab.texts(css(".staffing li")) == ["6 on phones", "3 on chat", "1 on email"]
   tab.click("Move one person from email to phones")
   expect tab.texts(css(".staffing li")) == ["7 on phones", "3 on chat", "0 on email"]
+}
+
+fn staffing(tab: BrowserTab) -> Text { tab.texts(css(".staffing li")).join(", ") }
+
+// The hour has no customers, so there are no waits to read the people from.
+test "all three channels' people are in sight on a phone, for any crew on any channel" {
+  set_time_limit(120s)
+  tab = open_forecast()
+  tab.resize(320, 700)
+  for crew in [1, 23, 100] {
+    tab.click(css("td[id$='-0-1']"))
+    tab.paste(css("[role=grid]"), "{crew}\t0\t0\t0")
+    tab.click("Plan the day")
+    for (boundary, key, expected) in [
+      ("Phones and chat", "end", "{crew} on phones, 0 on chat, 0 on email"),
+      ("Phones and chat", "home", "0 on phones, {crew} on chat, 0 on email"),
+      ("Chat and email", "home", "0 on phones, 0 on chat, {crew} on email"),
+    ] {
+      tab.press_in("{boundary} at 08:00", key)
+      expect staffing(tab) == expected
+      expect not tab.overflows_horizontally(css(".staffing"))
+      expect not tab.overflows_horizontally(css("html"))
+    }
+
+    tab.click("Forecast and targets")
+  }
+
+  set_opening_crew(tab, 0)
+  expect staffing(tab) == "0 on phones, 0 on chat, 0 on email"
+}
+
+// The example's largest crew is 17, so a person is 16 pixels high.
+test "who's where follows a drag, and goes back if it's called off" {
+  tab = open_tab("/")
+  tab.point_at(css("[data-hour='10'] .crew"), 25.0, 9.0 * 16.0)
+  tab.pointer_down()
+  tab.point_at(css("[data-hour='10'] .crew"), 25.0, 5.0 * 16.0)
+  expect staffing(tab) == "12 on phones, 0 on chat, 4 on email"
+  tab.press("escape")
+  expect staffing(tab) == "8 on phones, 3 on chat, 5 on email"
 }
 
 test "the bars are as tall as the waits" {
