@@ -41,7 +41,8 @@ It opens on an example desk.
   column goes in only if each pasted hour is that of the row that it lands on.
 - **Plan the day** has a column for each hour. Drag a handle up or down to move a boundary, and sweep
   sideways to set several of the hours in sight. The arrow keys work too, and Escape calls off a drag.
-- Click an hour to see its waits with more or fewer people, and what each move there is worth.
+- Click an hour to see how many people are on each channel, its waits with more or fewer of them, and
+  what each move there is worth.
 - **Best single move** names the move of one person that raises the score most. If none helps, it
   names the best group of any size, from one channel to another in one hour. **Keep improving** makes
   such moves until none helps, which gives a good plan but not always the best one.

@@ -1,5 +1,18 @@
 .hour-panel { gap: 0.6rem; }
 
+.staffing { display: flex; flex-wrap: wrap; gap: 0.3rem; margin: 0; padding: 0; list-style: none; }
+
+.staffing li {
+  flex: auto;
+  margin: 0;
+  padding: 0.15rem 0.3rem;
+  border-radius: var(--radius);
+  background: var(--channel-soft);
+  font-size: 0.82rem;
+  font-variant-numeric: tabular-nums;
+  text-align: center;
+}
+
 .part { display: grid; gap: 0.2rem; }
 
 h3 { color: var(--channel, inherit); font-size: 0.85rem; }
@@ -29,5 +42,5 @@ h3 small { margin-left: 0.35rem; color: var(--muted-foreground); font-size: 0.78
 /* Under the board on a tablet, it has room for two columns. */
 @media (56rem <= width < 72rem) {
   .hour-panel { grid-template-columns: 1fr 1fr; align-items: start; column-gap: 1.5rem; }
-  .panel-heading { grid-column: 1 / -1; }
+  .panel-heading, .staffing { grid-column: 1 / -1; }
 }

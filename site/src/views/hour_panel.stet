@@ -18,6 +18,11 @@ pub view HourPanel() {
       <h2 id="hour-title">"{words.clock(hour.hour)} to {words.clock(hour.hour + 1)}"</h2>
       <p>"{words.people(hour.split.total())} on duty"</p>
     </header>
+    <ul class="staffing">
+      for channel in Channel.all {
+        <li data-channel={channel.name}><b>"{hour.split.on(channel)}"</b> " on {channel.name}"</li>
+      }
+    </ul>
     <LiveChannel channel={:phones} line={desk.phones} arrivals={hour.calls} split={hour.split}/>
     <LiveChannel channel={:chat} line={desk.chat} arrivals={hour.chats} split={hour.split}/>
     <Inbox tally={hour.email}/>

@@ -10,7 +10,7 @@ header {
 
 hgroup p { font-size: 0.82rem; }
 
-form { display: flex; flex-flow: row nowrap; gap: 0.5rem; }
+form { display: flex; flex-flow: row nowrap; gap: 0.5rem; max-width: 100%; }
 form input { width: 13rem; min-width: 0; }
 form button { flex: none; }
 
