@@ -181,6 +181,28 @@ test "shorter opening hours hide the others without losing them" {
   expect tab.texts(css(".score b")) == ["86.8"]
 }
 
+fn score(tab: BrowserTab) -> List<Text> {
+  tab.click("Plan the day")
+  shown = tab.texts(css(".score b"))
+  tab.click("Forecast and targets")
+  shown
+}
+
+test "email that's forecast for closed hours isn't counted, and the page says so" {
+  tab = open_forecast()
+  expect tab.count(css(".uncounted")) == 0
+  tab.type("Opens", "10:00")
+  expect tab.texts(css(".uncounted")) == [
+    "56 emails aren't counted, since they're forecast for closed hours. Any that will be waiting belong in “Waiting at opening”.",
+  ]
+  expect score(tab) == ["85.0"]
+  tab.type("Closes", "18:00")
+  expect tab.has_text(css(".uncounted"), "76 emails aren't counted") and score(tab) == ["83.4"]
+  tab.type("Opens", "08:00")
+  tab.type("Closes", "20:00")
+  expect tab.count(css(".uncounted")) == 0
+}
+
 test "the example can be restored, and that can be undone" {
   tab = open_forecast()
   enter(tab, 2, 2, "5")
