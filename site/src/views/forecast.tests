@@ -203,6 +203,29 @@ test "email that's forecast for closed hours isn't counted, and the page says so
   expect tab.count(css(".uncounted")) == 0
 }
 
+// Each of these hours has its own power of two, so the figure tells which of them were added up.
+test "every email that's forecast is either in an open hour's row or said to be uncounted" {
+  set_time_limit(120s)
+  tab = open_forecast()
+  tab.type("Opens", "00:00")
+  tab.type("Closes", "24:00")
+  tab.focus(css("[role=grid]"))
+  tab.press("ctrl+home")
+  emails = List.filled_by(24, hour => [0, 1, 11, 12, 22, 23].find(hour).map(at => 1 << at) else 0)
+  tab.paste(
+    css("[role=grid]"),
+    List.filled_by(24, hour => "{hour}\t1\t5\t5\t{emails[hour]}").join("\n"),
+  )
+  for (opens, closes) in [(0, 24), (1, 24), (0, 23), (2, 22), (11, 12), (12, 24), (23, 24)] {
+    tab.type("Closes", "24:00")
+    tab.type("Opens", words.clock(opens))
+    tab.type("Closes", words.clock(closes))
+    left_out = 63 - emails[opens..closes].sum()
+    expect tab.texts(css(".uncounted")).map(text => Text(text.cut(' ').0))
+      == [left_out].filter(count => count > 0).map(count => "{count}")
+  }
+}
+
 test "the example can be restored, and that can be undone" {
   tab = open_forecast()
   enter(tab, 2, 2, "5")
