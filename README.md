@@ -23,8 +23,6 @@ The brief doesn't settle these, and each could mislead a supervisor or cost her 
    a wait that one hour is too short to build up: 58 minutes, for 95 calls.
 4. **Can several people share one email?** Their time is pooled, so two people answer a two-hour email
    within the hour. That flatters a desk with few, long emails.
-5. **Should email that's forecast for closed hours count?** It doesn't. Opening the example at 10:00
-   drops the 56 emails of 08:00 and 09:00, unless she adds them to "Waiting at opening".
 6. **Should the board remember a larger crew's split?** Typing 1 for a crew of 16, and then 16 again,
    leaves 15 on email. Only Undo or a saved plan brings the split back.
 7. **Is Undo enough of a safety net?** Open, Replace plan, Delete and Restore the example don't ask
@@ -62,7 +60,8 @@ and which rule a button or a pointer calls, is only tested.
   their people can do.** An overloaded hour has no wait in it for the page to show. Each hour's queue
   is worked out from its own arrivals and people, but the formula for its wait is only tested.
 - **Every email is answered or carried forward,** whether it waited at opening or came in an open
-  hour. Each hour starts with what the one before left.
+  hour. Each hour starts with what the one before left. The emails that are said not to be counted are
+  exactly the rest of the forecast's.
 - **Each hour answers just the email that its own people on email have time for.** No hour uses a
   later one's time, idle time isn't saved up, and no time is wasted while email waits. All that passes
   from one hour to another is a half-written reply, and an hour with nobody on email answers none.
@@ -120,6 +119,8 @@ These are only tested.
   to the length of them all. With one chat at a time, that's Erlang C.
 - Email is answered oldest first, from the pooled time of those on it. The hour in which it arrives is
   the first of those that its target allows, and what's left at closing counts as missed.
+- What's forecast for closed hours is kept, but doesn't count. If that includes email, a notice by the
+  opening hours says how much. It stays even once those emails are added to "Waiting at opening".
 - In each hour, a channel earns the part of its target that it reaches, and no more for beating it.
   Hours count by their customers, and channels by their weights. Scores and percentages are rounded
   down, so a near miss doesn't look like a hit. Before that, the share in time of phones or chat is

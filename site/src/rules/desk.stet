@@ -55,6 +55,15 @@ pub fn Desk.open_hours(self) -> List<Hour> {
   List.filled_by(@closes - @opens, i => Hour(@opens + i))
 }
 
+// The email that's forecast for before opening and after closing, which no plan has to answer.
+pub fn Desk.uncounted_emails(self) -> Size {
+  // Every email in the forecast either comes in an open hour, or is one of these.
+  claim result + @forecast[@opens..@closes].sum(hour => hour.emails)
+    == @forecast.sum(hour => hour.emails)
+
+  @forecast[..@opens].sum(hour => hour.emails) + @forecast[@closes..].sum(hour => hour.emails)
+}
+
 pub fn Desk.target(self, channel: Channel) -> Target {
   claim result == scoring.target(self, channel)
 

@@ -1,7 +1,7 @@
 // The screen on which the supervisor describes her desk.
 import widgets/toasts
 import ../planner
-import ./forecast { ForecastGrid, OpeningHours }
+import ./forecast { ForecastGrid, OpeningHours, UncountedEmail }
 import ./settings { Settings }
 
 pub view DeskScreen() {
@@ -15,6 +15,7 @@ pub view DeskScreen() {
         <OpeningHours/>
         <button class="small ghost end" on.click={restore_example()}>"Restore the example"</button>
       </div>
+      <UncountedEmail/>
       <ForecastGrid/>
       <p class="muted">
         <small>

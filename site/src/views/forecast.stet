@@ -33,6 +33,21 @@ pub view OpeningHours() {
   </div>
 }
 
+pub view UncountedEmail() {
+  emails = planner.day.desk.uncounted_emails()
+
+  if emails > 0 {
+    <p class="alert warning uncounted" role="status">
+      if emails == 1 {
+        "1 email isn't counted, since it's forecast for a closed hour. "
+      } else {
+        "{emails.with_commas()} emails aren't counted, since they're forecast for closed hours. "
+      }
+      "Any that will be waiting belong in “Waiting at opening”."
+    </p>
+  }
+}
+
 view HourSelect(label: Str, hour: Int, from: Int, to: Int, on.choose: Int) {
   <label>
     {label}
