@@ -136,9 +136,11 @@ test "a paste with the right hours is still refused for a bad figure, or if it d
   expect tab.is_disabled("Undo")
 }
 
-test "a paste into a cell that's being edited goes to its field" {
+test "a paste into a cell that's being edited goes to its field, even if its hour was selected" {
   tab = open_forecast()
-  tab.double_click(cell(0, 1))
+  tab.click(cell(0, 0))
+  tab.press("shift+right")
+  tab.press("f2")
   tab.type(css("td input"), "")
   tab.paste(css("td input"), "12")
   tab.press("enter")
