@@ -9,26 +9,8 @@ It's written in Stet, whose pages are experimental. It has only been tried in Ch
     stet run --watch       # serves it at http://127.0.0.1:8080
     stet prove             # proves the claims
     stet test              # runs the tests, which need Node 22.15 or later and Chromium
-    stet test --scripts    # also drags with each mouse button, which needs Python 3.10 or later
+    stet test --scripts    # also tries each mouse button and times the advice, with Python 3.10 or later
     stet release           # writes the site to site/dist
-
-## Questions for the owner
-
-The brief doesn't settle these, and each could mislead a supervisor or cost her work.
-
-2. **May advice overload a channel?** It goes by the score alone. With 60 calls, 20 chats, 5 people on
-   phones and 2 on chat, it empties chat. It shows that first, but Keep improving doesn't stop to ask.
-3. **Should an overloaded hour's callers spill into the next?** They don't, so after 200 calls for 8
-   people, a quiet hour shows a wait of a second. And just short of an overload, the steady state gives
-   a wait that one hour is too short to build up: 58 minutes, for 95 calls.
-4. **Can several people share one email?** Their time is pooled, so two people answer a two-hour email
-   within the hour. That flatters a desk with few, long emails.
-6. **Should the board remember a larger crew's split?** Typing 1 for a crew of 16, and then 16 again,
-   leaves 15 on email. Only Undo or a saved plan brings the split back.
-7. **Is Undo enough of a safety net?** Open, Replace plan, Delete and Restore the example don't ask
-   first, and a reload or a change in another tab ends Undo. A board that differs from a saved plan
-   only in closed hours is listed as that plan, so its changes look saved. Work that couldn't be read
-   stays in the browser, but the page has no way to fetch it.
 
 ## Using it
 
@@ -44,8 +26,7 @@ It opens on an example desk.
 - **Best single move** names the move of one person that raises the score most. If none helps, it
   names the best group of any size, from one channel to another in one hour. **Keep improving** makes
   such moves until none helps, which gives a good plan but not always the best one.
-- **Compare plans** saves plans and ranks them. Undo takes back the last 200 changes since the page
-  was opened, or since another tab changed the work.
+- **Compare plans** saves plans and ranks them.
 
 ## The rules that it keeps
 
@@ -82,9 +63,9 @@ and which rule a button or a pointer calls, is only tested.
 - **A sweep changes no hour that it didn't cross.** Those that it jumps over are set along a straight
   line, as far as their crews allow. Turning the pointer's place into an hour and a level is only
   tested.
-- **A paste's hours pass just when each is its row's, and none passes that reads as another hour.**
-  Otherwise the first row that doesn't match is named. Catching the paste, laying it over the rows and
-  putting its figures in are only tested.
+- **A pasted hour is never accepted for another hour's row,** and the first row that doesn't match is
+  the one that's named. Which spellings are accepted is only tested, and so are catching the paste,
+  laying it over the rows and putting its figures in.
 - **Saving or deleting a plan leaves the board and every other plan as they were.** Opening one puts
   that plan on the board, fitted to the crew, and changes no saved plan or forecast. No other rule
   changes the saved plans, and no two get the same name. Which spellings count as one name is only
@@ -104,34 +85,48 @@ These are only tested.
   queue, for drawn settings, up to 100 people and up to 99.9% of their capacity. Waits are finite, and
   never grow when a person is added.
 - Drawn days can be scored and advised on without a panic, and the largest day can be scored.
+- On the largest desk, the advice comes within a second of a change, and Stop stops Keep improving.
 - Each setting changes the field that it's named for, and an edit of the forecast changes only its own
   cells, even if Undo or another tab has changed that hour meanwhile.
 - All that the page draws, and its dragging, mouse buttons, keys, touch, Undo, storage and second
   tabs. The tests read its figures back and compare them with answers that were worked out separately.
 
-## Where the brief is silent
+## Its limits, and where the brief is silent
 
 - Each hour of phones and chat is taken by itself, in a steady state. Nobody hangs up, and callers
-  from an overloaded hour don't spill into the next. None of them count as answered in time.
+  from an overloaded hour don't spill into the next. None of them count as answered in time. So
+  after 200 calls for 8 people, a quiet hour shows a wait of a second. Just short of an overload, the
+  wait may be longer than one hour could build up: 58 minutes, for 95 calls.
 - Work that exactly equals capacity is an overload, since it has no finite mean wait either.
 - Arrivals and crews are by the hour, and each channel has one handling time for the day.
 - Chats are spread evenly among people, and each extra one that a person holds adds a set percentage
   to the length of them all. With one chat at a time, that's Erlang C.
-- Email is answered oldest first, from the pooled time of those on it. The hour in which it arrives is
-  the first of those that its target allows, and what's left at closing counts as missed.
+- Email is answered oldest first, from the pooled time of those on it. So two people answer a
+  two-hour email within the hour, which flatters a desk with few, long emails. The hour in which an
+  email arrives is the first of those that its target allows, and what's left at closing counts as
+  missed.
 - What's forecast for closed hours is kept, but doesn't count. If that includes email, a notice by the
   opening hours says how much. It stays even once those emails are added to "Waiting at opening".
 - In each hour, a channel earns the part of its target that it reaches, and no more for beating it.
   Hours count by their customers, and channels by their weights. Scores and percentages are rounded
   down, so a near miss doesn't look like a hit. Before that, the share in time of phones or chat is
   taken to the nearest millionth, which is how they can meet a target of 100%.
-- The best move goes by the score alone, so it may overload a lightly weighted channel. It says so.
+- Advice goes by the score alone, so it may overload or empty any channel, whatever its weight. It
+  shows that first, but Keep improving doesn't stop to ask. With 2 fewer on duty in each of the
+  example's hours, Keep improving empties the phones at 11:00, though they weigh most.
 - Of equal moves, the advice is for the earliest hour, then the first of these directions, and then
   the smallest group: email to phones, email to chat, chat to phones, chat to email, phones to chat,
   phones to email.
 - When the crew changes, email takes the difference, then chat, then phones. Saved plans are fitted
   in the same way to be compared, and stay as they were saved. Saving under a name that's taken
   replaces that plan.
+- A crew's old split isn't remembered. Typing 1 for a crew of 16, and then 16 again, leaves 15 on
+  email, and only Undo or a saved plan brings the split back.
+- Undo is the safety net, so Open, Replace plan, Delete and Restore the example don't ask first. It
+  takes back the last 200 changes since the page was opened, or since another tab changed the work.
+- A board that differs from a saved plan only in closed hours is listed as that plan, so its changes
+  look saved.
+- Work that couldn't be read stays in the browser, but the page has no way to fetch it.
 - A pasted hour has to be written as 09:00, 9:00 or 9. Any other spelling, such as 09, 9am or 09:00:00,
   doesn't match, and nor does a blank or a row of headings. A paste that starts to the right of the
   Hour column goes by position alone.
@@ -144,8 +139,11 @@ site/src/rules/ has the rules and their claims, with no page in them. planner.st
 views/ draws it. rules/scoring.stet defines the score a second time, for the claims alone, so keep it
 apart from the code that it checks.
 
-Both tables are extra/data_table, and the forecast is its grid. The page also uses Stet's look, icons,
-tabs, dialog, toasts, tooltips, shortcuts and extra/undo. It leaves out these parts:
+Both tables are extra/data_table, and the forecast is its grid. The grid has no way to check a paste,
+so views/forecast.stet catches those over the Hour column before they reach it.
+
+The page also uses Stet's look, icons, tabs, dialog, toasts, tooltips, shortcuts and extra/undo. It
+leaves out these parts:
 
 - extra/panes' divider reports movement along one axis, and a boundary here is swept across hours too.
 - widgets/range_slider has one track for its two thumbs, so it can't sweep either. For the opening

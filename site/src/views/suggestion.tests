@@ -37,6 +37,19 @@ test "Keep improving makes every helpful move, as one step for Undo" {
   expect tab.texts(css(".score b")) == ["86.8"] and tab.is_disabled("Undo")
 }
 
+test "advice goes by the score alone, so it may empty the channel that weighs most" {
+  set_time_limit(120s)
+  tab = open_forecast()
+  tab.click(css("td[id$='-0-1']"))
+  tab.paste(css("[role=grid]"), "8 12 14 15 12 12 14 15 13 11 8 6".replace(" ", "\n"))
+  tab.click("Plan the day")
+  tab.click("Keep improving")
+  wait(20s)
+  expect tab.texts(css(".suggestion h2")) == ["No single move helps"]
+  tab.click("11:00")
+  expect tab.texts(css(".staffing li"))[0] == "0 on phones"
+}
+
 type Interruption = stop | escape | undo | own_move | other_tab
 
 test "improving stops for good when it's interrupted" {
