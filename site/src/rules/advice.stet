@@ -37,6 +37,7 @@ pub fn best(day: Day) -> Advice? {
     }
   }
 
+  // A move of nobody, or in a closed hour, needn't be tried.
   prove every move: Move {
     if is_idle(day, move) { (score_after(day, move) else 0) <= score_now }
   } by {
@@ -122,7 +123,6 @@ spec fn is_group(day: Day, move: Move) -> Bool {
     and 2 <= move.people <= day.plan[move.hour].on(move.from)
 }
 
-// These are the moves that aren't tried, though they can be made.
 spec fn is_idle(day: Day, move: Move) -> Bool {
   move.people == 0 or move.hour < day.desk.opens or move.hour >= day.desk.closes
 }

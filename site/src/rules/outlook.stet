@@ -124,7 +124,10 @@ fn live_hour(day: Day, hour: Hour) -> LiveHour {
   }
 }
 
+// Adds the inbox, which runs through the whole day.
 fn with_email(desk: Desk, open: [LiveHour]) -> Outlook {
+  claim result.desk == desk and result.hours.size == open.size
+
   shifts = open.map(it => Shift { arrivals: desk.forecast[it.hour].emails, people: it.split.email })
   tallies = inbox.work_through(desk.email, shifts)
   hours = List.filled_by(open.size, i => of_hour(desk, open[i], tallies, i))
