@@ -1,10 +1,7 @@
 import test_tabs { BrowserTab, css, open_blank_tab }
-import ./screen { open_forecast, readouts, split_at }
+import ./screen { cell, open_forecast, readouts, split_at }
 
 with test_tabs
-
-// Rows are counted from the first open hour, and columns from the one with the time.
-fn cell(row: Int, column: Int) -> Text { css("td[id$='-{row}-{column}']") }
 
 fn enter(tab: BrowserTab, row: Int, column: Int, text: Str) {
   tab.double_click(cell(row, column))

@@ -22,6 +22,9 @@ pub fn open_forecast() -> BrowserTab {
   tab
 }
 
+// The forecast's rows are counted from the first open hour, and columns from the time.
+pub fn cell(row: Int, column: Int) -> Text { css("td[id$='-{row}-{column}']") }
+
 pub fn set_opening_crew(tab: BrowserTab, people: Int) {
   tab.click("Forecast and targets")
   tab.click(css("td[id$='-0-1']"))

@@ -1,0 +1,148 @@
+// Pointing at the forecast in a window that's too small to show all of it.
+import test_tabs { BrowserTab, css, open_blank_tab, wait }
+import ../words
+import ./screen { cell, readouts }
+
+with test_tabs
+
+// The columns.
+const on_duty = 1
+const calls = 2
+const chats = 3
+const emails = 4
+
+fn open_desk(
+  width: Int,
+  height: Int,
+  opens: Int,
+  closes: Int,
+  has_touch: Bool = false,
+) -> BrowserTab {
+  tab = open_blank_tab()
+  if has_touch { tab.add_touch_screen() }
+  tab.resize(width, height)
+  tab.visit("/")
+  tab.click("Forecast and targets")
+  tab.type("Opens", words.clock(opens))
+  tab.type("Closes", words.clock(closes))
+  expect scrolled(tab) == 0.0
+  tab
+}
+
+// How far down the page is scrolled.
+fn scrolled(tab: BrowserTab) -> F64 { 0.0 - tab.bounding_box(css("html")).y }
+
+fn scroll(tab: BrowserTab, pixels: F64) { tab.scroll_by(css("html"), 0.0, pixels) }
+
+// The button is held for as long as a person would hold it, so the page has time to move under it.
+fn click(tab: BrowserTab, target: Str) {
+  tab.hover(target)
+  tab.pointer_down()
+  wait(100ms)
+  tab.pointer_up()
+}
+
+fn selected() -> Text { css("td[aria-selected=true]") }
+
+fn is_only_selected(tab: BrowserTab, target: Str) -> Bool {
+  tab.count(selected()) == 1 and tab.attribute(target, "aria-selected") == "true"
+}
+
+// The first figure is typed over the cell, which opens its field.
+fn type_120(tab: BrowserTab) {
+  for key in ["1", "2", "0", "enter"] { tab.press(key) }
+}
+
+fn figures(tab: BrowserTab, column: Int, rows: [Int]) -> Text {
+  rows.flat_map(row => tab.texts(cell(row, column))).join(" ")
+}
+
+test "a figure that's typed after a click goes to the hour that was clicked" {
+  tab = open_desk(1366, 650, 7, 22)
+  click(tab, cell(3, calls))
+  expect is_only_selected(tab, cell(3, calls)) and scrolled(tab) == 0.0
+  type_120(tab)
+  expect figures(tab, calls, [3, 4, 5, 6]) == "120 94 78 74"
+  tab.click("Plan the day")
+  expect readouts(tab, "phones").starts_with("None, 46s, 25s, Overloaded, 52s")
+}
+
+test "a paste or Delete after a click changes that cell alone, as one step" {
+  (is_paste, crews) = each((true, "15 17 14 14"), (false, "0 17 14 14"))
+  tab = open_desk(1366, 650, 7, 22)
+  click(tab, cell(3, on_duty))
+  if is_paste { tab.paste(css(":focus"), "15") } else { tab.press("delete") }
+  expect figures(tab, on_duty, [3, 4, 5, 6]) == crews
+  tab.click("Undo")
+  expect figures(tab, on_duty, [3, 4, 5, 6]) == "16 17 14 14"
+}
+
+test "a click finds its hour in the untouched example, in a short window" {
+  tab = open_desk(1280, 600, 8, 20)
+  click(tab, cell(3, calls))
+  type_120(tab)
+  expect figures(tab, calls, [3, 4]) == "120 78"
+}
+
+test "a double click edits the cell that's under the pointer" {
+  tab = open_desk(1920, 950, 0, 24)
+  tab.double_click(cell(3, calls))
+  expect tab.is_focused(css("td[id$='-3-{calls}'] input"))
+  tab.type(css("td input"), "120")
+  tab.press("enter")
+  expect figures(tab, calls, [3, 7]) == "120 0"
+}
+
+test "a click that comes back from a setting leaves the page where it's been scrolled to" {
+  tab = open_desk(1366, 650, 0, 24)
+  click(tab, cell(3, calls))
+  click(tab, "A call takes")
+  scroll(tab, 60.0)
+  click(tab, cell(5, chats))
+  expect is_only_selected(tab, cell(5, chats)) and scrolled(tab) == 60.0
+  click(tab, "A call takes")
+  scroll(tab, 5000.0)
+  bottom = scrolled(tab)
+  expect bottom > 500.0
+  click(tab, cell(18, emails))
+  expect is_only_selected(tab, cell(18, emails)) and scrolled(tab) == bottom
+}
+
+test "a tapped cell stays where it was on a phone's screen" {
+  tab = open_desk(390, 750, 0, 24, has_touch: true)
+  before = tab.bounding_box(cell(3, on_duty))
+  tab.tap(cell(3, on_duty))
+  expect is_only_selected(tab, cell(3, on_duty))
+  expect tab.bounding_box(cell(3, on_duty)) == before
+}
+
+test "a drag selects just the cells that it spans, and Shift with an arrow adds to them" {
+  tab = open_desk(1366, 650, 7, 22)
+  (start, end) = (tab.bounding_box(cell(2, calls)), tab.bounding_box(cell(3, chats)))
+  tab.hover(cell(2, calls))
+  tab.pointer_down()
+  wait(100ms)
+  expect tab.bounding_box(cell(2, calls)) == start and tab.bounding_box(cell(3, chats)) == end
+  tab.hover(cell(3, chats))
+  tab.pointer_up()
+  expect tab.texts(selected()) == ["64", "24", "88", "34"]
+  tab.press("shift+down")
+  expect tab.texts(selected()) == ["64", "24", "88", "34", "94", "40"]
+}
+
+fn is_in_sight(tab: BrowserTab, target: Str, window_height: Int) -> Bool {
+  box = tab.bounding_box(target)
+
+  // The page scrolls by whole pixels, and rows can lie between them.
+  -1.0 < box.y and box.y + box.height < F64(window_height + 1)
+}
+
+test "Tab reaches the forecast, and the cell that Down moves to is in sight" {
+  tab = open_desk(1366, 650, 0, 24)
+  tab.press_in("Restore the example", "tab")
+  expect tab.is_focused(css("[role=grid]"))
+  for hour in 1..24 {
+    tab.press("down")
+    expect tab.texts(selected()) == [words.clock(hour)] and is_in_sight(tab, selected(), 650)
+  }
+}
