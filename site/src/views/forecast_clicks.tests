@@ -1,4 +1,5 @@
 // Pointing at the forecast in a window that's too small to show all of it.
+import random
 import test_tabs { BrowserTab, css, open_blank_tab, wait }
 import ../words
 import ./screen { cell, readouts }
@@ -144,5 +145,104 @@ test "Tab reaches the forecast, and the cell that Down moves to is in sight" {
   for hour in 1..24 {
     tab.press("down")
     expect tab.texts(selected()) == [words.clock(hour)] and is_in_sight(tab, selected(), 650)
+  }
+}
+
+// What the supervisor was doing when she reached for a cell.
+type Before =
+  | reading
+  | in_setting
+  | changing_setting
+  | choosing_hours
+  | selecting_block
+  | editing
+  | correcting
+
+fn begin(tab: BrowserTab, before: Before) {
+  match before {
+    :reading => tab.click(css("#forecast-title"))
+    :in_setting => tab.click("A call takes")
+    :changing_setting => tab.type("An email takes", "361")
+    :choosing_hours => tab.focus("Closes")
+    :selecting_block => tab.drag(cell(1, on_duty), cell(2, chats))
+    :editing => begin_edit(tab, ["7"])
+    :correcting => begin_edit(tab, ["x", "enter"])
+  }
+}
+
+fn begin_edit(tab: BrowserTab, keys: [Str]) {
+  tab.click(cell(0, calls))
+  for key in keys { tab.press(key) }
+}
+
+// The row and column of each cell that's wholly in sight, but for one that's being edited.
+fn cells_in_sight(tab: BrowserTab, window_height: Int) -> List<(Int, Int)> {
+  frame = tab.bounding_box(css(".data-grid"))
+  cover = css("td input, .refusal")
+  covers = if tab.count(cover) > 0 { tab.bounding_boxes(cover) } else { [] }
+  var found = List<(Int, Int)>()
+  for i, box in tab.bounding_boxes(css("td")) {
+    if box.y < 0.0 or box.y + box.height > F64(window_height) { continue }
+    if box.x < frame.x or box.x + box.width > frame.x + frame.width { continue }
+    if not covers.any(other => other.overlaps(box)) { found.push((i / 6, i % 6)) }
+  }
+
+  found
+}
+
+type Press = click | double_click | tap
+
+// Presses a cell, and expects it to hold still and to be the only one that a figure then changes.
+fn expect_press_finds(tab: BrowserTab, press: Press, row: Int, column: Int) {
+  target = cell(row, column)
+  (place, page_place) = (tab.bounding_box(target), scrolled(tab))
+  match press {
+    :click => click(tab, target)
+    :double_click => tab.double_click(target)
+    :tap => tab.tap(target)
+  }
+
+  expect tab.bounding_box(target) == place and scrolled(tab) == page_place
+  expect is_only_selected(tab, target)
+  is_editable = on_duty <= column <= emails
+  is_open = is_editable and press != :click
+  expect tab.count(css("td input")) == if is_open { 1 } else { 0 }
+  if not is_editable { return }
+
+  var expected = tab.texts(css("td.numeric"))
+  at = row * 4 + column - on_duty
+  expected[at] = if expected[at] == "3" { "4" } else { "3" }
+  if is_open {
+    tab.type(css("td input"), expected[at])
+    tab.press("enter")
+  } else {
+    tab.paste(css(":focus"), expected[at])
+  }
+
+  expect tab.texts(css("td.numeric")) == expected
+}
+
+// From the top of the page at 0, to where the grid ends a third of the way up the window at 1.
+fn scroll_to_depth(tab: BrowserTab, depth: F64, window_height: Int) {
+  grid = tab.bounding_box(css(".data-grid"))
+  deepest = scrolled(tab) + grid.y + grid.height - F64(window_height) / 1.5
+  scroll(tab, deepest * depth - scrolled(tab))
+}
+
+test "a press finds its cell and moves nothing, whatever the window, scroll or earlier work" {
+  set_time_limit(300s)
+  (width, height) = each((1366, 650), (1920, 950), (700, 480), (390, 750))
+  press = each(Press.click, :double_click, :tap)
+  tab = open_desk(width, height, 0, 24, has_touch: press == :tap)
+  var draws = random.new(u64(width + Int(press)))
+  for before in Before.all {
+    begin(tab, before)
+
+    // Between them, the three kinds of press try each depth.
+    scroll_to_depth(tab, F64((Int(before) + Int(press)) % 3) / 2.0, height)
+    tab.scroll_by(css(".data-grid"), F64(draws.below(300) - 150), 0.0)
+    in_sight = cells_in_sight(tab, height)
+    (row, column) = in_sight[draws.below(in_sight.size)]
+    expect_press_finds(tab, press, row, column)
   }
 }
