@@ -67,6 +67,10 @@
 /* This keeps the grid's cursor off the text in its first column. */
 .panel [role="grid"] tr > :is(td, th):first-child { padding-inline: 0.4rem 0; }
 
+/* The grid scrolls a pressed cell's whole row into view, which would move the cell sideways in a
+   narrow window. A row that overhangs both edges is left where it is. */
+.panel [role="grid"] tr { scroll-margin-inline: 100vw; }
+
 /* The grid never saw that paste, so its own line is about an earlier one. */
 .paste-refused [role="status"] { display: none; }
 

@@ -159,9 +159,17 @@ pub view ForecastGrid() {
     if @cursor.editing is none { _ = @cursor.begin() }
   }
 
+  // The grid is about to focus its table, which would scroll all of the table into view and slide
+  // other rows under the pointer. Nothing scrolls if the table has the focus already.
+  fn focus_in_place() {
+    if @cursor.editing is not none { return }
+    document.get_element_by_id(@cursor.id)?.focus(prevent_scroll: true)
+  }
+
   <div
     role="presentation"
     class.paste-refused={@mismatch is not none}
+    on.mousedown={focus_in_place()}
     on.click={if event.touch { edit_tapped_cell() }}
     on.mount={element.on_paste(pasting => catch_paste(pasting), capture: true)}
   >
