@@ -57,13 +57,15 @@ class Tab:
         self.held.remove(button)
         self.mouse("mouseReleased", point, button, clickCount=1)
 
+    def wait_for_draw(self):
+        # Two frames are enough for the page to have drawn the last event.
+        self.value("new Promise(drawn => requestAnimationFrame(() => requestAnimationFrame(drawn)))")
+
     def on_phones(self):
-        # Two frames are enough for the page to have drawn the last event. A thin band has no
-        # number in it, so this reads the labels.
+        # A thin band has no number in it, so this reads the labels.
+        self.wait_for_draw()
         return self.value("""
-          new Promise(drawn => requestAnimationFrame(() => requestAnimationFrame(drawn))).then(() =>
-            [...document.querySelectorAll(".band[data-channel=phones]")]
-              .map(band => parseInt(band.ariaLabel)))""")
+          [...document.querySelectorAll(".band[data-channel=phones]")].map(band => parseInt(band.ariaLabel))""")
 
     def middle(self, selector):
         return self.value(f"""{{

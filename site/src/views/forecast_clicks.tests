@@ -148,6 +148,39 @@ test "Tab reaches the forecast, and the cell that Down moves to is in sight" {
   }
 }
 
+fn begin_edit(tab: BrowserTab, keys: [Str]) {
+  tab.click(cell(0, calls))
+  for key in keys { tab.press(key) }
+}
+
+fn refuse_paste(tab: BrowserTab) {
+  tab.click(cell(0, 0))
+  tab.paste(css(":focus"), "noon\t1")
+  expect tab.count(css(".refusal")) == 1
+}
+
+test "a click holds its cell when the edit that it keeps ends the warning above the forecast" {
+  tab = open_desk(1366, 650, 8, 20)
+  tab.store(:local, "workbook", "unreadable")
+  begin_edit(tab, ["7"])
+  expect tab.count(css(".page > .alert")) == 1
+  before = tab.bounding_box(cell(3, calls))
+  click(tab, cell(3, calls))
+  expect is_only_selected(tab, cell(3, calls)) and tab.bounding_box(cell(3, calls)) == before
+  expect tab.count(css(".page > .alert")) == 0 and figures(tab, calls, [0]) == "7"
+}
+
+test "a click holds its cell at the foot of the page, when a refusal goes from under the forecast" {
+  tab = open_desk(1366, 650, 0, 24)
+  refuse_paste(tab)
+  begin_edit(tab, ["7"])
+  scroll(tab, 5000.0)
+  before = tab.bounding_box(cell(18, calls))
+  click(tab, cell(18, calls))
+  expect is_only_selected(tab, cell(18, calls)) and tab.bounding_box(cell(18, calls)) == before
+  expect tab.count(css(".refusal")) == 0
+}
+
 // What the supervisor was doing when she reached for a cell.
 type Before =
   | reading
@@ -168,11 +201,6 @@ fn begin(tab: BrowserTab, before: Before) {
     :editing => begin_edit(tab, ["7"])
     :correcting => begin_edit(tab, ["x", "enter"])
   }
-}
-
-fn begin_edit(tab: BrowserTab, keys: [Str]) {
-  tab.click(cell(0, calls))
-  for key in keys { tab.press(key) }
 }
 
 // The row and column of each cell that's wholly in sight, but for one that's being edited.
