@@ -190,6 +190,10 @@ type Before =
   | selecting_block
   | editing
   | correcting
+  | abandoning_long_entry
+  | editing_after_refusal
+  | editing_under_warning
+  | editing_unsaved
 
 fn begin(tab: BrowserTab, before: Before) {
   match before {
@@ -200,6 +204,26 @@ fn begin(tab: BrowserTab, before: Before) {
     :selecting_block => tab.drag(cell(1, on_duty), cell(2, chats))
     :editing => begin_edit(tab, ["7"])
     :correcting => begin_edit(tab, ["x", "enter"])
+    :abandoning_long_entry => {
+      begin_edit(tab, ["x"])
+      tab.paste(css("td input"), " lots".repeat(30))
+    }
+    :editing_after_refusal => {
+      // This clears the grid's news, since the refusal would go when that changed.
+      begin_edit(tab, ["8", "escape"])
+      refuse_paste(tab)
+      begin_edit(tab, ["8"])
+      expect tab.count(css(".refusal")) == 1
+    }
+    :editing_under_warning => {
+      tab.store(:local, "workbook", "unreadable")
+      begin_edit(tab, ["7"])
+      expect tab.count(css(".page > .alert")) == 1
+    }
+    :editing_unsaved => {
+      tab.set_storage_full(true)
+      begin_edit(tab, ["9"])
+    }
   }
 }
 
