@@ -38,6 +38,8 @@
 .masthead h1 { font-size: 1.55rem; letter-spacing: -0.02em; }
 .masthead h1 span { color: var(--channel); }
 
+.page > .alert.spent { visibility: hidden; }
+
 .panel {
   display: grid;
   grid-template-columns: minmax(0, 1fr);
@@ -70,6 +72,9 @@
 /* The grid scrolls a pressed cell's whole row into view, which would move the cell sideways in a
    narrow window. A row that overhangs both edges is left where it is. */
 .panel [role="grid"] tr { scroll-margin-inline: 100vw; }
+
+/* Nor does a cell move sideways when a message makes the scroll bar come or go. */
+:root:has(.desk-screen) { scrollbar-gutter: stable; }
 
 /* The grid never saw that paste, so its own line is about an earlier one. */
 .paste-refused [role="status"] { display: none; }

@@ -52,11 +52,7 @@ view Page() {
       </tabs.Tabs>
       <UndoButtons/>
     </header>
-    if planner.is_unreadable {
-      <p class="alert warning" role="alert">
-        "What this browser had saved couldn't be read, so this is the example desk."
-      </p>
-    }
+    <UnreadableWarning keeps_room={@screen == :desk}/>
     <main>
       <tabs.Panel id="screens">
         match @screen {
@@ -81,6 +77,26 @@ view Title() {
     </h1>
     <p>"One crew, three queues. See what moving one person does to the wait."</p>
   </hgroup>
+}
+
+// The first change ends the warning. Over the forecast it leaves its room, since that change may be
+// an edit that's kept by pressing another cell, which mustn't slide from under the pointer.
+view UnreadableWarning(keeps_room: Bool) {
+  var has_room = false
+
+  task keep_room {
+    restart on keeps_room
+
+    @has_room = false
+    await until planner.is_unreadable
+    @has_room = keeps_room
+  }
+
+  if planner.is_unreadable or @has_room {
+    <p class="alert warning" class.spent={not planner.is_unreadable} role="alert">
+      "What this browser had saved couldn't be read, so this is the example desk."
+    </p>
+  }
 }
 
 view UndoButtons() {

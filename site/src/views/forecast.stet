@@ -116,6 +116,7 @@ pub view ForecastGrid() {
   live cursor = grid.cursor(@table, can_edit: can_edit, on.edit: save(value))
 
   var mismatch: Mismatch? = none
+  var held_scroll = 0.0
 
   task forget_mismatch {
     restart on @rows, @cursor.news
@@ -169,7 +170,10 @@ pub view ForecastGrid() {
   <div
     role="presentation"
     class.paste-refused={@mismatch is not none}
-    on.mousedown={focus_in_place()}
+    on.mousedown={
+      @held_scroll = window.scroll_y
+      focus_in_place()
+    }
     on.click={if event.touch { edit_tapped_cell() }}
     on.mount={element.on_paste(pasting => catch_paste(pasting), capture: true)}
   >
@@ -184,7 +188,18 @@ pub view ForecastGrid() {
       }
     </grid.Grid>
     if @mismatch is some(wrong) { <Refusal wrong={wrong}/> }
+    <ScrollHolder top={edit @held_scroll}/>
   </div>
+}
+
+// A press keeps any open edit, and a message that then goes makes the page shorter. This keeps it
+// long enough to stay scrolled down to `top`, and gives way as it's scrolled back up.
+view ScrollHolder(edit top: F64) {
+  <div
+    class="scroll-holder"
+    style.top="{@top}px"
+    on.mount={window.on_scroll(_ => @top = min(@top, window.scroll_y))}
+  ></div>
 }
 
 view Refusal(wrong: Mismatch) {

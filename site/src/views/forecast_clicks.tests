@@ -153,6 +153,8 @@ fn begin_edit(tab: BrowserTab, keys: [Str]) {
   for key in keys { tab.press(key) }
 }
 
+fn warning() -> Text { css(".page > .alert") }
+
 fn refuse_paste(tab: BrowserTab) {
   tab.click(cell(0, 0))
   tab.paste(css(":focus"), "noon\t1")
@@ -163,11 +165,16 @@ test "a click holds its cell when the edit that it keeps ends the warning above 
   tab = open_desk(1366, 650, 8, 20)
   tab.store(:local, "workbook", "unreadable")
   begin_edit(tab, ["7"])
-  expect tab.count(css(".page > .alert")) == 1
+  expect tab.is_visible(warning())
   before = tab.bounding_box(cell(3, calls))
   click(tab, cell(3, calls))
   expect is_only_selected(tab, cell(3, calls)) and tab.bounding_box(cell(3, calls)) == before
-  expect tab.count(css(".page > .alert")) == 0 and figures(tab, calls, [0]) == "7"
+  expect not tab.is_visible(warning()) and figures(tab, calls, [0]) == "7"
+
+  // The warning's room is given back with the next screen.
+  tab.click("Plan the day")
+  tab.click("Forecast and targets")
+  expect tab.bounding_box(cell(3, calls)).y < before.y
 }
 
 test "a click holds its cell at the foot of the page, when a refusal goes from under the forecast" {
@@ -179,6 +186,12 @@ test "a click holds its cell at the foot of the page, when a refusal goes from u
   click(tab, cell(18, calls))
   expect is_only_selected(tab, cell(18, calls)) and tab.bounding_box(cell(18, calls)) == before
   expect tab.count(css(".refusal")) == 0
+
+  // The page is only that long until it's scrolled back up.
+  held = scrolled(tab)
+  scroll(tab, -5000.0)
+  scroll(tab, 5000.0)
+  expect scrolled(tab) < held
 }
 
 // What the supervisor was doing when she reached for a cell.
@@ -218,7 +231,7 @@ fn begin(tab: BrowserTab, before: Before) {
     :editing_under_warning => {
       tab.store(:local, "workbook", "unreadable")
       begin_edit(tab, ["7"])
-      expect tab.count(css(".page > .alert")) == 1
+      expect tab.is_visible(warning())
     }
     :editing_unsaved => {
       tab.set_storage_full(true)
