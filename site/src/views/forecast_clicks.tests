@@ -148,6 +148,37 @@ test "Tab reaches the forecast, and the cell that Down moves to is in sight" {
   }
 }
 
+test "Tab shows the selected cell, from either side and wherever it was left" {
+  (from, key) = each(("Restore the example", "tab"), ("A call takes", "shift+tab"))
+  tab = open_desk(each(1366, 390), 650, 0, 24)
+  for row in [0, 12, 23] {
+    tab.click(cell(row, calls))
+    tab.press_in(from, key)
+    expect tab.is_focused(css("[role=grid]")) and is_only_selected(tab, cell(row, calls))
+    expect is_in_sight(tab, selected(), 650)
+  }
+}
+
+test "ending an edit by any key leaves the page where it is, and the keys with the grid" {
+  tab = open_desk(1366, 650, 0, 24)
+  for key in ["enter", "shift+enter", "tab", "shift+tab", "escape"] {
+    click(tab, cell(3, calls))
+    tab.press("7")
+    tab.press(key)
+    expect scrolled(tab) == 0.0 and tab.is_focused(css("[role=grid]"))
+  }
+}
+
+test "leaving an edit for a setting keeps both, and the focus goes where the click was" {
+  tab = open_desk(1366, 650, 8, 20)
+  begin_edit(tab, ["7"])
+  click(tab, "A call takes")
+  expect tab.is_focused("A call takes") and figures(tab, calls, [0]) == "7"
+  tab.type("A call takes", "240")
+  click(tab, cell(3, calls))
+  expect tab.has_text(css(".settings"), "At 4m each") and tab.is_focused(css("[role=grid]"))
+}
+
 fn begin_edit(tab: BrowserTab, keys: [Str]) {
   tab.click(cell(0, calls))
   for key in keys { tab.press(key) }
