@@ -167,6 +167,19 @@ pub view ForecastGrid() {
     document.get_element_by_id(@cursor.id)?.focus(prevent_scroll: true)
   }
 
+  // It does the same when a key ends an edit. The field is still there, with the focus, as this
+  // runs.
+  task leave_field_in_place {
+    run while @cursor.editing is none
+
+    if document.active_element?.id == "{@cursor.editor_id}" { focus_in_place() }
+  }
+
+  // Tab scrolls to the table, which may leave the selected cell out of sight.
+  fn show_selected_cell() {
+    if @cursor.cell is some(cell) { Window.scroll_into_view(@cursor.id_of(cell)) }
+  }
+
   <div
     role="presentation"
     class.paste-refused={@mismatch is not none}
@@ -174,6 +187,7 @@ pub view ForecastGrid() {
       @held_scroll = window.scroll_y
       focus_in_place()
     }
+    on.keyup={if event.key == "Tab" { show_selected_cell() }}
     on.click={if event.touch { edit_tapped_cell() }}
     on.mount={element.on_paste(pasting => catch_paste(pasting), capture: true)}
   >
