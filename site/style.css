@@ -73,7 +73,7 @@
    narrow window. A row that overhangs both edges is left where it is. */
 .panel [role="grid"] tr { scroll-margin-inline: 100vw; }
 
-/* Nor does a cell move sideways when a message makes the scroll bar come or go. */
+/* This keeps the cells from moving sideways when a message makes the scroll bar come or go. */
 :root:has(.desk-screen) { scrollbar-gutter: stable; }
 
 /* The grid never saw that paste, so its own line is about an earlier one. */

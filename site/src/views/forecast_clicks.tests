@@ -1,4 +1,4 @@
-// Pointing at the forecast in a window that's too small to show all of it.
+// The pointer and the keys in the forecast, in a window that's too small to show all of it.
 import random
 import test_tabs { BrowserTab, css, open_blank_tab, wait }
 import ../words
@@ -132,10 +132,13 @@ test "a drag selects just the cells that it spans, and Shift with an arrow adds 
 }
 
 fn is_in_sight(tab: BrowserTab, target: Str, window_height: Int) -> Bool {
-  box = tab.bounding_box(target)
+  (box, frame) = (tab.bounding_box(target), tab.bounding_box(css(".data-grid")))
 
-  // The page scrolls by whole pixels, and rows can lie between them.
-  -1.0 < box.y and box.y + box.height < F64(window_height + 1)
+  // Scrolling goes by whole pixels, and cells can lie between them.
+  -1.0 < box.y
+    and box.y + box.height < F64(window_height + 1)
+    and frame.x - 1.0 < box.x
+    and box.x + box.width < frame.x + frame.width + 1.0
 }
 
 test "Tab reaches the forecast, and the cell that Down moves to is in sight" {
@@ -145,6 +148,16 @@ test "Tab reaches the forecast, and the cell that Down moves to is in sight" {
   for hour in 1..24 {
     tab.press("down")
     expect tab.texts(selected()) == [words.clock(hour)] and is_in_sight(tab, selected(), 650)
+  }
+}
+
+test "the keys still scroll a narrow forecast sideways, to the cell that they move to" {
+  tab = open_desk(390, 750, 0, 24)
+  click(tab, cell(3, calls))
+  expect not is_in_sight(tab, cell(3, 5), 750)
+  for key in ["end", "home", "ctrl+end", "left", "ctrl+home"] {
+    tab.press(key)
+    expect is_in_sight(tab, selected(), 750)
   }
 }
 
