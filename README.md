@@ -9,7 +9,7 @@ It's written in Stet, whose pages are experimental. It has only been tried in Ch
     stet run --watch       # serves it at http://127.0.0.1:8080
     stet prove             # proves the claims
     stet test              # runs the tests, which need Node 22.15 or later and Chromium
-    stet test --scripts    # also tries each mouse button and times the advice, with Python 3.10 or later
+    stet test --scripts    # also runs the scripts in test/, which need Python 3.10 or later
     stet release           # writes the site to site/dist
 
 ## Using it
@@ -19,6 +19,8 @@ It opens on an example desk.
 - **Forecast and targets** takes the opening hours, each hour's crew and arrivals, and each channel's
   handling time, target and weight. A block can be pasted from a spreadsheet. One that covers the Hour
   column goes in only if each pasted hour is that of the row that it lands on.
+- Click or tap a cell of the forecast to select it, and double-click to edit it. A tap opens it for
+  editing too. Drag, or hold Shift with the arrows, to select a block.
 - **Plan the day** has a column for each hour. Drag a handle up or down to move a boundary, and sweep
   sideways to set several of the hours in sight. The arrow keys work too, and Escape calls off a drag.
 - Click an hour to see how many people are on each channel, its waits with more or fewer of them, and
@@ -88,6 +90,9 @@ These are only tested.
 - On the largest desk, the advice comes within a second of a change, and Stop stops Keep improving.
 - Each setting changes the field that it's named for, and an edit of the forecast changes only its own
   cells, even if Undo or another tab has changed that hour meanwhile.
+- A click or tap on a forecast cell that's wholly in sight selects that cell alone, and moves neither
+  it nor the page. A figure that's then typed or pasted, or Delete, changes only that cell. The cell
+  that the keys reach is brought into sight.
 - All that the page draws, and its dragging, mouse buttons, keys, touch, Undo, storage and second
   tabs. The tests read its figures back and compare them with answers that were worked out separately.
 
@@ -126,7 +131,11 @@ These are only tested.
   takes back the last 200 changes since the page was opened, or since another tab changed the work.
 - A board that differs from a saved plan only in closed hours is listed as that plan, so its changes
   look saved.
-- Work that couldn't be read stays in the browser, but the page has no way to fetch it.
+- Work that couldn't be read stays in the browser, but the page has no way to fetch it. The warning
+  goes with the first change. On Forecast and targets it leaves a gap until the screen is changed, so
+  that the cells don't move.
+- A cell that's partly out of sight is scrolled into sight when it's pressed. A phone may also scroll
+  to make room for its keyboard.
 - A pasted hour has to be written as 09:00, 9:00 or 9. Any other spelling, such as 09, 9am or 09:00:00,
   doesn't match, and nor does a blank or a row of headings. A paste that starts to the right of the
   Hour column goes by position alone.
@@ -140,7 +149,9 @@ views/ draws it. rules/scoring.stet defines the score a second time, for the cla
 apart from the code that it checks.
 
 Both tables are extra/data_table, and the forecast is its grid. The grid has no way to check a paste,
-so views/forecast.stet catches those over the Hour column before they reach it.
+so views/forecast.stet catches those over the Hour column before they reach it. The grid also scrolls
+to its whole table as it takes the focus, and to a pressed cell's whole row. The same file and
+style.css prevent both, since a row that slides under a held pointer counts as a drag.
 
 The page also uses Stet's look, icons, tabs, dialog, toasts, tooltips, shortcuts and extra/undo. It
 leaves out these parts:
