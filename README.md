@@ -17,18 +17,52 @@ It's written in Stet, whose pages are experimental. It has only been tried in Ch
 It opens on an example desk.
 
 - **Forecast and targets** takes the opening hours, each hour's crew and arrivals, and each channel's
-  handling time, target and weight. A block can be pasted from a spreadsheet. One that covers the Hour
-  column goes in only if each pasted hour is that of the row that it lands on.
+  handling time, target, weight and cover. A block can be pasted from a spreadsheet. One that covers
+  the Hour column goes in only if each pasted hour is that of the row that it lands on.
 - Click or tap a cell of the forecast to select it, and double-click to edit it. A tap opens it for
   editing too. Drag, or hold Shift with the arrows, to select a block.
 - **Plan the day** has a column for each hour. Drag a handle up or down to move a boundary, and sweep
   sideways to set several of the hours in sight. The arrow keys work too, and Escape calls off a drag.
-- Click an hour to see how many people are on each channel, its waits with more or fewer of them, and
-  what each move there is worth.
+- Click an hour to see how many people are on each channel, their cover, its waits with more or fewer
+  of them, and what each move there is worth.
 - **Best single move** names the move of one person that raises the score most. If none helps, it
   names the best group of any size, from one channel to another in one hour. **Keep improving** makes
   such moves until none helps, which gives a good plan but not always the best one.
 - **Compare plans** saves plans and ranks them.
+
+### Cover
+
+- Each channel has a **minimum** of 0 to 100 people in every open hour, even one without customers.
+  On phones and chat, **Avoid overloads** raises an hour's requirement to the fewest people who
+  wouldn't be overloaded, if that's more. The example has minimums of 0 and both switches on.
+- An hour's **cover** is what its crew can supply of these requirements. A crew that's too small goes
+  first to the minimums, in the order phones, chat, email, and then to the switches, phones before
+  chat, even if an overload remains. The board says how many people such an hour is **short**.
+- An hour is **below cover** when any channel has fewer people than its cover. The board marks it, and
+  Compare plans counts such hours. You may still go below cover by hand. Changing these settings moves
+  nobody, and cover plays no part in the score, the ranking or the CSV.
+- Advice considers only moves in unlocked hours that leave the giving channel with at least its cover.
+  If none of those helps, and cover or locks rule out any move, helpful or not, the page says that
+  advice keeps within them.
+- **Restore cover** is offered under the board whenever an unlocked hour is below cover. In all such
+  hours it brings each channel up to its cover, moving as few people as it can. It takes those who are
+  above cover on email first, then chat, then phones. It shows the new score beforehand, which may be
+  lower. Keep improving is offered then too, and restores cover first. Each is one step for Undo.
+
+### Locks
+
+- The padlock under an hour's time **locks** or unlocks it. Handles, keys, move buttons, advice and
+  Restore cover leave a locked hour alone. A sweep can't start there, but passes over it, and sets the
+  other hours as it would have.
+- A change of crew still refits a locked hour, and it stays locked. A lock outlasts closing and
+  reopening its hour.
+- Opening a saved plan keeps the board's locked hours, even closed ones, and takes the rest from the
+  plan, without restoring cover. Compare plans shows each plan as it would open, and says so while any
+  open hour is locked. A board that differs from every saved plan in an open hour, even a locked one,
+  is listed as unsaved.
+- Locks and cover settings belong to your work, and to no saved plan. They survive a reload, reach
+  other tabs and can be undone, and Restore the example resets them. Work that was saved before there
+  were any opens with minimums of 0, both switches off and nothing locked.
 
 ## The rules that it keeps
 
@@ -116,9 +150,10 @@ These are only tested.
   Hours count by their customers, and channels by their weights. Scores and percentages are rounded
   down, so a near miss doesn't look like a hit. Before that, the share in time of phones or chat is
   taken to the nearest millionth, which is how they can meet a target of 100%.
-- Advice goes by the score alone, so it may overload or empty any channel, whatever its weight. It
-  shows that first, but Keep improving doesn't stop to ask. With 2 fewer on duty in each of the
-  example's hours, Keep improving empties the phones at 11:00, though they weigh most.
+- Within cover and locks, advice goes by the score alone, so it may overload or empty a channel that
+  has no cover, whatever its weight. It shows that first, but Keep improving doesn't stop to ask. With
+  both switches off and 2 fewer on duty in each of the example's hours, Keep improving empties the
+  phones at 11:00, though they weigh most.
 - Of equal moves, the advice is for the earliest hour, then the first of these directions, and then
   the smallest group: email to phones, email to chat, chat to phones, chat to email, phones to chat,
   phones to email.
