@@ -55,13 +55,19 @@ fn example_desk() -> Desk {
     opens,
     closes: opens + on_duty.size,
     forecast,
-    phones: Line { handling: 300, within: 20, target: Target { percent: 80, weight: 5 } },
+    phones: Line {
+      handling: 300,
+      within: 20,
+      target: Target { percent: 80, weight: 5 },
+      avoids_overloads: true,
+    },
     chat: Line {
       handling: 480,
       at_once: 3,
       slowdown: 25,
       within: 45,
       target: Target { percent: 80, weight: 3 },
+      avoids_overloads: true,
     },
     email: Mailbox {
       handling: 360,

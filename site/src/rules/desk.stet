@@ -34,9 +34,17 @@ pub data Line is Json {
   slowdown: Slowdown = 0,
   within: Seconds,
   target: Target,
+  minimum: People = 0,
+  avoids_overloads: Bool = false,
 }
 
-pub data Mailbox is Json { handling: Seconds, at_opening: Arrivals, within: Hours, target: Target }
+pub data Mailbox is Json {
+  handling: Seconds,
+  at_opening: Arrivals,
+  within: Hours,
+  target: Target,
+  minimum: People = 0,
+}
 
 // The forecast covers the whole clock, so closing earlier doesn't lose what was entered.
 pub data Desk is Json {

@@ -15,7 +15,7 @@ pub type Queue = quiet | flowing(Service) | overloaded
 
 // The work is every conversation at its slowest, and the capacity is every place for an hour. Both
 // are in hundredths of a second. Even work that exactly fills the hour has no finite mean wait.
-pub spec fn is_overloaded(line: Line, arrivals: Arrivals, people: People) -> Bool {
+pub spec fn is_overloaded(line: Line, arrivals: Arrivals, people: Int) -> Bool {
   work = arrivals * line.handling * (100 + line.slowdown * (line.at_once - 1))
   capacity = people * line.at_once * 3600 * 100
   arrivals > 0 and work >= capacity
@@ -65,6 +65,13 @@ pub fn workload(line: Line, arrivals: Arrivals) -> F64 {
 
 // The seconds that a conversation takes when its person holds as many as they may.
 pub fn slowest(line: Line) -> F64 { F64(line.handling * stretch(line, line.at_once)) / 100.0 }
+
+// This may be more than any crew.
+pub fn fewest_without_overload(line: Line, arrivals: Arrivals) -> Size {
+  claim every people: Size { is_overloaded(line, arrivals, people) == (people < result) }
+
+  if arrivals == 0 { 0 } else { effort(line, arrivals) / effort_of_one_person(line) + 1 }
+}
 
 // Returns none if even the largest crew would miss the target.
 pub fn fewest_for_target(line: Line, arrivals: Arrivals) -> People? {
