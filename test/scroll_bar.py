@@ -32,6 +32,14 @@ def check_press(tab):
     resize(tab, 600)
     click(tab, "[role=tab]:last-of-type")
 
+    # Opening at midnight makes the forecast taller than the settings beside it.
+    tab.value("""{
+      const opens = document.querySelector(".opening-hours select");
+      opens.value = "0";
+      opens.dispatchEvent(new Event("change", { bubbles: true }));
+    }""")
+    tab.wait_for_draw()
+
     # A long refusal makes the page taller, until the next change.
     click(tab, cell(0, 0))
     tab.value("""{

@@ -19,6 +19,7 @@ pub data Entry is fields.Fields {
   chat: Share?,
   email: Share?,
   overloaded_hours: Size,
+  hours_below_cover: Size,
   left_at_close: Size,
 }
 
@@ -78,6 +79,7 @@ spec fn describes(found: Entry, board: Day, plan: Plan) -> Bool {
     and is_on_time(found.chat, expected, :chat)
     and is_on_time(found.email, expected, :email)
     and found.overloaded_hours == expected.overloaded_hours()
+    and found.hours_below_cover == Day(board.desk, plan).hours_below_cover()
     and found.left_at_close == expected.hours[expected.hours.size - 1].email.carried_out
 }
 
@@ -91,7 +93,8 @@ spec fn is_on_time(share: Share?, expected: outlook.Outlook, channel: Channel) -
 fn entry(board: Day, name: Str, plan: Plan) -> Entry {
   claim result.is_saved and result.name == name and describes(result, board, plan)
 
-  expected = outlook.of(Day(board.desk, plan))
+  opened = Day(board.desk, plan)
+  expected = outlook.of(opened)
 
   // This turns the hours of the clock into places in the outlook's list.
   prove every hour in board.desk.opens..board.desk.closes {
@@ -111,6 +114,7 @@ fn entry(board: Day, name: Str, plan: Plan) -> Entry {
     chat: on_time(expected, :chat),
     email: on_time(expected, :email),
     overloaded_hours: expected.overloaded_hours(),
+    hours_below_cover: opened.hours_below_cover(),
     left_at_close: expected.left_at_close(),
   }
 }

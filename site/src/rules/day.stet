@@ -1,5 +1,6 @@
 // A desk together with a plan for it.
 import json { Json }
+import ./cover
 import ./desk { Desk, Hour, hours_a_day }
 import ./split { Boundary, Channel, People, Split }
 
@@ -53,4 +54,22 @@ pub fn Day.after(self, move: Move) -> Day? {
   var plan = @plan
   plan[move.hour] = try @plan[move.hour].moved(move.from, move.to, move.people)
   Day { desk: @desk, plan }
+}
+
+pub fn Day.is_below_cover(self, hour: Hour) -> Bool {
+  claim result
+    == any channel: Channel { @plan[hour].on(channel) < cover.of(@desk, hour).on(channel) }
+
+  // An hour that's neither marked nor short keeps its minimums, and has no overload to be avoided.
+  claim (not result and cover.short_by(@desk, hour) == 0) == every channel: Channel {
+    cover.is_enough(@desk, hour, channel, @plan[hour].on(channel))
+  }
+
+  (split, wanted) = (@plan[hour], cover.of(@desk, hour))
+  split.phones < wanted.phones or split.chat < wanted.chat or split.email < wanted.email
+}
+
+// Closed hours don't count.
+pub fn Day.hours_below_cover(self) -> Size {
+  @desk.open_hours().count(hour => @is_below_cover(hour))
 }

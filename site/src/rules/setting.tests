@@ -10,18 +10,20 @@ test "each setting changes the field that it's named for" {
     (:chat_target, 72), (:chat_within, 32), (:chat_weight, 8),
     (:email_time, 203), (:email_backlog, 44), (:email_target, 73), (:email_within, 13),
     (:email_weight, 9),
+    (:call_minimum, 21), (:chat_minimum, 22), (:email_minimum, 23),
   ]
   expect entered.size == Setting.all.size
   for (setting, value) in entered { setting.write(edit desk, value) }
 
   expect desk.phones
-    == Line { handling: 201, within: 31, target: Target { percent: 71, weight: 7 } }
+    == Line { handling: 201, within: 31, target: Target { percent: 71, weight: 7 }, minimum: 21 }
   expect desk.chat == Line {
     handling: 202,
     at_once: 5,
     slowdown: 15,
     within: 32,
     target: Target { percent: 72, weight: 8 },
+    minimum: 22,
   }
 
   expect desk.email == Mailbox {
@@ -29,5 +31,6 @@ test "each setting changes the field that it's named for" {
     at_opening: 44,
     within: 13,
     target: Target { percent: 73, weight: 9 },
+    minimum: 23,
   }
 }

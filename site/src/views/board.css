@@ -1,5 +1,5 @@
 .board {
-  --rows: 2rem calc(var(--stack-height) + 2rem) 2.75rem 2.75rem 5rem;
+  --rows: 2rem calc(var(--stack-height) + 2rem) 3rem 2.75rem 2.75rem 5rem;
   display: flex;
   overflow-x: auto;
   font-variant-numeric: tabular-nums;

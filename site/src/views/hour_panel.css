@@ -1,9 +1,15 @@
 .hour-panel { gap: 0.6rem; }
 
-.staffing { display: flex; flex-wrap: wrap; gap: 0.3rem; margin: 0; padding: 0; list-style: none; }
+.staffing, .cover {
+  display: grid;
+  grid-template-columns: repeat(3, minmax(0, 1fr));
+  gap: 0.3rem;
+  margin: 0;
+  padding: 0;
+  list-style: none;
+}
 
 .staffing li {
-  flex: auto;
   margin: 0;
   padding: 0.15rem 0.3rem;
   border-radius: var(--radius);
@@ -12,6 +18,12 @@
   font-variant-numeric: tabular-nums;
   text-align: center;
 }
+
+/* Each channel's cover stands under its people. */
+.cover { margin-top: -0.45rem; font-size: 0.78rem; text-align: center; }
+.cover li { position: relative; margin: 0; color: var(--muted-foreground); }
+.cover .below { color: var(--destructive); }
+.below::before { content: "▾ " / "Below cover. "; }
 
 .part { display: grid; gap: 0.2rem; }
 
@@ -42,5 +54,5 @@ h3 small { margin-left: 0.35rem; color: var(--muted-foreground); font-size: 0.78
 /* Under the board on a tablet, it has room for two columns. */
 @media (56rem <= width < 72rem) {
   .hour-panel { grid-template-columns: 1fr 1fr; align-items: start; column-gap: 1.5rem; }
-  .panel-heading, .staffing { grid-column: 1 / -1; }
+  .panel-heading, .staffing, .cover { grid-column: 1 / -1; }
 }

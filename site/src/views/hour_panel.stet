@@ -1,6 +1,7 @@
 // One hour in detail: how steeply its waits depend on each person, and what each move is worth.
 import ../planner
 import ../rules/advice
+import ../rules/cover
 import ../rules/day { Move }
 import ../rules/desk { Arrivals, Hour, Line }
 import ../rules/inbox { Tally }
@@ -12,22 +13,38 @@ import ./ladder { Ladder }
 pub view HourPanel() {
   hour = planner.expected.at(planner.shown_hour)
   desk = planner.day.desk
+  short = cover.short_by(desk, hour.hour)
 
   <section class="panel hour-panel" aria-labelledby="hour-title">
     <header class="panel-heading">
       <h2 id="hour-title">"{words.clock(hour.hour)} to {words.clock(hour.hour + 1)}"</h2>
-      <p>"{words.people(hour.split.total())} on duty"</p>
+      <p>
+        "{words.people(hour.split.total())} on duty"
+        if short > 0 { ", {short.with_commas()} short" }
+      </p>
     </header>
     <ul class="staffing">
       for channel in Channel.all {
         <li data-channel={channel.name}><b>"{hour.split.on(channel)}"</b> " on {channel.name}"</li>
       }
     </ul>
+    <Cover split={hour.split} wanted={cover.of(desk, hour.hour)}/>
     <LiveChannel channel={:phones} line={desk.phones} arrivals={hour.calls} split={hour.split}/>
     <LiveChannel channel={:chat} line={desk.chat} arrivals={hour.chats} split={hour.split}/>
     <Inbox tally={hour.email}/>
     <Moves hour={hour.hour}/>
   </section>
+}
+
+view Cover(split: Split, wanted: Split) {
+  <ul class="cover">
+    for channel in Channel.all {
+      <li class.below={split.on(channel) < wanted.on(channel)}>
+        <span class="sr-only">"{channel.label}: "</span>
+        "cover " <b>"{wanted.on(channel)}"</b>
+      </li>
+    }
+  </ul>
 }
 
 view LiveChannel(channel: Channel, line: Line, arrivals: Arrivals, split: Split) {

@@ -40,6 +40,30 @@ p small {
 
 .overloaded b { font-size: min(0.7rem, 16.5cqi); letter-spacing: -0.02em; }
 
+.cover-marks {
+  position: relative;
+  display: grid;
+  align-content: center;
+  gap: 2px;
+  font-size: min(0.75rem, 22cqi);
+  line-height: 1.2;
+  text-align: center;
+}
+
+.cover-marks b { border: 1px solid; border-radius: 6px; font-weight: 600; }
+
+/* Moving people mends the first of these, and only a larger crew mends the second. */
+.below {
+  display: flex;
+  align-items: center;
+  justify-content: center;
+  gap: 1px;
+  background: color-mix(in oklab, var(--destructive) 12%, var(--card));
+  color: var(--destructive);
+}
+
+.cover-marks .short { border-style: dashed; color: var(--warning); }
+
 .pile { justify-content: start; }
 
 .heap {

@@ -1,6 +1,8 @@
 // The figures under each hour of the board.
 import icons { Icon }
 import ../planner
+import ../rules/cover
+import ../rules/desk { Hour }
 import ../rules/outlook { HourOutlook }
 import ../rules/queue { Queue }
 import ../rules/split { Channel }
@@ -13,15 +15,32 @@ live tallest_pile = planner.expected.hours
   else 1
 
 pub view Labels() {
+  <p>"Cover"</p>
   <p>"Phone wait" <small>"and % in time"</small></p>
   <p>"Chat wait" <small>"and % in time"</small></p>
   <p>"Emails left" <small>"and % in time"</small></p>
 }
 
 pub view Readouts(hour: HourOutlook) {
+  <CoverMarks hour={hour.hour}/>
   <Wait hour={hour} channel={:phones} queue={hour.phones}/>
   <Wait hour={hour} channel={:chat} queue={hour.chat}/>
   <Pile hour={hour}/>
+}
+
+// An hour can be both below its cover and short of people.
+view CoverMarks(hour: Hour) {
+  is_below = planner.day.is_below_cover(hour)
+  short = cover.short_by(planner.day.desk, hour)
+
+  <div class="cover-marks">
+    <span class="sr-only">"Cover: "</span>
+    if is_below {
+      <b class="below"><Icon name={icons.shield_alert}/>"Below"</b>
+    }
+    if short > 0 { <b class="short">"{short.with_commas()} short"</b> }
+    if not is_below and short == 0 { <span class="muted">"Met"</span> }
+  </div>
 }
 
 view Wait(hour: HourOutlook, channel: Channel, queue: Queue) {

@@ -20,6 +20,7 @@ pub view SavedPlans() {
     data_table.column("chat", "Chats", width: 85, numeric: true),
     data_table.column("email", "Emails", width: 85, numeric: true),
     data_table.column("overloaded_hours", "Overloaded", width: 115, numeric: true),
+    data_table.column("hours_below_cover", "Below cover", width: 120, numeric: true),
     data_table.column("left_at_close", "Emails left", width: 105, numeric: true),
     data_table.actions_column("Actions", width: 110),
   ]
@@ -93,9 +94,8 @@ view Cell(entry: Entry, field: Text) {
     "phones" => <InTime channel={:phones} share={entry.phones}/>
     "chat" => <InTime channel={:chat} share={entry.chat}/>
     "email" => <InTime channel={:email} share={entry.email}/>
-    "overloaded_hours" => <span class.danger={entry.overloaded_hours > 0}>
-      {entry.overloaded_hours.with_noun("hour")}
-    </span>
+    "overloaded_hours" => <BadHours count={entry.overloaded_hours}/>
+    "hours_below_cover" => <BadHours count={entry.hours_below_cover}/>
     "left_at_close" => "{entry.left_at_close.with_commas()}"
     else => if entry.is_saved { <Buttons entry={entry}/> }
   }
@@ -118,6 +118,10 @@ view InTime(channel: Channel, share: Share?) {
   } else {
     "–"
   }
+}
+
+view BadHours(count: Size) {
+  <span class.danger={count > 0}>{count.with_noun("hour")}</span>
 }
 
 // A small picture of the board.

@@ -15,9 +15,9 @@ fn save_as(tab: BrowserTab, name: Str) {
 test "plans are listed with their figures, best first" {
   tab = open_tab("/")
   expect tab.texts(css(".saved-plans tbody tr:has(.name)")) == [
-    "Unsaved plan Best On the board 86.8 62% 84% 100% 1 hour 0",
-    "Email can wait 86.6 84% 87% 34% 0 hours 80 Open",
-    "Fixed teams 57.1 35% 49% 93% 5 hours 20 Open",
+    "Unsaved plan Best On the board 86.8 62% 84% 100% 1 hour 1 hour 0",
+    "Email can wait 86.6 84% 87% 34% 0 hours 0 hours 80 Open",
+    "Fixed teams 57.1 35% 49% 93% 5 hours 5 hours 20 Open",
   ]
   tab.click("Calls")
   expect scores(tab) == ["57.1", "86.8", "86.6"]

@@ -16,21 +16,75 @@ pub fn split_at(tab: BrowserTab, hour: Int) -> List<Text> {
   tab.texts(css("[data-hour='{hour}'] .band"))
 }
 
+// The open hours whose columns have something that matches the selector.
+pub fn hours_with(tab: BrowserTab, selector: Str) -> Text {
+  tab.texts(css(".hour:has({selector}) .time")).join(" ")
+}
+
+pub fn score(tab: BrowserTab) -> Text { tab.texts(css(".score b")).join(" ") }
+
+// Each hour's people, written phones/chat/email.
+pub fn splits(tab: BrowserTab) -> Text {
+  bands = tab.texts(css(".band")).map(band => if band.is_empty() { "0" } else { band })
+  bands.chunks(3).map(split => split.join("/")).join(" ")
+}
+
 pub fn open_forecast() -> BrowserTab {
   tab = open_tab("/")
   tab.click("Forecast and targets")
   tab
 }
 
+pub fn set(tab: BrowserTab, label: Str, text: Str) {
+  tab.type(label, text)
+  tab.press("enter")
+}
+
+// The three minimums, and then the switches of phones and chat.
+pub fn cover_settings(tab: BrowserTab) -> Text {
+  minimums = ["phones", "chat", "email"].map(channel => tab.value("Minimum on {channel}"))
+  switches = ["phones", "chat"].map(channel => if tab.is_checked("Avoid overloads on {channel}") {
+    "on"
+  } else {
+    "off"
+  })
+
+  "{minimums.join("/")}, {switches.join(", ")}"
+}
+
 // The forecast's rows are counted from the first open hour, and columns from the time.
 pub fn cell(row: Int, column: Int) -> Text { css("td[id$='-{row}-{column}']") }
 
-pub fn set_opening_crew(tab: BrowserTab, people: Int) {
+// Pastes figures into the forecast from a row's crew onward, and goes back to the plan.
+pub fn paste_from_crew(tab: BrowserTab, row: Int, text: Str) {
   tab.click("Forecast and targets")
-  tab.click(css("td[id$='-0-1']"))
-  tab.paste(css("[role=grid]"), "{people}")
+  tab.click(cell(row, 1))
+  tab.paste(css("[role=grid]"), text)
   tab.click("Plan the day")
 }
+
+// The example, with 2 fewer on duty in every open hour.
+pub fn open_two_off() -> BrowserTab {
+  tab = open_tab("/")
+  paste_from_crew(tab, 0, "8 12 14 15 12 12 14 15 13 11 8 6".replace(" ", "\n"))
+  tab
+}
+
+pub fn set_minimum(tab: BrowserTab, channel: Str, people: Int) {
+  tab.click("Forecast and targets")
+  set(tab, "Minimum on {channel}", "{people}")
+  tab.click("Plan the day")
+}
+
+// Turns each of these channels' "Avoid overloads" the other way.
+pub fn flip_switches(tab: BrowserTab, channels: [Str]) {
+  tab.click("Forecast and targets")
+  for channel in channels { tab.click("Avoid overloads on {channel}") }
+
+  tab.click("Plan the day")
+}
+
+pub fn set_opening_crew(tab: BrowserTab, people: Int) { paste_from_crew(tab, 0, "{people}") }
 
 // Opens the plan for a desk that never closes, with the largest crew that's allowed.
 pub fn open_largest_desk() -> BrowserTab {

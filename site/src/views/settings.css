@@ -14,4 +14,6 @@ label { gap: 0.2rem; font-size: 0.82rem; }
 
 p { color: var(--muted-foreground); font-size: 0.8rem; line-height: 1.35; }
 
-.target { padding-top: 0.6rem; border-top: 1px solid var(--border); }
+.switch { gap: 0.5rem; padding-block: 0.5rem; white-space: nowrap; }
+
+.target, .cover { padding-top: 0.6rem; border-top: 1px solid var(--border); }

@@ -1,4 +1,4 @@
-// Each channel's handling time and service target.
+// Each channel's handling time, service target and cover.
 import icons { Icon }
 import widgets/toasts
 import ../planner
@@ -11,7 +11,12 @@ import ./summary { icon_of }
 pub view Settings() {
   desk = planner.day.desk
 
-  <Card channel={:phones} work={[:call_time]} target={[:call_target, :call_within, :call_weight]}>
+  <Card
+    channel={:phones}
+    work={[:call_time]}
+    target={[:call_target, :call_within, :call_weight]}
+    minimum={:call_minimum}
+  >
     "Count any notes that follow the call. At {words.duration(F64(desk.phones.handling))} each, "
     "a person finishes {an_hour(queue.workload(desk.phones, 1))}."
   </Card>
@@ -19,6 +24,7 @@ pub view Settings() {
     channel={:chat}
     work={[:chat_time, :chats_at_once, :chat_slowdown]}
     target={[:chat_target, :chat_within, :chat_weight]}
+    minimum={:chat_minimum}
   >
     "With {desk.chat.at_once} open, a chat takes {words.duration(queue.slowest(desk.chat))}, "
     "and a person finishes {an_hour(queue.workload(desk.chat, 1))}."
@@ -27,6 +33,7 @@ pub view Settings() {
     channel={:email}
     work={[:email_time, :email_backlog]}
     target={[:email_target, :email_within, :email_weight]}
+    minimum={:email_minimum}
   >
     "At {words.duration(F64(desk.email.handling))} each, "
     "a person answers {an_hour(F64(desk.email.handling) / 3600.0)}."
@@ -35,7 +42,13 @@ pub view Settings() {
 
 fn an_hour(hours_each: F64) -> Text { "{(1.0 / hours_each).to_fixed(1)} an hour" }
 
-view Card(channel: Channel, work: [Setting], target: [Setting], children: view()) {
+view Card(
+  channel: Channel,
+  work: [Setting],
+  target: [Setting],
+  minimum: Setting,
+  children: view(),
+) {
   <section class="panel" data-channel={channel.name} aria-label="{channel.label} settings">
     <h2><Icon name={icon_of(channel)}/>{channel.label}</h2>
     <div class="fields">
@@ -45,7 +58,36 @@ view Card(channel: Channel, work: [Setting], target: [Setting], children: view()
     <div class="fields target">
       for setting in target { <Field setting={setting}/> }
     </div>
+    <div class="fields cover">
+      <Field setting={minimum}/>
+      match channel {
+        :phones => <OverloadSwitch
+          channel={channel}
+          is_on={planner.day.desk.phones.avoids_overloads}
+          on.turn={planner.change_desk(desk => desk.phones.avoids_overloads = value)}
+        />
+        :chat => <OverloadSwitch
+          channel={channel}
+          is_on={planner.day.desk.chat.avoids_overloads}
+          on.turn={planner.change_desk(desk => desk.chat.avoids_overloads = value)}
+        />
+        :email => {}
+      }
+    </div>
   </section>
+}
+
+view OverloadSwitch(channel: Channel, is_on: Bool, on.turn: Bool) {
+  <label class="switch">
+    <input
+      type="checkbox"
+      role="switch"
+      aria-label="Avoid overloads on {channel.name}"
+      checked={is_on}
+      on.change={on.turn(checked)}
+    />
+    "Avoid overloads"
+  </label>
 }
 
 fn enter(setting: Setting, text: Str) {

@@ -1,12 +1,7 @@
-import test_tabs { BrowserTab, css }
-import ./screen { open_forecast, readouts }
+import test_tabs { css }
+import ./screen { cover_settings, open_forecast, readouts, set, staff_on }
 
 with test_tabs
-
-fn set(tab: BrowserTab, label: Str, text: Str) {
-  tab.type(label, text)
-  tab.press("enter")
-}
 
 test "each channel says what a person gets through" {
   tab = open_forecast()
@@ -64,4 +59,40 @@ test "an entry is kept when the other screen is opened without Enter" {
   tab.type("Waiting at opening", "40")
   tab.click("Plan the day")
   expect readouts(tab, "email").starts_with("32, 36")
+}
+
+test "a minimum is a whole number from 0 to 100" {
+  set_time_limit(120s)
+  channel = each("phones", "chat", "email")
+  tab = open_forecast()
+  for text in ["101", "-1", "1.5"] {
+    set(tab, "Minimum on {channel}", text)
+    expect tab.value("Minimum on {channel}") == "0" and tab.is_disabled("Undo")
+  }
+
+  expect tab.has_text(css(".toasts"), "“Minimum on {channel}” needs a whole number from 0 to 100")
+  set(tab, "Minimum on {channel}", "100")
+  expect tab.value("Minimum on {channel}") == "100" and not tab.is_disabled("Undo")
+}
+
+test "cover settings move nobody, reach other tabs, can be undone and outlast a reload" {
+  (tab, other) = (open_forecast(), open_forecast())
+  expect cover_settings(tab) == "0/0/0, on, on"
+  set(tab, "Minimum on phones", "9")
+  set(tab, "Minimum on chat", "2")
+  set(tab, "Minimum on email", "1")
+  tab.click("Avoid overloads on phones")
+  expect cover_settings(other) == "9/2/1, off, on"
+  tab.click("Avoid overloads on chat")
+  expect cover_settings(other) == "9/2/1, off, off"
+  tab.click("Undo")
+  expect cover_settings(tab) == "9/2/1, off, on"
+  tab.reload()
+  expect staff_on(tab, "phones") == "5 8 8 10 8 6 9 10 8 7 6 4"
+
+  // They belong to no saved plan.
+  tab.click("Open Fixed teams")
+  expect cover_settings(other) == "9/2/1, off, on"
+  other.click("Restore the example")
+  expect cover_settings(other) == "0/0/0, on, on"
 }
