@@ -1,8 +1,10 @@
-// Finds the move that raises a plan's score the most.
+// Finds the move that raises a plan's score the most, of those that keep its cover.
+import ./cover
 import ./day { Day, Move }
 import ./outlook { LiveHour }
 import ./scoring
 import ./share { Share, whole }
+import ./split { Channel }
 
 // `score` is what the plan would earn after the move.
 pub data Advice { move: Move, score: Share }
@@ -11,11 +13,12 @@ pub data Advice { move: Move, score: Share }
 pub fn best(day: Day) -> Advice? {
   spec score_now = outlook.of(day).score()
 
-  // Following advice never leaves a plan worse off, and no move of one person would do better.
+  // Following advice never leaves a plan worse off, and no allowed move of one person would do
+  // better.
   claim if result is some(advice) { is_helpful(day, advice) }
   claim every move: Move {
     if is_single(move, day.desk.opens, day.desk.closes) {
-      (score_after(day, move) else 0) <= (result?.score else score_now)
+      (allowed_score(day, move) else 0) <= (result?.score else score_now)
     }
   }
 
@@ -25,15 +28,26 @@ pub fn best(day: Day) -> Advice? {
   claim if result is some(advice) and advice.move.people != 1 {
     every move: Move {
       if is_single(move, day.desk.opens, day.desk.closes) {
-        (score_after(day, move) else 0) <= score_now
+        (allowed_score(day, move) else 0) <= score_now
       }
     }
   }
 
-  // If there's no advice, no move of any size helps. If it's for a group, none would do better.
+  // If there's no advice, no allowed move of any size helps. If it's for a group, none would do
+  // better.
   claim if result is none or result?.move.people != 1 {
     every move: Move {
-      (score_after(day, move) else 0) <= (result?.score else score_now)
+      (allowed_score(day, move) else 0) <= (result?.score else score_now)
+    }
+  }
+
+  // Following advice takes no channel below its cover, or further below it.
+  claim if result is some(advice) and day.after(advice.move) is some(moved) {
+    every hour in day.desk.opens..day.desk.closes {
+      every channel: Channel {
+        moved.plan[hour].on(channel)
+          >= min(day.plan[hour].on(channel), cover.of(moved.desk, hour).on(channel))
+      }
     }
   }
 
@@ -51,7 +65,7 @@ pub fn best(day: Day) -> Advice? {
 // Of two moves that help equally, the one that's listed first wins.
 fn best_of(day: Day, moves: [Move]) -> Advice? {
   spec score_to_beat = result?.score else outlook.of(day).score()
-  claim every move in moves { (score_after(day, move) else 0) <= score_to_beat }
+  claim every move in moves { (allowed_score(day, move) else 0) <= score_to_beat }
   claim if result is some(advice) { is_helpful(day, advice) and moves.has(advice.move) }
 
   before = outlook.live_hours(day)
@@ -59,14 +73,32 @@ fn best_of(day: Day, moves: [Move]) -> Advice? {
   for at, move in moves {
     // The top score is that of the move found so far, and no move that's been tried beats it.
     invariant top_score == (found?.score else outlook.of(day).score())
-    invariant every tried in moves[..at] { (score_after(day, tried) else 0) <= top_score }
+    invariant every tried in moves[..at] { (allowed_score(day, tried) else 0) <= top_score }
 
     if top_score == whole { break }
+    if not keeps_cover(day, move) { continue }
     score = quick_score_after(day, before, move) else continue
     if score > top_score { (found, top_score) = (Advice { move, score }, score) }
   }
 
   found
+}
+
+fn keeps_cover(day: Day, move: Move) -> Bool {
+  day.plan[move.hour].on(move.from) - move.people >= cover.of(day.desk, move.hour).on(move.from)
+}
+
+// Whether the people are there for some move that advice may not consider.
+pub fn is_restricted(day: Day) -> Bool {
+  claim result == any move: Move {
+    (is_single(move, day.desk.opens, day.desk.closes) or is_group(day, move))
+      and move.people <= day.plan[move.hour].on(move.from)
+      and allowed_score(day, move) is none
+  }
+
+  day.desk.open_hours().any(hour => Channel.all.any(channel => {
+    day.plan[hour].on(channel) > 0 and cover.of(day.desk, hour).on(channel) > 0
+  }))
 }
 
 // Some of these take a person from a channel that has nobody.
@@ -139,7 +171,17 @@ spec fn is_single(move: Move, from_hour: Int, to_hour: Int) -> Bool {
 }
 
 spec fn is_helpful(day: Day, advice: Advice) -> Bool {
-  score_after(day, advice.move) == advice.score and advice.score > outlook.of(day).score()
+  allowed_score(day, advice.move) == advice.score and advice.score > outlook.of(day).score()
+}
+
+// Advice considers a move only if it leaves the giving channel with at least its cover.
+spec fn allowed_score(day: Day, move: Move) -> Share? {
+  moved = try day.after(move)
+  if moved.plan[move.hour].on(move.from) < cover.of(day.desk, move.hour).on(move.from) {
+    return none
+  }
+
+  score_after(day, move)
 }
 
 // Returns none if the move can't be made.

@@ -38,6 +38,16 @@ test "there's no advice when every target is met, or nobody can be spared" {
   expect best(day_of([(staff(1, 0, 0), (35, 0, 0))])) is none
 }
 
+test "a group is no larger than its channel can spare above its cover" {
+  day = day_of([(staff(0, 0, 100), (600, 0, 0))])
+  var desk = day.desk
+  desk.email.minimum = 37
+  expect best(Day(desk, day.plan))?.move == Move { hour: 9, from: :email, to: :phones, people: 63 }
+  desk.email.minimum = 40
+  expect best(Day(desk, day.plan)) is none
+  expect is_restricted(Day(desk, day.plan)) and not is_restricted(day)
+}
+
 // Ties go to the earliest hour, then to the first of these, and then to the smallest group.
 const directions: List<(Channel, Channel)> = [
   (:email, :phones),
@@ -48,14 +58,17 @@ const directions: List<(Channel, Channel)> = [
   (:phones, :email),
 ]
 
-// Scores each move of `fewest` to `most` people from scratch, and takes the first of the best.
+// Scores each allowed move of `fewest` to `most` people from scratch, and takes the first of the
+// best.
 fn plain_best(day: Day, fewest: Int, most: Int) -> Advice? {
   var helpful = List<Advice>()
   for hour in day.desk.open_hours() {
     for (from, to) in directions {
       for people in fewest..=most {
         move = Move { hour, from, to, people }
-        score = outlook.of(day.after(move) else continue).score()
+        moved = day.after(move) else continue
+        if moved.plan[hour].on(from) < cover.of(day.desk, hour).on(from) { continue }
+        score = outlook.of(moved).score()
         if score > outlook.of(day).score() { helpful.push(Advice { move, score }) }
       }
     }
@@ -66,14 +79,32 @@ fn plain_best(day: Day, fewest: Int, most: Int) -> Advice? {
 
 type Team = Int where 0 <= it <= 7
 type Tens = Int where 0 <= it <= 8
+type Few = Int where 0 <= it <= 3
+type DrawnHour = ((Team, Team, Team), (Tens, Tens, Tens))
 
-// One person usually helps a drawn day, so the advice is followed until groups have had their turn.
-// The first hour comes again at the end, so that some moves tie.
 test "each piece of advice is the first of the best moves, of one person or else of any number" (
-  first: ((Team, Team, Team), (Tens, Tens, Tens)),
-  second: ((Team, Team, Team), (Tens, Tens, Tens)),
+  first: DrawnHour,
+  second: DrawnHour,
 ) {
-  var day = day_of(
+  follow_advice(drawn_day(first, second))
+}
+
+test "with cover, each piece of advice is the first of the best moves that keep it" (
+  first: DrawnHour,
+  second: DrawnHour,
+  minimums: (Few, Few, Few),
+  switches: (Bool, Bool),
+) {
+  day = drawn_day(first, second)
+  var desk = day.desk
+  (desk.phones.minimum, desk.chat.minimum, desk.email.minimum) = minimums
+  (desk.phones.avoids_overloads, desk.chat.avoids_overloads) = switches
+  follow_advice(Day(desk, day.plan))
+}
+
+// The first hour comes again at the end, so that some moves tie.
+fn drawn_day(first: DrawnHour, second: DrawnHour) -> Day {
+  day_of(
     [first, second, first].map(
       ((people, tens)) => (
         staff(people.0, people.1, people.2),
@@ -81,6 +112,11 @@ test "each piece of advice is the first of the best moves, of one person or else
       )
     )
   )
+}
+
+// One person usually helps a drawn day, so the advice is followed until groups have had their turn.
+fn follow_advice(start: Day) {
+  var day = start
   loop {
     advice = best(day)
     expect advice

@@ -17,16 +17,33 @@ pub view Suggestion() {
   >
     if planner.best_move is some(best) {
       <Offer best={best}/>
-    } else if planner.kept_outlook.score() == whole {
-      <h2><Icon name={icons.circle_check}/>"Every target is met"</h2>
-      <p class="muted">"Each channel reaches its target in every hour, so nobody needs to move."</p>
     } else {
-      <h2><Icon name={icons.scale}/>"No single move helps"</h2>
-      <p class="muted">
-        "Moving one person or any group would cost at least as much as it gained. It may take several changes at once to do better, or more people on duty."
-      </p>
+      <NoOffer/>
     }
   </section>
+}
+
+view NoOffer() {
+  is_restricted = advice.is_restricted(planner.kept_day)
+
+  if planner.kept_outlook.score() == whole {
+    <h2><Icon name={icons.circle_check}/>"Every target is met"</h2>
+    <p class="muted">
+      "Each channel reaches its target in every hour, so no move can raise the score."
+    </p>
+  } else {
+    <h2><Icon name={icons.scale}/>"No single move helps"</h2>
+    <p class="muted">
+      if is_restricted { "Any move that's allowed" } else { "Moving one person or any group" }
+      " would cost at least as much as it gained. It may take several changes at once to do better, or more people on duty."
+    </p>
+  }
+
+  if is_restricted {
+    <p class="muted restricted">
+      "Advice keeps within the cover and locks, which rule out some moves."
+    </p>
+  }
 }
 
 view Offer(best: Advice) {

@@ -1,5 +1,8 @@
 import test_tabs { BrowserTab, css, open_tab, wait }
-import ./screen { open_forecast, open_largest_desk, split_at, staff_on }
+import ./screen {
+  flip_switches, hours_with, open_forecast, open_largest_desk, open_two_off, score, set_minimum,
+  split_at, splits, staff_on,
+}
 
 with test_tabs
 
@@ -37,17 +40,41 @@ test "Keep improving makes every helpful move, as one step for Undo" {
   expect tab.texts(css(".score b")) == ["86.8"] and tab.is_disabled("Undo")
 }
 
-test "advice goes by the score alone, so it may empty the channel that weighs most" {
+const keeps_within = "Advice keeps within the cover and locks, which rule out some moves."
+
+const covered_splits = "5/2/1 8/2/2 10/3/1 11/4/0 8/4/0 8/4/0 10/4/0 10/4/1 9/4/0 7/4/0 5/3/0 4/2/0"
+
+test "with two off, advice keeps the phones covered until their switch and minimum are off" {
   set_time_limit(120s)
-  tab = open_forecast()
-  tab.click(css("td[id$='-0-1']"))
-  tab.paste(css("[role=grid]"), "8 12 14 15 12 12 14 15 13 11 8 6".replace(" ", "\n"))
-  tab.click("Plan the day")
+  tab = open_two_off()
+  expect score(tab) == "68.5" and hours_with(tab, ".below") == "13:00 18:00"
+  tab.click("Keep improving")
+  wait(20s)
+  expect tab.texts(css(".score p")) == ["79.0 of 100", "No hour is overloaded"]
+  expect splits(tab) == covered_splits
+  tab.click("Undo")
+  expect score(tab) == "68.5"
+  tab.click("Redo")
+  expect score(tab) == "79.0"
+  expect tab.count(css(".instruction")) == 0 and tab.is_visible(keeps_within)
+
+  flip_switches(tab, ["phones"])
+  expect tab.texts(css(".instruction")) == ["At 11:00, move 11 people from phones to email."]
+  expect tab.texts(css(".suggestion dd")).last() == "79.0 → 80.6"
+  set_minimum(tab, "phones", 2)
+  expect tab.count(css(".instruction")) == 0 and tab.is_visible(keeps_within)
+}
+
+test "without cover, advice goes by the score alone, so it may empty the channel that weighs most" {
+  set_time_limit(120s)
+  tab = open_two_off()
+  flip_switches(tab, ["phones", "chat"])
   tab.click("Keep improving")
   wait(20s)
   expect tab.texts(css(".suggestion h2")) == ["No single move helps"]
   tab.click("11:00")
   expect tab.texts(css(".staffing li"))[0] == "0 on phones"
+  expect score(tab) == "84.1" and not tab.is_visible(keeps_within)
 }
 
 type Interruption = stop | escape | undo | own_move | other_tab
