@@ -30,6 +30,8 @@ pub live expected = outlook.of(@day)
 // These leave out a drag that's under way, so they hold still until it ends.
 pub live kept_outlook = outlook.of(@kept_day)
 pub live best_move = advice.best(@kept_day)
+pub live can_restore_cover = @kept_day.can_restore_cover()
+pub live can_improve = @can_restore_cover or @best_move is not none
 
 // Until an hour is chosen, the one with the best move is shown.
 var chosen_hour: Hour? = none
@@ -97,20 +99,27 @@ pub fn make_move(move: Move) {
   change(book => book.make(move))
 }
 
-// Follows the advice until it runs out, as one step for Undo. Each move raises the score, so it
-// does run out. The first few are slow enough to watch.
+pub fn restore_cover() { change(book => book.day.restore_cover()) }
+
+// Restores cover and then follows the advice until it runs out, as one step for Undo. Each move
+// keeps cover and raises the score, so it does run out. The first few are slow enough to watch.
 pub action improve() {
   skip if running
 
   @drag = none
   var made = 0
-  while @best_move is some(best) {
-    move = best.move
+  while @can_improve {
     if made == 0 { @history.record(@store.value) }
-    show_hour(move.hour)
-    @store.change(book => book.make(move))
+    if @can_restore_cover {
+      @store.change(book => book.day.restore_cover())
+    } else if @best_move is some(best) {
+      move = best.move
+      show_hour(move.hour)
+      @store.change(book => book.make(move))
+    }
+
     made += 1
-    if @best_move is not none { await sleep(2s / (made + 4)) }
+    if @can_improve { await sleep(2s / (made + 4)) }
   }
 }
 

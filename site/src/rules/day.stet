@@ -65,11 +65,32 @@ pub fn Day.is_below_cover(self, hour: Hour) -> Bool {
     cover.is_enough(@desk, hour, channel, @plan[hour].on(channel))
   }
 
-  (split, wanted) = (@plan[hour], cover.of(@desk, hour))
-  split.phones < wanted.phones or split.chat < wanted.chat or split.email < wanted.email
+  not @plan[hour].reaches(cover.of(@desk, hour))
 }
 
 // Closed hours don't count.
 pub fn Day.hours_below_cover(self) -> Size {
   @desk.open_hours().count(hour => @is_below_cover(hour))
+}
+
+pub fn Day.can_restore_cover(self) -> Bool {
+  claim result == any hour in @desk.opens..@desk.closes { @is_below_cover(hour) }
+
+  @desk.open_hours().any(hour => @is_below_cover(hour))
+}
+
+pub fn Day.restore_cover(edit self) {
+  claim @desk == old @desk and not @can_restore_cover()
+  claim every hour in 0..hours_a_day {
+    @plan[hour]
+      == if @desk.opens <= hour < @desk.closes and (old self).is_below_cover(hour) {
+        (old @plan[hour]).raised_to(cover.of(@desk, hour))
+      } else {
+        old @plan[hour]
+      }
+  }
+
+  for hour in @desk.opens..@desk.closes {
+    @plan[hour] = @plan[hour].raised_to(cover.of(@desk, hour))
+  }
 }

@@ -30,3 +30,12 @@ test "a saved day isn't read if a person on the phones takes more than one call 
     expect (json.try_decode<Day>(text) is none) == (at_once > 1)
   }
 }
+
+test "a closed hour isn't counted as below cover, and isn't restored" {
+  var desk = two_hours().desk
+  (desk.closes, desk.email.minimum) = (10, 2)
+  var day = Day(desk, two_hours().plan)
+  expect day.hours_below_cover() == 1
+  day.restore_cover()
+  expect day.plan[9..11] == [staff(2, 0, 2), staff(3, 2, 0)] and not day.can_restore_cover()
+}

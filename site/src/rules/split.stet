@@ -102,3 +102,33 @@ pub fn Split.fitted(self, on_duty: People) -> Split {
   chat = min(@chat, on_duty - phones)
   Split { phones, chat, email: on_duty - phones - chat }
 }
+
+// Brings each channel up to its cover. The people come from those who are above theirs, on email
+// first, then chat, then phones.
+pub fn Split.raised_to(self, cover: Split) -> Split {
+  proved require cover.total() <= @total()
+  claim result.total() == @total() and result.reaches(cover)
+  claim if result.chat < @chat or result.phones < @phones { result.email == cover.email }
+  claim if result.phones < @phones { result.chat == cover.chat }
+
+  // No other way of reaching the cover moves fewer people.
+  claim every other: Split {
+    if other.total() == @total() and other.reaches(cover) {
+      people_moved(self, result) <= people_moved(self, other)
+    }
+  }
+
+  phones = min(max(@phones, cover.phones), @total() - cover.chat - cover.email)
+  chat = min(max(@chat, cover.chat), @total() - phones - cover.email)
+  Split { phones, chat, email: @total() - phones - chat }
+}
+
+pub fn Split.reaches(self, cover: Split) -> Bool {
+  claim result == every channel: Channel { @on(channel) >= cover.on(channel) }
+
+  @phones >= cover.phones and @chat >= cover.chat and @email >= cover.email
+}
+
+spec fn people_moved(from: Split, to: Split) -> Int {
+  max(0, to.phones - from.phones) + max(0, to.chat - from.chat) + max(0, to.email - from.email)
+}

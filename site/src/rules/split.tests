@@ -23,3 +23,13 @@ test "a smaller crew comes out of email, then chat, then phones" {
   expect crew.fitted(7) == Split { phones: 5, chat: 2, email: 0 }
   expect crew.fitted(4) == Split { phones: 4, chat: 0, email: 0 }
 }
+
+test "cover is restored from email, then chat, then phones, and by no more than it takes" {
+  expect crew.raised_to(Split { phones: 6, chat: 0, email: 0 })
+    == Split { phones: 6, chat: 3, email: 1 }
+  expect crew.raised_to(Split { phones: 7, chat: 1, email: 1 })
+    == Split { phones: 7, chat: 2, email: 1 }
+  expect crew.raised_to(Split { phones: 1, chat: 2, email: 4 })
+    == Split { phones: 4, chat: 2, email: 4 }
+  expect crew.raised_to(Split { phones: 5, chat: 1, email: 0 }) == crew
+}

@@ -7,7 +7,7 @@
 
 /* The board's panel grows to end where the column beside it does. */
 .main { grid-template-rows: auto 1fr; align-content: stretch; }
-.main .panel { grid-template-rows: auto auto 1fr; align-content: stretch; }
+.main .panel { grid-template-rows: auto auto auto 1fr; align-content: stretch; }
 
 footer { display: flex; flex-wrap: wrap; align-items: center; align-self: end; gap: 0.5rem; }
 footer p { flex: 1 1 20rem; color: var(--muted-foreground); font-size: 0.82rem; }

@@ -6,6 +6,7 @@ import ../roster
 import ./board { Board }
 import ./hour_panel { HourPanel }
 import ./method { Method }
+import ./restore_cover { RestoreCover }
 import ./saved_plans { SavedPlans }
 import ./suggestion { Suggestion }
 import ./summary { Summary }
@@ -20,6 +21,7 @@ pub view PlanScreen() {
           <p>"Drag a handle up or down. Keep hold and sweep sideways to set several hours."</p>
         </header>
         <Board/>
+        <RestoreCover/>
         <BoardFooter/>
       </section>
     </div>

@@ -70,6 +70,10 @@ pub fn open_two_off() -> BrowserTab {
   tab
 }
 
+// Where Keep improving then ends, with both switches on.
+pub const improved_two_off =
+  "5/2/1 8/2/2 10/3/1 11/4/0 8/4/0 8/4/0 10/4/0 10/4/1 9/4/0 7/4/0 5/3/0 4/2/0"
+
 pub fn set_minimum(tab: BrowserTab, channel: Str, people: Int) {
   tab.click("Forecast and targets")
   set(tab, "Minimum on {channel}", "{people}")

@@ -20,6 +20,7 @@ pub view Suggestion() {
     } else {
       <NoOffer/>
     }
+    if planner.can_improve { <Buttons/> }
   </section>
 }
 
@@ -48,7 +49,6 @@ view NoOffer() {
 
 view Offer(best: Advice) {
   move = best.move
-  is_improving = planner.improve.running
   before = planner.kept_outlook
   after = outlook.of(planner.kept_day.after(move) else return)
 
@@ -71,12 +71,22 @@ view Offer(best: Advice) {
       </div>
     }
   </dl>
+}
+
+// Keep improving may be pressed when there's only cover to restore, and keeps the focus if advice
+// then follows.
+view Buttons() {
+  is_improving = planner.improve.running
+
   <div class="row">
-    <button class="primary" on.click={planner.make_move(move)}>"Make this move"</button>
+    if planner.best_move is some(best) {
+      <button class="primary" on.click={planner.make_move(best.move)}>"Make this move"</button>
+    }
     <button on.click={if is_improving { planner.interrupt() } else { planner.improve() }}>
       <Icon name={if is_improving { icons.square } else { icons.fast_forward }}/>
       if is_improving { "Stop" } else { "Keep improving" }
     </button>
+    if planner.best_move is none { <small class="muted">"It restores cover first."</small> }
   </div>
 }
 

@@ -1,7 +1,7 @@
 import test_tabs { BrowserTab, css, open_tab, wait }
 import ./screen {
-  flip_switches, hours_with, open_forecast, open_largest_desk, open_two_off, score, set_minimum,
-  split_at, splits, staff_on,
+  flip_switches, hours_with, improved_two_off, open_forecast, open_largest_desk, open_two_off,
+  score, set_minimum, split_at, splits, staff_on,
 }
 
 with test_tabs
@@ -42,8 +42,6 @@ test "Keep improving makes every helpful move, as one step for Undo" {
 
 const keeps_within = "Advice keeps within the cover and locks, which rule out some moves."
 
-const covered_splits = "5/2/1 8/2/2 10/3/1 11/4/0 8/4/0 8/4/0 10/4/0 10/4/1 9/4/0 7/4/0 5/3/0 4/2/0"
-
 test "with two off, advice keeps the phones covered until their switch and minimum are off" {
   set_time_limit(120s)
   tab = open_two_off()
@@ -51,7 +49,7 @@ test "with two off, advice keeps the phones covered until their switch and minim
   tab.click("Keep improving")
   wait(20s)
   expect tab.texts(css(".score p")) == ["79.0 of 100", "No hour is overloaded"]
-  expect splits(tab) == covered_splits
+  expect splits(tab) == improved_two_off
   tab.click("Undo")
   expect score(tab) == "68.5"
   tab.click("Redo")
@@ -155,6 +153,9 @@ test "of the groups that score the same, the smallest is advised" {
 test "the largest desk is improved from nothing until no hour is overloaded" {
   set_time_limit(180s)
   tab = open_largest_desk()
+
+  // With the switches on, restoring cover would end the overloads before any advice was needed.
+  flip_switches(tab, ["phones", "chat"])
   expect tab.texts(css(".score .note")) == ["24 hours overloaded"]
   tab.click("Keep improving")
   wait(30s)

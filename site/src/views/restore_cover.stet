@@ -1,0 +1,43 @@
+// How many hours are below cover, and the offer to bring them up to it.
+import icons { Icon }
+import ../planner
+import ../rules/outlook
+import ../words
+
+live restored_score = {
+  var day = copy planner.kept_day
+  day.restore_cover()
+  outlook.of(day).score()
+}
+
+// It keeps its room when there's no offer, so that the buttons below it stay where they are.
+pub view RestoreCover() {
+  below = planner.kept_day.hours_below_cover()
+
+  <section
+    class="restore-cover"
+    class.stale={planner.drag is not none}
+    aria-label="Cover"
+    tabindex="-1"
+  >
+    <div>
+      <p class.danger={below > 0}>
+        <Icon name={if below > 0 { icons.shield_alert } else { icons.shield_check }}/>
+        match below {
+          0 => "No hour is below cover."
+          1 => "1 hour is below cover."
+          else => "{below} hours are below cover."
+        }
+      </p>
+      if planner.can_restore_cover {
+        <p class="muted">
+          "Score if restored: {words.score(planner.kept_outlook.score())} → "
+          <b>{words.score(@restored_score)}</b>
+        </p>
+      }
+    </div>
+    if planner.can_restore_cover {
+      <button class="small" on.click={planner.restore_cover()}>"Restore cover"</button>
+    }
+  </section>
+}
