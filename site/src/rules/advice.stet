@@ -1,4 +1,4 @@
-// Finds the move that raises a plan's score the most, of those that keep its cover.
+// Finds the move that raises a plan's score the most, of those that keep its cover and locks.
 import ./cover
 import ./day { Day, Move }
 import ./outlook { LiveHour }
@@ -51,6 +51,8 @@ pub fn best(day: Day) -> Advice? {
     }
   }
 
+  claim if result is some(advice) { not day.desk.locks[advice.move.hour] }
+
   // A move of nobody, or in a closed hour, needn't be tried.
   prove every move: Move {
     if is_idle(day, move) { (score_after(day, move) else 0) <= score_now }
@@ -97,7 +99,8 @@ pub fn is_restricted(day: Day) -> Bool {
   }
 
   day.desk.open_hours().any(hour => Channel.all.any(channel => {
-    day.plan[hour].on(channel) > 0 and cover.of(day.desk, hour).on(channel) > 0
+    day.plan[hour].on(channel) > 0
+      and (day.desk.locks[hour] or cover.of(day.desk, hour).on(channel) > 0)
   }))
 }
 
@@ -174,7 +177,8 @@ spec fn is_helpful(day: Day, advice: Advice) -> Bool {
   allowed_score(day, advice.move) == advice.score and advice.score > outlook.of(day).score()
 }
 
-// Advice considers a move only if it leaves the giving channel with at least its cover.
+// Advice considers a move only if it can be made, and leaves the giving channel with at least its
+// cover.
 spec fn allowed_score(day: Day, move: Move) -> Share? {
   moved = try day.after(move)
   if moved.plan[move.hour].on(move.from) < cover.of(day.desk, move.hour).on(move.from) {
@@ -187,7 +191,9 @@ spec fn allowed_score(day: Day, move: Move) -> Share? {
 // Returns none if the move can't be made.
 pub fn score_after(day: Day, move: Move) -> Share? {
   claim (result is none)
-    == (move.from == move.to or day.plan[move.hour].on(move.from) < move.people)
+    == (day.desk.locks[move.hour]
+      or move.from == move.to
+      or day.plan[move.hour].on(move.from) < move.people)
   claim if day.after(move) is some(moved) { (result else -1) == scoring.score(outlook.of(moved)) }
 
   outlook.of(try day.after(move)).score()

@@ -48,6 +48,16 @@ test "a group is no larger than its channel can spare above its cover" {
   expect is_restricted(Day(desk, day.plan)) and not is_restricted(day)
 }
 
+test "a lock restricts the advice only in an open hour with someone to move" {
+  day = day_of([(staff(1, 0, 5), (35, 0, 0)), (staff(0, 0, 0), (0, 0, 0))])
+  var desk = day.desk
+  desk.forecast[8].on_duty = 3
+  (desk.locks[8], desk.locks[10]) = (true, true)
+  expect best(Day(desk, day.plan)) == best(day) and not is_restricted(Day(desk, day.plan))
+  desk.locks[9] = true
+  expect best(Day(desk, day.plan)) is none and is_restricted(Day(desk, day.plan))
+}
+
 // Ties go to the earliest hour, then to the first of these, and then to the smallest group.
 const directions: List<(Channel, Channel)> = [
   (:email, :phones),
@@ -63,6 +73,7 @@ const directions: List<(Channel, Channel)> = [
 fn plain_best(day: Day, fewest: Int, most: Int) -> Advice? {
   var helpful = List<Advice>()
   for hour in day.desk.open_hours() {
+    if day.desk.locks[hour] { continue }
     for (from, to) in directions {
       for people in fewest..=most {
         move = Move { hour, from, to, people }
@@ -89,16 +100,18 @@ test "each piece of advice is the first of the best moves, of one person or else
   follow_advice(drawn_day(first, second))
 }
 
-test "with cover, each piece of advice is the first of the best moves that keep it" (
+test "with cover and locks, each piece of advice is the first of the best moves that keep them" (
   first: DrawnHour,
   second: DrawnHour,
   minimums: (Few, Few, Few),
   switches: (Bool, Bool),
+  locks: (Bool, Bool),
 ) {
   day = drawn_day(first, second)
   var desk = day.desk
   (desk.phones.minimum, desk.chat.minimum, desk.email.minimum) = minimums
   (desk.phones.avoids_overloads, desk.chat.avoids_overloads) = switches
+  (desk.locks[9], desk.locks[10]) = locks
   follow_advice(Day(desk, day.plan))
 }
 

@@ -15,8 +15,16 @@ pub type Day { pub readonly desk: Desk, pub readonly plan: Plan }
   claim every hour in 0..hours_a_day { @plan[hour].total() == @desk.forecast[hour].on_duty }
   // A person takes one call at a time, which is what makes the phones' waits Erlang C.
   claim @desk.phones.at_once == 1
+  // No method changes a locked hour.
+  claim every method { keeps_locked_hours(old self, self) }
 
 pub Day is Json
+
+pub spec fn keeps_locked_hours(before: Day, after: Day) -> Bool {
+  after.desk.locks == before.desk.locks and every hour in 0..hours_a_day {
+    not before.desk.locks[hour] or after.plan[hour] == before.plan[hour]
+  }
+}
 
 // The plan may have been made for another crew, so each hour is fitted to this one.
 pub fn Day.new(take desk: Desk, plan: Plan) -> Day {
@@ -36,21 +44,26 @@ pub fn Day.new(take desk: Desk, plan: Plan) -> Day {
 
 pub fn Day.set_level(edit self, hour: Hour, boundary: Boundary, level: Int) {
   claim @desk == old @desk
-  claim @plan[hour] == (old @plan[hour]).with_level(boundary, level)
+  claim @desk.locks[hour] or @plan[hour] == (old @plan[hour]).with_level(boundary, level)
   claim every other in 0..hours_a_day { other == hour or @plan[other] == old @plan[other] }
 
+  if @desk.locks[hour] { return }
   @plan[hour] = @plan[hour].with_level(boundary, level)
 }
 
-// Returns none if the move takes more people from a channel than it has.
+// Returns none if the hour is locked, or the move takes more people from a channel than it has.
 pub fn Day.after(self, move: Move) -> Day? {
-  claim (result is none) == (move.from == move.to or @plan[move.hour].on(move.from) < move.people)
+  claim (result is none)
+    == (@desk.locks[move.hour]
+      or move.from == move.to
+      or @plan[move.hour].on(move.from) < move.people)
   claim if result is some(day) {
     day.desk == @desk
       and @plan[move.hour].moved(move.from, move.to, move.people) == day.plan[move.hour]
       and every other in 0..hours_a_day { other == move.hour or day.plan[other] == @plan[other] }
   }
 
+  if @desk.locks[move.hour] { return none }
   var plan = @plan
   plan[move.hour] = try @plan[move.hour].moved(move.from, move.to, move.people)
   Day { desk: @desk, plan }
@@ -74,23 +87,27 @@ pub fn Day.hours_below_cover(self) -> Size {
 }
 
 pub fn Day.can_restore_cover(self) -> Bool {
-  claim result == any hour in @desk.opens..@desk.closes { @is_below_cover(hour) }
+  claim result
+    == any hour in @desk.opens..@desk.closes { not @desk.locks[hour] and @is_below_cover(hour) }
 
-  @desk.open_hours().any(hour => @is_below_cover(hour))
+  @desk.open_hours().any(hour => not @desk.locks[hour] and @is_below_cover(hour))
 }
 
 pub fn Day.restore_cover(edit self) {
   claim @desk == old @desk and not @can_restore_cover()
   claim every hour in 0..hours_a_day {
     @plan[hour]
-      == if @desk.opens <= hour < @desk.closes and (old self).is_below_cover(hour) {
-        (old @plan[hour]).raised_to(cover.of(@desk, hour))
-      } else {
-        old @plan[hour]
-      }
+      == if @desk.opens <= hour < @desk.closes
+          and not @desk.locks[hour]
+          and (old self).is_below_cover(hour) {
+            (old @plan[hour]).raised_to(cover.of(@desk, hour))
+          } else {
+            old @plan[hour]
+          }
   }
 
   for hour in @desk.opens..@desk.closes {
+    if @desk.locks[hour] { continue }
     @plan[hour] = @plan[hour].raised_to(cover.of(@desk, hour))
   }
 }

@@ -39,3 +39,23 @@ test "a closed hour isn't counted as below cover, and isn't restored" {
   day.restore_cover()
   expect day.plan[9..11] == [staff(2, 0, 2), staff(3, 2, 0)] and not day.can_restore_cover()
 }
+
+test "a locked hour changes only with its crew" {
+  var desk = two_hours().desk
+  (desk.locks[10], desk.email.minimum) = (true, 2)
+  var day = Day(desk, two_hours().plan)
+  expect day.after(Move { hour: 10, from: :chat, to: :email }) is none
+  day.set_level(10, :lower, 0)
+  day.restore_cover()
+  expect day.plan[9..11] == [staff(2, 0, 2), staff(3, 2, 0)]
+  expect day.hours_below_cover() == 1 and not day.can_restore_cover()
+  desk.forecast[10].on_duty = 4
+  expect Day(desk, day.plan).plan[10] == staff(3, 1, 0)
+}
+
+test "a saved day isn't read unless it has a lock for each hour of the clock" {
+  text = json.encode(two_hours())
+  expect json.try_decode<Day>(text.replace(`"locks":[false,`, `"locks":[true,`))?.desk.locks[0]
+    == true
+  expect json.try_decode<Day>(text.replace(`"locks":[false,`, `"locks":[`)) is none
+}

@@ -46,7 +46,11 @@ pub data Mailbox is Json {
   minimum: People = 0,
 }
 
-// The forecast covers the whole clock, so closing earlier doesn't lose what was entered.
+// Whether each hour of the clock is locked.
+pub type Locks = List<Bool> where it.size == hours_a_day
+
+// The forecast and the locks cover the whole clock, so closing earlier doesn't lose what was
+// entered.
 pub data Desk is Json {
   opens: Hour,
   closes: Hours,
@@ -54,6 +58,7 @@ pub data Desk is Json {
   phones: Line,
   chat: Line,
   email: Mailbox,
+  locks: Locks = List.filled(hours_a_day, false),
 } where opens < closes and forecast.size == hours_a_day
 
 pub fn Desk.open_hours(self) -> List<Hour> {

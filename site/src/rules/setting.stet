@@ -57,7 +57,7 @@ pub fn Setting.write(self, edit desk: Desk, value: Int) {
   }
 
   claim desk.opens == old desk.opens and desk.closes == old desk.closes
-  claim desk.forecast == old desk.forecast
+  claim desk.forecast == old desk.forecast and desk.locks == old desk.locks
 
   match self {
     :call_time => desk.phones.handling = value

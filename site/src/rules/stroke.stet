@@ -71,22 +71,25 @@ pub spec fn is_on_line(hour: Int, level: Int, from: (Int, Int), to: (Int, Int)) 
 pub fn Stroke.applied_to(self, take day: Day) -> Day {
   claim result.desk == old day.desk
 
-  // An hour that the stroke didn't cross is left as it was.
+  // An hour that the stroke didn't cross is left as it was, and so is one that's locked.
   claim every hour in 0..hours_a_day {
     result.plan[hour] == match @left_at(hour) {
-      some(level) => (old day).plan[hour].with_level(@boundary, level)
-      none => (old day).plan[hour]
+      some(level) if not (old day).desk.locks[hour] =>
+        (old day).plan[hour].with_level(@boundary, level)
+      else => (old day).plan[hour]
     }
   }
 
   for hour, level in @levels {
     invariant every other in 0..hours_a_day {
       day.plan[other]
-        == if @left_at(other) is some(left) and not _rest.has(other) {
-          (old day).plan[other].with_level(@boundary, left)
-        } else {
-          (old day).plan[other]
-        }
+        == if @left_at(other) is some(left)
+            and not _rest.has(other)
+            and not (old day).desk.locks[other] {
+              (old day).plan[other].with_level(@boundary, left)
+            } else {
+              (old day).plan[other]
+            }
     }
 
     day.set_level(hour, @boundary, level)

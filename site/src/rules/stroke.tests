@@ -13,6 +13,15 @@ test "a sweep fills in the hours that it jumps over, in either direction" {
   expect phones_after(leftward) == [2, 0, 0, 1, 2]
 }
 
+test "a sweep passes over a locked hour, and sets the others as it would have" {
+  day = day_of(List.filled(5, (staff(2, 3, 4), (0, 0, 0))))
+  var desk = day.desk, stroke = Stroke(:lower, 9, 2)
+  desk.locks[10] = true
+  stroke.reach(12, 7)
+  expect stroke.applied_to(Day(desk, day.plan)).plan[9..14].map(split => Int(split.phones))
+    == [2, 2, 5, 7, 2]
+}
+
 test "a boundary that was pushed comes back" {
   day = day_of([(staff(2, 3, 4), (0, 0, 0))])
   var stroke = Stroke(:lower, 9, 2)

@@ -49,7 +49,7 @@ pub spec fn has_distinct_names(plans: [SavedPlan]) -> Bool {
 // Names that differ only in case, or in the spaces around them, are the same name.
 pub spec fn is_same_name(a: Str, b: Str) -> Bool { unicode.name_key(a) == unicode.name_key(b) }
 
-// Does nothing if the people aren't there to move.
+// Does nothing if the hour is locked, or the people aren't there to move.
 pub fn Workbook.make(edit self, move: Move) {
   claim @day == ((old @day).after(move) else old @day)
 
