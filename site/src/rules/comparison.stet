@@ -55,22 +55,23 @@ pub fn Entry.is_best_of(self, all: [Entry]) -> Bool {
   all.all(other => other.score <= @score) and all.any(other => other.score < @score)
 }
 
-// Hours when the desk is closed don't count.
+// Hours when the desk is closed don't count, but locked ones do.
 spec fn is_on_board(board: Day, plan: Plan) -> Bool {
   every hour in board.desk.opens..board.desk.closes {
     plan[hour].fitted(board.desk.forecast[hour].on_duty) == board.plan[hour]
   }
 }
 
+// A locked hour isn't taken from the plan, so it isn't fitted.
 spec fn is_for_another_crew(board: Day, plan: Plan) -> Bool {
   any hour in board.desk.opens..board.desk.closes {
-    plan[hour].total() != board.desk.forecast[hour].on_duty
+    not board.desk.locks[hour] and plan[hour].total() != board.desk.forecast[hour].on_duty
   }
 }
 
 // The figures are those that the board would show if the plan were opened on it.
 spec fn describes(found: Entry, board: Day, plan: Plan) -> Bool {
-  expected = outlook.of(Day(board.desk, plan))
+  expected = outlook.of(board.with_plan(plan))
   found.is_on_board == is_on_board(board, plan)
     and found.is_fitted == is_for_another_crew(board, plan)
     and found.splits == expected.hours.map(hour => hour.split)
@@ -79,7 +80,7 @@ spec fn describes(found: Entry, board: Day, plan: Plan) -> Bool {
     and is_on_time(found.chat, expected, :chat)
     and is_on_time(found.email, expected, :email)
     and found.overloaded_hours == expected.overloaded_hours()
-    and found.hours_below_cover == Day(board.desk, plan).hours_below_cover()
+    and found.hours_below_cover == board.with_plan(plan).hours_below_cover()
     and found.left_at_close == expected.hours[expected.hours.size - 1].email.carried_out
 }
 
@@ -93,21 +94,14 @@ spec fn is_on_time(share: Share?, expected: outlook.Outlook, channel: Channel) -
 fn entry(board: Day, name: Str, plan: Plan) -> Entry {
   claim result.is_saved and result.name == name and describes(result, board, plan)
 
-  opened = Day(board.desk, plan)
+  opened = board.with_plan(plan)
   expected = outlook.of(opened)
-
-  // This turns the hours of the clock into places in the outlook's list.
-  prove every hour in board.desk.opens..board.desk.closes {
-    expected.hours[hour - board.desk.opens].hour == hour
-      and expected.hours[hour - board.desk.opens].split
-        == plan[hour].fitted(board.desk.forecast[hour].on_duty)
-  }
-
+  (hours, fitted) = (board.desk.open_hours(), Day(board.desk, plan).plan)
   Entry {
     name,
     is_saved: true,
-    is_on_board: expected.hours.all(hour => hour.split == board.plan[hour.hour]),
-    is_fitted: expected.hours.any(hour => hour.split != plan[hour.hour]),
+    is_on_board: hours.all(hour => fitted[hour] == board.plan[hour]),
+    is_fitted: hours.any(hour => not board.desk.locks[hour] and fitted[hour] != plan[hour]),
     splits: expected.hours.map(hour => hour.split),
     score: expected.score(),
     phones: on_time(expected, :phones),

@@ -50,3 +50,40 @@ test "two plans that are each late with 3 emails of 24 tie, so neither is best" 
   all = entries(book)
   expect all.map(it => (it.score, it.is_best_of(all))) == [(875_000, false), (875_000, false)]
 }
+
+test "a plan is listed as it would open round a locked hour, and is on the board only if that matches too" (
+  saved: (Level, Level),
+  on_board: (Level, Level),
+  on_duty: Level,
+) {
+  var book = Workbook(day_of([(staff(2, 2, 2), (12, 5, 9)), (staff(2, 2, 2), (25, 9, 14))]))
+  book.day.set_level(9, :lower, saved.0)
+  book.day.set_level(10, :lower, saved.1)
+  book.save("Monday")
+  plan = copy book.day.plan
+  book.day.set_level(9, :lower, on_board.0)
+  book.day.set_level(10, :lower, on_board.1)
+  var desk = book.day.desk
+  (desk.locks[10], desk.forecast[10].on_duty, desk.phones.minimum) = (true, on_duty, 2)
+  book.day = Day(desk, book.day.plan)
+  (listed, promised) = (entries(book)[0], copy book.day.plan[10])
+
+  book.open("Monday")
+  expect book.day.plan[9..11] == [plan[9], promised] and book.saved[0].plan == plan
+  expect listed.splits == [plan[9], promised] and not listed.is_fitted
+  expect listed.score == outlook.of(book.day).score()
+  expect listed.hours_below_cover
+    == [saved.0 < 2, promised.phones < min(2, on_duty)].count(it => it)
+  expect entries(book).all(it => it.is_saved) == (promised == plan[10].fitted(on_duty))
+}
+
+test "opening a plan keeps a locked hour that's closed" {
+  var book = Workbook(day_of([(staff(2, 2, 2), (12, 5, 9)), (staff(2, 2, 2), (25, 9, 14))]))
+  book.save("Long day")
+  book.day.set_level(10, :lower, 6)
+  var desk = book.day.desk
+  (desk.closes, desk.locks[10]) = (10, true)
+  book.day = Day(desk, book.day.plan)
+  book.open("Long day")
+  expect book.day.plan[10] == staff(6, 0, 0)
+}

@@ -42,6 +42,20 @@ pub fn Day.new(take desk: Desk, plan: Plan) -> Day {
   Day { desk, plan: fitted }
 }
 
+// The day as it would be if a saved plan were opened on it.
+pub fn Day.with_plan(self, plan: Plan) -> Day {
+  claim result.desk == @desk and keeps_locked_hours(self, result)
+  claim every hour in 0..hours_a_day {
+    @desk.locks[hour] or result.plan[hour] == plan[hour].fitted(@desk.forecast[hour].on_duty)
+  }
+
+  Day(@desk, List.filled_by(hours_a_day, hour => if @desk.locks[hour] {
+    @plan[hour]
+  } else {
+    plan[hour]
+  }))
+}
+
 pub fn Day.set_level(edit self, hour: Hour, boundary: Boundary, level: Int) {
   claim @desk == old @desk
   claim @desk.locks[hour] or @plan[hour] == (old @plan[hour]).with_level(boundary, level)

@@ -1,7 +1,7 @@
 // Everything that the page keeps between visits: the day on the board, and the saved plans.
 import json { Json }
 import unicode
-import ./day { Day, Move, Plan }
+import ./day { Day, Move, Plan, keeps_locked_hours }
 import ./desk { hours_a_day }
 
 // It has no forecast of its own, so that all plans are compared on the same day.
@@ -88,19 +88,20 @@ pub fn Workbook.save(edit self, name: Str) {
 }
 
 pub fn Workbook.open(edit self, name: Str) {
-  claim @day.desk == old @day.desk
+  claim @day.desk == old @day.desk and keeps_locked_hours(old @day, @day)
   claim if @find(name) is none { @day == old @day }
 
-  // The board gets the plan that has this name, fitted to the present crew.
+  // Its unlocked hours get the plan that has this name, fitted to the present crew.
   claim every saved in @saved {
     if has_distinct_names(@saved) and is_same_name(saved.name, name) {
       every hour in 0..hours_a_day {
-        @day.plan[hour] == saved.plan[hour].fitted(@day.desk.forecast[hour].on_duty)
+        @day.desk.locks[hour]
+          or @day.plan[hour] == saved.plan[hour].fitted(@day.desk.forecast[hour].on_duty)
       }
     }
   }
 
-  if @find(name) is some(at) { @day = Day(@day.desk, @saved[at].plan) }
+  if @find(name) is some(at) { @day = @day.with_plan(@saved[at].plan) }
 }
 
 pub fn Workbook.delete(edit self, name: Str) {
