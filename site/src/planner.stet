@@ -94,6 +94,11 @@ pub fn change_desk(make_change: pure fn(edit Desk)) {
   })
 }
 
+pub fn set_lock(hour: Hour, is_locked: Bool) {
+  show_hour(hour)
+  change_desk(desk => desk.locks[hour] = is_locked)
+}
+
 pub fn make_move(move: Move) {
   show_hour(move.hour)
   change(book => book.make(move))

@@ -49,11 +49,9 @@ pub fn Day.with_plan(self, plan: Plan) -> Day {
     @desk.locks[hour] or result.plan[hour] == plan[hour].fitted(@desk.forecast[hour].on_duty)
   }
 
-  Day(@desk, List.filled_by(hours_a_day, hour => if @desk.locks[hour] {
-    @plan[hour]
-  } else {
-    plan[hour]
-  }))
+  hours =
+    List.filled_by(hours_a_day, hour => if @desk.locks[hour] { @plan[hour] } else { plan[hour] })
+  Day(copy @desk, hours)
 }
 
 pub fn Day.set_level(edit self, hour: Hour, boundary: Boundary, level: Int) {

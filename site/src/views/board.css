@@ -1,5 +1,5 @@
 .board {
-  --rows: 2rem calc(var(--stack-height) + 2rem) 3rem 2.75rem 2.75rem 5rem;
+  --rows: 2rem 1.75rem calc(var(--stack-height) + 2rem) 3rem 2.75rem 2.75rem 5rem;
   display: flex;
   overflow-x: auto;
   font-variant-numeric: tabular-nums;
@@ -23,6 +23,8 @@
   font-size: 0.8rem;
   font-weight: 600;
 }
+
+.gutter p { align-self: center; }
 
 .legend {
   display: grid;
@@ -70,10 +72,22 @@
 .hour.shown { background: var(--secondary); box-shadow: inset 0 0 0 1px var(--input); }
 .shown .time { color: var(--foreground); font-weight: 700; }
 
+.lock {
+  display: grid;
+  place-content: center;
+  border-radius: 6px;
+  color: var(--muted-foreground);
+  font-size: 0.85rem;
+  cursor: pointer;
+}
+
+.lock:hover { background: var(--input); color: var(--foreground); }
+.locked .lock { background: var(--foreground); color: var(--card); }
+
 /* It stands on top of the hour's crew. */
 .pointer {
   position: absolute;
-  top: calc(1.9rem + var(--stack-height) - var(--crew) * var(--person));
+  top: calc(3.65rem + 3px + var(--stack-height) - var(--crew) * var(--person));
   left: calc(50% - 0.7rem);
   display: grid;
   place-content: center;

@@ -2,6 +2,7 @@
 import icons { Icon }
 import page
 import ../planner
+import ../rules/desk { Hour }
 import ../rules/outlook { HourOutlook }
 import ../rules/split { Boundary, Channel }
 import ../words
@@ -47,6 +48,7 @@ pub view Board() {
   >
     <div class="gutter" aria-hidden="true">
       <span></span>
+      <p>"Lock"</p>
       <ul class="legend">
         for channel in Channel.all.reversed() {
           <li data-channel={channel.name}>{channel.label}</li>
@@ -71,10 +73,12 @@ pub view Board() {
 
 view Column(hour: HourOutlook) {
   is_shown = hour.hour == planner.shown_hour
+  is_locked = planner.day.desk.locks[hour.hour]
 
   <div
     class="hour"
     class.shown={is_shown}
+    class.locked={is_locked}
     role="group"
     aria-label="Hour from {words.clock(hour.hour)}"
     data-hour={hour.hour}
@@ -83,6 +87,7 @@ view Column(hour: HourOutlook) {
     <button class="time plain" aria-pressed={is_shown} on.click={planner.show_hour(hour.hour)}>
       {words.clock(hour.hour)}
     </button>
+    <Lock hour={hour.hour} is_locked={is_locked}/>
     if planner.best_move?.move.hour == hour.hour {
       <span
         class="pointer"
@@ -101,6 +106,7 @@ view Column(hour: HourOutlook) {
             hour={hour.hour}
             split={hour.split}
             boundary={boundary}
+            is_locked={is_locked}
             person_height={@person_height}
           />
         }
@@ -108,6 +114,20 @@ view Column(hour: HourOutlook) {
     </div>
     <readouts.Readouts hour={hour}/>
   </div>
+}
+
+// A press doesn't show its hour until it ends, since that may scroll another lock under the
+// pointer.
+view Lock(hour: Hour, is_locked: Bool) {
+  <button
+    class="lock plain"
+    aria-label="Lock {words.clock(hour)}"
+    aria-pressed={is_locked}
+    on.pointerdown={event.stop_propagation()}
+    on.click={planner.set_lock(hour, not is_locked)}
+  >
+    <Icon name={if is_locked { icons.lock } else { icons.lock_open }}/>
+  </button>
 }
 
 view Band(hour: HourOutlook, channel: Channel) {

@@ -34,6 +34,10 @@
 .held::after { background: var(--foreground); }
 .grip:focus-visible::after { outline: 2px solid var(--ring); outline-offset: 1px; }
 
+/* A locked hour's boundary can't be grabbed, so it has a knob only to show the focus. */
+.grip[aria-readonly="true"] { cursor: not-allowed; touch-action: auto; }
+.grip[aria-readonly="true"]:not(:focus-visible)::after { display: none; }
+
 /* When the two boundaries are close, each takes half the width, so that both can be grabbed. */
 .crowded.lower { right: calc(50% + 1px); }
 .crowded.upper { left: calc(50% + 1px); }

@@ -48,11 +48,11 @@ fn focus_next(from: Hour, boundary: Boundary, direction: Int) {
   if next is some(hour) { Window.focus(id_of(hour, boundary)) }
 }
 
-pub view Grip(hour: Hour, split: Split, boundary: Boundary, person_height: F64) {
+pub view Grip(hour: Hour, split: Split, boundary: Boundary, is_locked: Bool, person_height: F64) {
   live level = split.level(boundary)
 
   fn take_hold(event: PointerEvent) {
-    if event.button != 0 or planner.drag is not none { return }
+    if is_locked or event.button != 0 or planner.drag is not none { return }
     @grab = Grab { pointer: event.id, y: event.client_y, level: @level }
     planner.begin_drag(hour, boundary)
   }
@@ -81,6 +81,7 @@ pub view Grip(hour: Hour, split: Split, boundary: Boundary, person_height: F64) 
     role="slider"
     tabindex="0"
     aria-label="{boundary.label} at {words.clock(hour)}"
+    aria-readonly={is_locked}
     aria-orientation="vertical"
     aria-valuemin="0"
     aria-valuemax={split.total()}

@@ -40,6 +40,24 @@ test "a sweep sets every hour that it crosses, as far as each crew allows" {
   expect split_at(tab, 19) == ["8", "", ""]
 }
 
+test "a sweep passes over a locked hour, and can't start in one" {
+  tab = open_tab("/")
+  tab.click("Lock 13:00")
+  hold(tab, 13, 6)
+  point(tab, 13, 9)
+  point(tab, 14, 2)
+  tab.pointer_up()
+  expect staff_on(tab, "phones") == first_phones
+
+  hold(tab, 12, 8)
+  for hour in 12..=14 { point(tab, hour, 5) }
+
+  expect staff_on(tab, "phones") == "5 8 8 10 5 6 5 10 8 7 6 4"
+  tab.pointer_up()
+  expect staff_on(tab, "phones") == "5 8 8 10 5 6 5 10 8 7 6 4"
+  expect split_at(tab, 13) == ["6", "5", "3"]
+}
+
 test "a sweep off the edge of the board leaves closed hours and saved plans alone" {
   tab = open_tab("/")
   tab.click("Forecast and targets")

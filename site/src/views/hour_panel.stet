@@ -87,7 +87,16 @@ view Inbox(tally: Tally) {
 
 view Moves(hour: Hour) {
   <div class="moves">
-    <h3>"Move one person" <small>"and the score changes by"</small></h3>
+    <h3>
+      "Move one person"
+      <small>
+        if planner.day.desk.locks[hour] {
+          "once this hour is unlocked"
+        } else {
+          "and the score changes by"
+        }
+      </small>
+    </h3>
     for to in Channel.all {
       for from in Channel.all {
         if from != to { <MoveButton move={Move { hour, from, to }}/> }

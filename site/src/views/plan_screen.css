@@ -18,5 +18,5 @@ footer p { flex: 1 1 20rem; color: var(--muted-foreground); font-size: 0.82rem; 
 
 @media (min-width: 72rem) {
   .plan-screen { grid-template-columns: minmax(0, 1fr) 21.5rem; }
-  .side { grid-template-columns: minmax(0, 1fr); }
+  .side { grid-template: auto 1fr / minmax(0, 1fr); }
 }

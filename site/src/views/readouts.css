@@ -45,7 +45,7 @@ p small {
   display: grid;
   align-content: center;
   gap: 2px;
-  font-size: min(0.75rem, 22cqi);
+  font-size: min(0.75rem, 21cqi);
   line-height: 1.2;
   text-align: center;
 }

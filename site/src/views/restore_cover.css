@@ -17,6 +17,7 @@
 .stale { opacity: 0.5; }
 
 p:first-child { display: flex; align-items: center; gap: 0.3rem; font-weight: 600; }
+span { white-space: nowrap; }
 b { color: var(--foreground); }
 button { flex: none; }
 

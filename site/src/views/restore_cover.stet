@@ -31,9 +31,13 @@ pub view RestoreCover() {
       </p>
       if planner.can_restore_cover {
         <p class="muted">
-          "Score if restored: {words.score(planner.kept_outlook.score())} → "
-          <b>{words.score(@restored_score)}</b>
+          "Score if restored: "
+          <span>
+            "{words.score(planner.kept_outlook.score())} → " <b>{words.score(@restored_score)}</b>
+          </span>
         </p>
+      } else if below > 0 {
+        <p class="muted">"Cover isn't restored in a locked hour."</p>
       }
     </div>
     if planner.can_restore_cover {

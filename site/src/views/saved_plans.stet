@@ -10,6 +10,7 @@ import ../rules/split { Channel, Split }
 import ../words
 
 live entries = comparison.entries(planner.workbook)
+live has_locks = planner.kept_day.desk.open_hours().any(hour => planner.kept_day.desk.locks[hour])
 
 pub view SavedPlans() {
   live columns = [
@@ -49,6 +50,11 @@ pub view SavedPlans() {
       class="in-pane"
       style.max-height="60rem"
     />
+    if @has_locks {
+      <p class="muted">
+        "Locked hours are kept. Each plan is shown as it would open, with those hours as they are on the board."
+      </p>
+    }
     if @entries.any(entry => entry.is_fitted) {
       <p class="muted">
         "A fitted plan was saved for another crew. The difference is taken up by email, then chat, then phones."
@@ -159,8 +165,17 @@ view Buttons(entry: Entry) {
 }
 
 fn open(name: Text) {
+  before = copy planner.kept_day
   planner.open_plan(name)
-  toasts.show("“{name}” is on the board. Undo brings back what was there.")
+  if not @has_locks {
+    toasts.show("“{name}” is on the board. Undo brings back what was there.")
+  } else if planner.kept_day == before {
+    toasts.show("“{name}” differs from the board only in locked hours, so nothing changed.")
+  } else {
+    toasts.show(
+      "“{name}” is on the board, apart from locked hours. Undo brings back what was there."
+    )
+  }
 }
 
 fn delete(name: Text) {

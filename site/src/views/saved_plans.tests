@@ -1,5 +1,5 @@
 import test_tabs { BrowserTab, css, open_tab }
-import ./screen { set_opening_crew, split_at, staff_on }
+import ./screen { score, set_opening_crew, split_at, splits, staff_on }
 
 with test_tabs
 
@@ -122,4 +122,41 @@ test "two tabs that save and delete in turn keep each other's plans" {
     expect names(tab) == ["Tuesday Best", "Monday On the board"]
     expect scores(tab) == ["88.9", "86.6"]
   }
+}
+
+const locks_note = "Locked hours are kept. Each plan is shown as it would open, with those hours as they are on the board."
+
+test "plans are compared and opened round the locked hours, and stay as they were saved" {
+  tab = open_tab("/")
+  locks = ["08:00", "09:00", "10:00", "11:00"].map(hour => "Lock {hour}")
+  for lock in locks { tab.click(lock) }
+
+  expect tab.is_visible(locks_note)
+  expect names(tab) == ["Email can wait Best", "Unsaved plan On the board", "Fixed teams"]
+  expect scores(tab) == ["93.0", "86.8", "66.1"]
+  expect tab.texts(css(".saved-plans tbody td:nth-child(8)")) == ["0 hours", "1 hour", "3 hours"]
+
+  tab.click("Open Fixed teams")
+  opened = splits(tab)
+  expect score(tab) == "66.1" and opened.starts_with("5/2/3 8/3/3 8/3/5 10/4/3 7/3/4 ")
+  expect names(tab) == ["Email can wait Best", "Fixed teams", "Unsaved plan On the board"]
+  expect tab.has_text(css(".toasts"), "is on the board, apart from locked hours")
+  tab.click("Open Fixed teams")
+  expect tab.has_text(css(".toasts"), "only in locked hours, so nothing changed")
+
+  for lock in locks { tab.click(lock) }
+
+  expect splits(tab) == opened and not tab.is_visible(locks_note)
+  expect names(tab) == ["Email can wait Best", "Unsaved plan On the board", "Fixed teams"]
+  expect scores(tab) == ["86.6", "66.1", "57.1"]
+}
+
+test "a lock on a closed hour isn't mentioned with the plans" {
+  tab = open_tab("/")
+  tab.click("Lock 19:00")
+  expect tab.is_visible(locks_note)
+  tab.click("Forecast and targets")
+  tab.type("Closes", "19:00")
+  tab.click("Plan the day")
+  expect not tab.is_visible(locks_note)
 }
