@@ -13,7 +13,7 @@ from chromium import open_site
 SLOWDOWN = 2
 
 
-def open_desk(tab, calls, emails):
+def open_desk(tab, calls, emails, has_cover=False):
     """Everyone holds six chats at once, which is the slowest queue to work out."""
     target = {"percent": 100, "weight": 5}
     line = {"handling": 300, "at_once": 1, "slowdown": 0, "within": 20, "target": target}
@@ -25,6 +25,12 @@ def open_desk(tab, calls, emails):
         "chat": {**line, "at_once": 6, "slowdown": 25},
         "email": {"handling": 7200, "at_opening": 0, "within": 24, "target": target},
     }
+    if has_cover:
+        # These rule out few moves, so nearly all are still scored.
+        desk["chat"]["avoids_overloads"] = True
+        desk["email"]["minimum"] = 1
+        desk["locks"] = [True] + [False] * 23
+
     plan = [{"phones": 0, "chat": 100, "email": 0}] * 24
     saved = json.dumps({"day": {"desk": desk, "plan": plan}, "saved": []})
     tab.value(f"localStorage.setItem('workbook', {json.dumps(saved)}); document.body.remove()")
@@ -43,9 +49,9 @@ def click(tab, selector):
     tab.release("left", point)
 
 
-def check_advice_time(tab):
+def check_advice_time(tab, has_cover):
     # No one person helps here and no move earns full marks, so every group has to be tried.
-    open_desk(tab, calls=9999, emails=9999)
+    open_desk(tab, calls=9999, emails=9999, has_cover=has_cover)
     tab.value("document.querySelector('#grip-3-lower').focus()")
     seconds = []
     for people in range(1, 6):
@@ -55,7 +61,8 @@ def check_advice_time(tab):
         seconds.append(time.monotonic() - start)
         assert shown[3] == people and "One person isn't enough" in advice(tab), (shown, advice(tab))
 
-    print("the advice took", " ".join(f"{each:.2f}s" for each in seconds))
+    assert tab.value("document.querySelector('.restore-cover button') !== null") == has_cover
+    print("with cover," if has_cover else "without cover,", "the advice took", " ".join(f"{each:.2f}s" for each in seconds))
     assert statistics.median(seconds) < 1, "that's over a second"
 
 
@@ -76,5 +83,6 @@ def check_stop(tab):
 
 with open_site() as site:
     site.call("Emulation.setCPUThrottlingRate", rate=SLOWDOWN)
-    check_advice_time(site)
+    check_advice_time(site, has_cover=False)
+    check_advice_time(site, has_cover=True)
     check_stop(site)

@@ -1,5 +1,5 @@
-import test_tabs { BrowserTab, css, open_tab }
-import ./views/screen { readouts, set_opening_crew, split_at }
+import test_tabs { BrowserTab, css, open_tab, wait }
+import ./views/screen { cover_settings, hours_with, readouts, score, set_opening_crew, split_at }
 
 with test_tabs
 
@@ -70,6 +70,29 @@ test "saved work with two plans of one name is set aside, and kept" {
   expect split_at(tab, 10) == ["8", "3", "5"] and tab.has_text(css(".alert"), "couldn't be read")
   raise_phones(tab)
   expect tab.stored(:local, "workbook.unread") == twins
+}
+
+// The page wrote this before it had cover or locks, with 2 fewer on duty in each open hour.
+const saved_before_cover: Str = embed "saved_before_cover.json"
+
+test "work from before cover and locks opens with neither, and is advised as it was" {
+  set_time_limit(120s)
+  tab = open_tab("/")
+  tab.store(:local, "workbook", saved_before_cover)
+  tab.reload()
+  expect tab.count(css(".alert")) == 0 and score(tab) == "68.5"
+  expect tab.is_visible("Open Fixed teams") and tab.is_visible("Open Email can wait")
+  expect hours_with(tab, ".below, .short, .lock[aria-pressed=true]") == ""
+  tab.click("Keep improving")
+  wait(20s)
+  expect score(tab) == "84.1"
+
+  tab.click("Forecast and targets")
+  expect cover_settings(tab) == "0/0/0, off, off"
+  tab.click("Restore the example")
+  expect cover_settings(tab) == "0/0/0, on, on"
+  tab.click("Undo")
+  expect cover_settings(tab) == "0/0/0, off, off"
 }
 
 test "planning goes on when the browser can't save" {
