@@ -33,6 +33,30 @@ pub view Method(on.close) {
       "target of 80% earns three quarters. Beating a target earns nothing more. Hours count by "
       "their customers, and channels by your weights. 100 means that every target is met in every hour."
     </p>
+    <h3>"Cover"</h3>
+    <p>
+      "On Forecast and targets, each channel has a minimum for every open hour, even one without "
+      "customers. “Avoid overloads” raises that to the fewest people who wouldn't be overloaded, if "
+      "that's more. An hour's cover is what its crew can supply of this. A crew that's too small "
+      "goes first to the minimums, in the order phones, chat, email, and then to the switches, "
+      "phones before chat, even if an overload remains. The board says how many people it's short."
+    </p>
+    <h3>"Below cover"</h3>
+    <p>
+      "An hour is marked “Below” when any channel has fewer people than its cover. You may go below "
+      "by hand, but advice never takes a channel there. Cover doesn't change the score, and "
+      "changing its settings moves nobody. Restore cover brings every unlocked hour up to its "
+      "cover with as few moves as it can, taking those above cover on email first, then chat, then "
+      "phones. That may lower the score. Keep improving does it first, and each is one step for Undo."
+    </p>
+    <h3>"Locks"</h3>
+    <p>
+      "The padlock under a time locks that hour. Handles, keys, move buttons, advice and Restore "
+      "cover leave it alone, and a sweep passes over it. A change of crew still refits it. Opening "
+      "a saved plan keeps your locked hours and doesn't restore cover, and Compare plans shows "
+      "each plan as it would open. Locks and cover settings are kept with your work, and belong to "
+      "no saved plan. Restore the example resets them."
+    </p>
     <footer><button class="primary" on.click={on.close()}>"Close"</button></footer>
   </dialog.Dialog>
 }

@@ -1,4 +1,4 @@
-import test_tabs { open_tab }
+import test_tabs { css, open_tab }
 
 with test_tabs
 
@@ -16,6 +16,7 @@ test "the explanation opens and closes" {
   tab = open_tab("/")
   tab.click("How it works")
   expect tab.is_visible("How the figures are worked out")
+  expect tab.texts(css(".method h3"))[5..] == ["Cover", "Below cover", "Locks"]
   tab.press("escape")
   expect not tab.is_visible("How the figures are worked out")
 }
