@@ -1,6 +1,7 @@
 // Finds the move that raises a plan's score the most, of those that keep its cover and locks.
 import ./cover
 import ./day { Day, Move }
+import ./desk { hours_a_day }
 import ./outlook { LiveHour }
 import ./scoring
 import ./share { Share, whole }
@@ -51,6 +52,11 @@ pub fn best(day: Day) -> Advice? {
     }
   }
 
+  // So once Keep improving has restored cover, it stays restored.
+  claim if result is some(advice) and day.after(advice.move) is some(moved) {
+    day.can_restore_cover() or not moved.can_restore_cover()
+  }
+
   claim if result is some(advice) { not day.desk.locks[advice.move.hour] }
 
   // A move of nobody, or in a closed hour, needn't be tried.
@@ -92,16 +98,42 @@ fn keeps_cover(day: Day, move: Move) -> Bool {
 
 // Whether the people are there for some move that advice may not consider.
 pub fn is_restricted(day: Day) -> Bool {
-  claim result == any move: Move {
-    (is_single(move, day.desk.opens, day.desk.closes) or is_group(day, move))
-      and move.people <= day.plan[move.hour].on(move.from)
-      and allowed_score(day, move) is none
+  claim result == any move: Move { is_ruled_out(day, move) }
+
+  // If any move from a channel is ruled out, so is the move of all its people.
+  singles = single_moves(day)
+  for at, single in singles {
+    invariant every move: Move {
+      if singles[..at].has(Move { ..move, people: 1 }) { not is_ruled_out(day, move) }
+    }
+
+    everyone = Move { ..single, people: day.plan[single.hour].on(single.from) }
+    if everyone.people > 0 and (day.desk.locks[single.hour] or not keeps_cover(day, everyone)) {
+      prove is_ruled_out(day, everyone)
+      return true
+    }
   }
 
-  day.desk.open_hours().any(hour => Channel.all.any(channel => {
-    day.plan[hour].on(channel) > 0
-      and (day.desk.locks[hour] or cover.of(day.desk, hour).on(channel) > 0)
-  }))
+  false
+}
+
+spec fn is_ruled_out(day: Day, move: Move) -> Bool {
+  day.desk.opens <= move.hour < day.desk.closes
+    and move.from != move.to
+    and 1 <= move.people <= day.plan[move.hour].on(move.from)
+    and not is_allowed(day, move)
+}
+
+// With no minimum, switch or lock, advice considers every move, and there's no cover to restore.
+pub proof fn no_settings_rule_nothing_out(day: Day, move: Move) {
+  require day.desk.phones.minimum == 0
+    and day.desk.chat.minimum == 0
+    and day.desk.email.minimum == 0
+  require not day.desk.phones.avoids_overloads and not day.desk.chat.avoids_overloads
+  require every hour in 0..hours_a_day { not day.desk.locks[hour] }
+  claim is_allowed(day, move)
+    == (move.from != move.to and move.people <= day.plan[move.hour].on(move.from))
+  claim not day.can_restore_cover() and cover.short_by(day.desk, move.hour) == 0
 }
 
 // Some of these take a person from a channel that has nobody.
@@ -179,13 +211,13 @@ spec fn is_helpful(day: Day, advice: Advice) -> Bool {
 
 // Advice considers a move only if it can be made, and leaves the giving channel with at least its
 // cover.
-spec fn allowed_score(day: Day, move: Move) -> Share? {
-  moved = try day.after(move)
-  if moved.plan[move.hour].on(move.from) < cover.of(day.desk, move.hour).on(move.from) {
-    return none
-  }
+spec fn is_allowed(day: Day, move: Move) -> Bool {
+  day.after(move) is some(moved)
+    and moved.plan[move.hour].on(move.from) >= cover.of(day.desk, move.hour).on(move.from)
+}
 
-  score_after(day, move)
+spec fn allowed_score(day: Day, move: Move) -> Share? {
+  if is_allowed(day, move) { score_after(day, move) } else { none }
 }
 
 // Returns none if the move can't be made.

@@ -97,6 +97,10 @@ fn entry(board: Day, name: Str, plan: Plan) -> Entry {
   opened = board.with_plan(plan)
   expected = outlook.of(opened)
   (hours, fitted) = (board.desk.open_hours(), Day(board.desk, plan).plan)
+
+  // This turns the hours of the clock into places in the list.
+  prove every hour in board.desk.opens..board.desk.closes { hours[hour - board.desk.opens] == hour }
+
   Entry {
     name,
     is_saved: true,

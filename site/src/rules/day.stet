@@ -95,6 +95,8 @@ pub fn Day.is_below_cover(self, hour: Hour) -> Bool {
 
 // Closed hours don't count.
 pub fn Day.hours_below_cover(self) -> Size {
+  claim result == range_list(@desk.opens, @desk.closes).count(hour => @is_below_cover(hour))
+
   @desk.open_hours().count(hour => @is_below_cover(hour))
 }
 
