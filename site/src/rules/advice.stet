@@ -109,7 +109,6 @@ pub fn is_restricted(day: Day) -> Bool {
 
     everyone = Move { ..single, people: day.plan[single.hour].on(single.from) }
     if everyone.people > 0 and (day.desk.locks[single.hour] or not keeps_cover(day, everyone)) {
-      prove is_ruled_out(day, everyone)
       return true
     }
   }
