@@ -20,7 +20,7 @@ form button { flex: none; }
 
 .total { font-size: 1.05rem; }
 
-.shape { display: flex; gap: 1px; width: 7rem; height: 2.25rem; }
+.shape { display: flex; gap: 1px; width: 6rem; height: 2.25rem; }
 .shape > div { display: flex; flex: 1; flex-direction: column-reverse; }
 .shape [data-channel] { background: color-mix(in oklab, var(--channel) 75%, var(--card)); }
 

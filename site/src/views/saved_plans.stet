@@ -15,15 +15,15 @@ live has_locks = planner.kept_day.desk.open_hours().any(hour => planner.kept_day
 pub view SavedPlans() {
   live columns = [
     data_table.column("name", "Plan"),
-    data_table.column("shape", "Shape", sortable: false, width: 130, has_data: false),
-    data_table.column("score", "Score", width: 80, numeric: true),
-    data_table.column("phones", "Calls", width: 85, numeric: true),
-    data_table.column("chat", "Chats", width: 85, numeric: true),
-    data_table.column("email", "Emails", width: 85, numeric: true),
-    data_table.column("overloaded_hours", "Overloaded", width: 115, numeric: true),
-    data_table.column("hours_below_cover", "Below cover", width: 120, numeric: true),
-    data_table.column("left_at_close", "Emails left", width: 105, numeric: true),
-    data_table.actions_column("Actions", width: 110),
+    data_table.column("shape", "Shape", sortable: false, width: 104, has_data: false),
+    data_table.column("score", "Score", width: 76, numeric: true),
+    data_table.column("phones", "Calls", width: 68, numeric: true),
+    data_table.column("chat", "Chats", width: 72, numeric: true),
+    data_table.column("email", "Emails", width: 78, numeric: true),
+    data_table.column("overloaded_hours", "Overloaded", width: 106, numeric: true),
+    data_table.column("hours_below_cover", "Below cover", width: 110, numeric: true),
+    data_table.column("left_at_close", "Emails left", width: 100, numeric: true),
+    data_table.actions_column("Actions", width: 104),
   ]
   live table = data_table.table(
     @entries,

@@ -23,6 +23,13 @@ test "plans are listed with their figures, best first" {
   expect scores(tab) == ["57.1", "86.8", "86.6"]
 }
 
+test "every column and button is in sight in a window 1,024 pixels wide" {
+  tab = open_tab("/")
+  tab.resize(1024, 768)
+  (panel, last) = (tab.bounding_box(css(".saved-plans")), tab.bounding_box("Delete Fixed teams"))
+  expect last.x + last.width < panel.x + panel.width
+}
+
 test "a saved plan outlasts later changes and a reload, and can be opened again" {
   tab = open_tab("/")
   save_as(tab, "  Monday ")
