@@ -91,23 +91,37 @@ and which rule a button or a pointer calls, is only tested.
   that aren't overloaded is only tested.
 - **The day's score and shares in time are worked out exactly from its hours,** and only then rounded
   down to a millionth. So 9 emails in time out of 10 is 90%, however the hours divide them.
-- **The advised move raises the score, to the figure that's given, and no move of one person would
-  raise it more.** It's for an open hour, and for a group only if no one person helps.
-- **If there's no advice, no move of any number of people between two channels in one hour raises the
-  score. If a group is advised, no such move raises it more.** Which of two equal moves is advised is
-  only tested.
-- **A sweep changes no hour that it didn't cross.** Those that it jumps over are set along a straight
-  line, as far as their crews allow. Turning the pointer's place into an hour and a level is only
-  tested.
+- **An hour's cover is its requirements, as far as its crew goes, in the order given above,** and it's
+  short of exactly the rest. An hour is neither below cover nor short exactly when every channel has
+  its minimum, and none whose switch is on is overloaded.
+- **Advice never takes a channel below its cover, or further below it, and is never for a locked
+  hour.** Every other move is allowed, so with minimums of 0, both switches off and nothing locked,
+  they all are. Advice counts as restricted exactly when some move in an open hour is ruled out.
+- **The advised move raises the score, to the figure that's given, and no allowed move of one person
+  would raise it more.** It's for an open hour, and for a group only if no one person helps.
+- **If there's no advice, no allowed move of any number of people between two channels in one hour
+  raises the score. If a group is advised, no such move raises it more.** Which of two equal moves is
+  advised is only tested.
+- **After Restore cover, no open hour that's unlocked is below cover, and advice keeps it so.** It
+  changes no other hours than those that were, moves as few people as any way could, and takes them
+  from email, then chat, then phones. That Keep improving does it first is only tested.
+- **No key, drag, move, Restore cover or opening of a plan changes a locked hour, or any lock.** A
+  change of the desk refits only the hours whose crew it changes. That the locks outlast such a change
+  is only tested.
+- **A sweep changes no hour that it didn't cross.** The unlocked ones that it jumps over are set along
+  a straight line, as far as their crews allow. Turning the pointer's place into an hour and a level
+  is only tested.
 - **A pasted hour is never accepted for another hour's row,** and the first row that doesn't match is
   the one that's named. Which spellings are accepted is only tested, and so are catching the paste,
   laying it over the rows and putting its figures in.
 - **Saving or deleting a plan leaves the board and every other plan as they were.** Opening one puts
-  that plan on the board, fitted to the crew, and changes no saved plan or forecast. No other rule
-  changes the saved plans, and no two get the same name. Which spellings count as one name is only
-  tested, and so is Undo, which puts back the whole of the work.
-- **Each saved plan is compared under its own name, with its own figures on the present forecast.**
-  "Best" marks those with the top score, unless all tie. The order of the rows is only tested.
+  that plan in the board's unlocked hours, fitted to the crew, and changes no saved plan, forecast or
+  setting. No other rule changes the saved plans, and no two get the same name. Which spellings count
+  as one name is only tested, and so is Undo, which puts back the whole of the work.
+- **Each saved plan is compared under its own name, with the figures that it would have if it were
+  opened,** including its hours below cover. The board is listed as unsaved exactly when it differs
+  from every fitted plan in an open hour, locked or not. "Best" marks those with the top score, unless
+  all tie. The order of the rows is only tested.
 
 Saved work is checked each time that it's read. It's set aside for the example, with a warning, if a
 number is out of range, the board's assignments don't add up, its phones take several calls at once,
@@ -120,8 +134,11 @@ These are only tested.
 - The wait, the share in time and the length of a call or chat match a plain sum over every length of
   queue, for drawn settings, up to 100 people and up to 99.9% of their capacity. Waits are finite, and
   never grow when a person is added.
+- Cover settings and locks change no wait, no score and nothing in the CSV, and work that was saved
+  before there were any still opens.
 - Drawn days can be scored and advised on without a panic, and the largest day can be scored.
-- On the largest desk, the advice comes within a second of a change, and Stop stops Keep improving.
+- On the largest desk, the advice comes within a second of a change, with or without cover, and Stop
+  stops Keep improving.
 - Each setting changes the field that it's named for, and an edit of the forecast changes only its own
   cells, even if Undo or another tab has changed that hour meanwhile.
 - A click or tap on a forecast cell that's wholly in sight selects that cell alone, and moves neither
@@ -160,8 +177,11 @@ These are only tested.
 - When the crew changes, email takes the difference, then chat, then phones. Saved plans are fitted
   in the same way to be compared, and stay as they were saved. Saving under a name that's taken
   replaces that plan.
+- "Fitted to this crew" goes by a plan's unlocked hours, since the others aren't taken from it. A plan
+  that differs from the board only in locked hours can be opened, and the page says that nothing
+  changed.
 - A crew's old split isn't remembered. Typing 1 for a crew of 16, and then 16 again, leaves 15 on
-  email, and only Undo or a saved plan brings the split back.
+  email, and only Undo or a saved plan brings the split back. A lock doesn't prevent that.
 - Undo is the safety net, so Open, Replace plan, Delete and Restore the example don't ask first. It
   takes back the last 200 changes since the page was opened, or since another tab changed the work.
 - A board that differs from a saved plan only in closed hours is listed as that plan, so its changes

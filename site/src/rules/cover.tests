@@ -1,5 +1,8 @@
 import ../example
+import ../roster
+import ./day { Day }
 import ./desk { Forecast }
+import ./outlook
 import ./split { People }
 import ./samples { staff }
 
@@ -75,4 +78,20 @@ test "cover is the first of the places that are asked for, and the hour is short
   }
 
   expect short_by(desk, 11) == wanted.size - filled.size
+}
+
+test "cover settings and locks change no split, no score and nothing in the CSV" (
+  minimums: (People, People, People),
+  switches: (Bool, Bool),
+  locked: List<Hour>,
+) {
+  before = example.first_day()
+  var desk = before.desk
+  (desk.phones.minimum, desk.chat.minimum, desk.email.minimum) = minimums
+  (desk.phones.avoids_overloads, desk.chat.avoids_overloads) = switches
+  for hour in locked { desk.locks[hour] = true }
+
+  (was, now) = (outlook.of(before), outlook.of(Day(desk, before.plan)))
+  expect now.hours == was.hours and now.score() == was.score()
+  expect roster.as_csv(now) == roster.as_csv(was)
 }
