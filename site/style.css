@@ -66,8 +66,8 @@
 
 .panel tr:not(:hover) { --row-background: var(--card); }
 
-/* With less padding, the plans' ten columns and their headings fit a tablet. */
-.saved-plans tr > :is(td, th):not(:first-child) { padding-inline: 0.3rem; }
+/* With less padding, the headings over the plans' figures fit columns that a tablet has room for. */
+.saved-plans thead th:nth-child(n + 3) { padding-inline-start: 0; }
 
 /* This keeps the grid's cursor off the text in its first column. */
 .panel [role="grid"] tr > :is(td, th):first-child { padding-inline: 0.4rem 0; }

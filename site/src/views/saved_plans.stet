@@ -15,8 +15,8 @@ live has_locks = planner.kept_day.desk.open_hours().any(hour => planner.kept_day
 pub view SavedPlans() {
   live columns = [
     data_table.column("name", "Plan"),
-    data_table.column("shape", "Shape", sortable: false, width: 104, has_data: false),
-    data_table.column("score", "Score", width: 76, numeric: true),
+    data_table.column("shape", "Shape", sortable: false, width: 110, has_data: false),
+    data_table.column("score", "Score", width: 70, numeric: true),
     data_table.column("phones", "Calls", width: 68, numeric: true),
     data_table.column("chat", "Chats", width: 72, numeric: true),
     data_table.column("email", "Emails", width: 78, numeric: true),

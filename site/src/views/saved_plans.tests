@@ -30,6 +30,13 @@ test "every column and button is in sight in a window 1,024 pixels wide" {
   expect last.x + last.width < panel.x + panel.width
 }
 
+test "on a phone, each plan's figures leave room for their labels" {
+  tab = open_tab("/")
+  tab.resize(390, 800)
+  (name, total) = (tab.bounding_boxes(css(".name"))[0], tab.bounding_boxes(css(".total"))[0])
+  expect total.y > name.y + name.height and total.x > name.x + 80.0
+}
+
 test "a saved plan outlasts later changes and a reload, and can be opened again" {
   tab = open_tab("/")
   save_as(tab, "  Monday ")
