@@ -96,14 +96,14 @@ and which rule a button or a pointer calls, is only tested.
   its minimum, and none whose switch is on is overloaded.
 - **Advice never takes a channel below its cover, or further below it, and is never for a locked
   hour.** Every other move is allowed, so with minimums of 0, both switches off and nothing locked,
-  they all are. Advice counts as restricted exactly when some move in an open hour is ruled out.
+  they all are. Whether cover or locks rule out any move in an open hour is worked out exactly.
 - **The advised move raises the score, to the figure that's given, and no allowed move of one person
   would raise it more.** It's for an open hour, and for a group only if no one person helps.
 - **If there's no advice, no allowed move of any number of people between two channels in one hour
   raises the score. If a group is advised, no such move raises it more.** Which of two equal moves is
   advised is only tested.
 - **After Restore cover, no open hour that's unlocked is below cover, and advice keeps it so.** It
-  changes no other hours than those that were, moves as few people as any way could, and takes them
+  changes only the hours that were below cover, moves as few people as any way could, and takes them
   from email, then chat, then phones. That Keep improving does it first is only tested.
 - **No key, drag, move, Restore cover or opening of a plan changes a locked hour, or any lock.** A
   change of the desk refits only the hours whose crew it changes. That the locks outlast such a change
