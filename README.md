@@ -24,11 +24,26 @@ It opens on an example desk.
 - **Plan the day** has a column for each hour. Drag a handle up or down to move a boundary, and sweep
   sideways to set several of the hours in sight. The arrow keys work too, and Escape calls off a drag.
 - Click an hour to see how many people are on each channel, their cover, its waits with more or fewer
-  of them, and what each move there is worth.
+  of them, and what each move there is worth. The Tab key stops only at the shown hour's handles, so
+  it reaches that hour's panel. Left and Right on a handle, or Enter on a time, show another hour.
 - **Best single move** names the move of one person that raises the score most. If none helps, it
   names the best group of any size, from one channel to another in one hour. **Keep improving** makes
   such moves until none helps, which gives a good plan but not always the best one.
 - **Compare plans** saves plans and ranks them.
+
+### Copying a split
+
+- **Copy this split**, in the hour's panel, gives the shown hour's split to the hours after it, up to
+  and including the later open hour that you choose. The day's last open hour doesn't offer it.
+- The choice starts at the next hour. It goes back to that when the panel shows another hour, when the
+  chosen hour is closed, and when you come back from Forecast and targets.
+- An hour with another crew gets the split fitted to it: email takes the difference, then chat, then
+  phones. Each is fitted from the shown hour, so a small crew on the way doesn't affect those after it.
+- A copy passes over locked hours. You can copy from one, since that doesn't change it.
+- The score that the copy would give is shown beforehand, and Copy is disabled when it would change
+  nothing. That score follows a drag, so Copy keeps a drag that's still held, as a step of its own.
+- A copy is a change by hand, so it may lower the score or go below cover, and it stops Keep improving.
+  It's one step for Undo. The page then says how many hours changed, and the panel stays on its hour.
 
 ### Cover
 
@@ -51,9 +66,9 @@ It opens on an example desk.
 
 ### Locks
 
-- The padlock under an hour's time **locks** or unlocks it. Handles, keys, move buttons, advice and
-  Restore cover leave a locked hour alone. A sweep can't start there, but passes over it, and sets the
-  other hours as it would have.
+- The padlock under an hour's time **locks** or unlocks it. Handles, keys, move buttons, copies,
+  advice and Restore cover leave a locked hour alone. A sweep can't start there, but passes over it,
+  and sets the other hours as it would have.
 - A change of crew still refits a locked hour, and it stays locked. A lock outlasts closing and
   reopening its hour.
 - Opening a saved plan keeps the board's locked hours, even closed ones, and takes the rest from the
