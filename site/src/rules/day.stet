@@ -81,6 +81,41 @@ pub fn Day.after(self, move: Move) -> Day? {
   Day { desk: @desk, plan }
 }
 
+// Gives an hour's split to the unlocked hours after it, up to and including `last`, each fitted to
+// its own crew. Returns how many of them that changed.
+pub fn Day.copy_split(edit self, from: Hour, last: Hour) -> Size {
+  claim @desk == old @desk
+  claim every hour in 0..hours_a_day {
+    @plan[hour]
+      == if from < hour <= last and not @desk.locks[hour] {
+        (old @plan[from]).fitted(@desk.forecast[hour].on_duty)
+      } else {
+        old @plan[hour]
+      }
+  }
+
+  claim result == range_list(0, hours_a_day).count(hour => @plan[hour] != (old @plan)[hour])
+  claim (result == 0) == (self == old self)
+
+  // However small the crews on the way, an hour that has the people gets the same phones and chat.
+  claim every hour in from + 1..=last {
+    if not @desk.locks[hour]
+        and @desk.forecast[hour].on_duty >= @plan[from].phones + @plan[from].chat {
+      @plan[hour].phones == @plan[from].phones and @plan[hour].chat == @plan[from].chat
+    }
+  }
+
+  var changed = 0
+  for hour in from + 1..=last {
+    copied = @plan[from].fitted(@desk.forecast[hour].on_duty)
+    if @desk.locks[hour] or @plan[hour] == copied { continue }
+    @plan[hour] = copied
+    changed += 1
+  }
+
+  changed
+}
+
 pub fn Day.is_below_cover(self, hour: Hour) -> Bool {
   claim result
     == any channel: Channel { @plan[hour].on(channel) < cover.of(@desk, hour).on(channel) }

@@ -59,3 +59,30 @@ test "a saved day isn't read unless it has a lock for each hour of the clock" {
     == true
   expect json.try_decode<Day>(text.replace(`"locks":[false,`, `"locks":[`)) is none
 }
+
+fn day_with(splits: [Split]) -> Day { day_of(splits.map(split => (split, (0, 0, 0)))) }
+
+test "a copy reaches its last hour and no other, and counts only the hours that it changed" {
+  (wanted, other) = (staff(3, 2, 1), staff(1, 1, 4))
+  var day = day_with([other, wanted, other, wanted, other, other])
+  expect day.copy_split(10, 13) == 2
+  expect day == day_with([other, wanted, wanted, wanted, wanted, other])
+  expect day.copy_split(10, 13) == 0
+}
+
+test "a copy fits each crew from the first hour's split, and not from the hour before" {
+  var day = day_with([staff(3, 2, 1)] + [5, 4, 2, 0, 100].map(crew => staff(0, 0, crew)))
+  expect day.copy_split(9, 14) == 4
+  expect day.plan[10..15]
+    == [staff(3, 2, 0), staff(3, 1, 0), staff(2, 0, 0), staff(0, 0, 0), staff(3, 2, 95)]
+}
+
+test "a copy can start from a locked hour, and passes over one" {
+  (wanted, other) = (staff(3, 2, 1), staff(1, 1, 4))
+  unlocked = day_with([wanted, other, other])
+  var desk = unlocked.desk
+  (desk.locks[9], desk.locks[10]) = (true, true)
+  var day = Day(desk, unlocked.plan)
+  expect day.copy_split(9, 10) == 0 and day.copy_split(9, 11) == 1
+  expect day.plan[9..12] == [wanted, other, wanted]
+}
