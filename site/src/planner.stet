@@ -44,15 +44,15 @@ pub live can_undo = @history.can_undo()
 pub live can_redo = @history.can_redo()
 
 // Saves a change, as one step for Undo.
-fn change(make_change: pure fn(edit Workbook)) {
+fn change<R: Owned>(make_change: pure fn(edit Workbook) -> R) -> R {
   interrupt()
-  before = @store.change(book => {
+  (before, answer) = @store.change(book => {
     unchanged = copy book
-    make_change(edit book)
-    unchanged
+    (unchanged, make_change(edit book))
   })
 
   if @store.value != before { @history.record(before) }
+  answer
 }
 
 // Calls off whatever is under way.
@@ -102,6 +102,14 @@ pub fn set_lock(hour: Hour, is_locked: Bool) {
 pub fn make_move(move: Move) {
   show_hour(move.hour)
   change(book => book.make(move))
+}
+
+// Returns how many hours changed. The score that was shown for the copy includes any drag that's
+// under way, so that's kept first.
+pub fn copy_split(from: Hour, last: Hour) -> Size {
+  end_drag()
+  show_hour(from)
+  change(book => book.day.copy_split(from, last))
 }
 
 pub fn restore_cover() { change(book => book.day.restore_cover()) }

@@ -8,6 +8,7 @@ import ../rules/inbox { Tally }
 import ../rules/queue
 import ../rules/split { Channel, Split, max_crew }
 import ../words
+import ./copy_split { CopySplit }
 import ./ladder { Ladder }
 
 pub view HourPanel() {
@@ -33,6 +34,7 @@ pub view HourPanel() {
     <LiveChannel channel={:chat} line={desk.chat} arrivals={hour.chats} split={hour.split}/>
     <Inbox tally={hour.email}/>
     <Moves hour={hour.hour}/>
+    <CopySplit hour={hour.hour}/>
   </section>
 }
 
