@@ -191,3 +191,41 @@ test "the offer follows another tab's changes, even one that closes the chosen h
   close_at(other, "20:00")
   expect splits(other) == level_day.replace("6/5/3", "8/4/2")
 }
+
+// A day of 12 hours has fewer stops than this.
+fn tab_to(tab: BrowserTab, target: Str, key: Str = "tab") {
+  for _ in 0..80 {
+    tab.press(key)
+    if tab.is_focused(target) { return }
+  }
+
+  panic("the keys didn't reach {target}")
+}
+
+test "the keyboard alone reaches the copy from either end of the page, and it outlasts a reload" {
+  set_time_limit(120s)
+  tab = open_level_day()
+  tab_to(tab, "Copy", key: each("tab", "shift+tab"))
+  expect shown(tab) == "13:00"
+  tab.press("enter")
+  expect splits(tab) == level_day.replace("9/4/1", "6/5/3") and score(tab) == "82.4"
+  expect hours_with(tab, ".below") == "13:00 14:00" and tab.is_focused(css(".copy-split"))
+  tab.reload()
+  expect split_at(tab, 14) == ["6", "5", "3"]
+}
+
+test "the keyboard alone sets any hour, copies it to a later one, and undoes that" {
+  set_time_limit(120s)
+  tab = open_level_day()
+  tab_to(tab, css(".time", text: "11:00"))
+  tab.press("enter")
+  tab_to(tab, "Phones and chat at 11:00")
+  for key in ["right", "up"] { tab.press(key) }
+
+  tab_to(tab, "Last hour")
+  for key in ["down", "down", "tab", "space"] { tab.press(key) }
+
+  expect splits(tab) == level_day.replace("8/4/2 6/5/3 9/4/1 10/3/1", "9/3/2 9/3/2 9/3/2 9/3/2")
+  tab.press("ctrl+z")
+  expect splits(tab) == level_day.replace("8/4/2", "9/3/2")
+}

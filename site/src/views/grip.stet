@@ -72,6 +72,7 @@ pub view Grip(hour: Hour, split: Split, boundary: Boundary, is_locked: Bool, per
   }
 
   // The empty handler makes the grip keep the pointer, whose moves then bubble up to the board.
+  // The focus shows a grip's hour, so Tab skips the other hours' grips on its way to the panel.
   <div
     id={id_of(hour, boundary)}
     class="grip {boundary.name}"
@@ -79,7 +80,7 @@ pub view Grip(hour: Hour, split: Split, boundary: Boundary, is_locked: Bool, per
     class.held={planner.drag?.hour == hour and planner.drag?.boundary == boundary}
     style.bottom="{F64(@level) * person_height}px"
     role="slider"
-    tabindex="0"
+    tabindex={if hour == planner.shown_hour { 0 } else { -1 }}
     aria-label="{boundary.label} at {words.clock(hour)}"
     aria-readonly={is_locked}
     aria-orientation="vertical"
