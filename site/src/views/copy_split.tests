@@ -1,5 +1,5 @@
 import test_tabs { BrowserTab, css, open_blank_tab, open_tab, wait }
-import ./screen { hours_with, paste_from_crew, readouts, score, split_at, splits }
+import ./screen { flip_switches, hours_with, paste_from_crew, readouts, score, split_at, splits }
 
 with test_tabs
 
@@ -228,4 +228,28 @@ test "the keyboard alone sets any hour, copies it to a later one, and undoes tha
   expect splits(tab) == level_day.replace("8/4/2 6/5/3 9/4/1 10/3/1", "9/3/2 9/3/2 9/3/2 9/3/2")
   tab.press("ctrl+z")
   expect splits(tab) == level_day.replace("8/4/2", "9/3/2")
+}
+
+// The advice is above the panel, and the move buttons are just above Copy.
+test "a double click makes one copy and no move, though the copy brings the advice back" {
+  set_time_limit(120s)
+  tab = open_tab("/")
+  tab.resize(each(390, 1400), 2400)
+  flip_switches(tab, ["phones", "chat"])
+  tab.click("Keep improving")
+  wait(20s)
+  show(tab, "12:00")
+  choose(tab, "19:00")
+  (improved, promised) = (splits(tab), preview(tab))
+  expect hours_with(tab, ".pointer") == ""
+  tab.hover("Copy")
+  for _ in 0..2 {
+    tab.pointer_down()
+    tab.pointer_up()
+    wait(150ms)
+  }
+
+  expect score(tab) == promised and hours_with(tab, ".pointer") != ""
+  tab.click("Undo")
+  expect splits(tab) == improved
 }

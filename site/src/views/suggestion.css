@@ -1,4 +1,6 @@
-.suggestion { gap: 0.5rem; outline: none; transition: opacity 0.2s; }
+/* It keeps an offer's room when there's none. Otherwise a copy that brought one would push a move
+   button under the second press of a double click. */
+.suggestion { gap: 0.5rem; min-height: 13.8rem; outline: none; transition: opacity 0.2s; }
 
 /* The advice is for the plan as it was before the drag began. */
 .stale { opacity: 0.5; }
