@@ -52,10 +52,19 @@ pub view Method(on.close) {
     <h3>"Locks"</h3>
     <p>
       "The padlock under a time locks that hour. Handles, keys, move buttons, advice and Restore "
-      "cover leave it alone, and a sweep passes over it. A change of crew still refits it. Opening "
+      "cover leave it alone, and a sweep or a copy passes over it. A change of crew still refits it. Opening "
       "a saved plan keeps your locked hours and doesn't restore cover, and Compare plans shows "
       "each plan as it would open. Locks and cover settings are kept with your work, and belong to "
       "no saved plan. Restore the example resets them."
+    </p>
+    <h3>"Copying a split"</h3>
+    <p>
+      "“Copy this split”, in an hour's panel, gives its split to the hours after it, up to and "
+      "including the last hour that you choose. Locked hours are kept. Where the crew differs, email "
+      "takes the difference, then chat, then phones. You see the score first, and Copy is disabled "
+      "if it would change nothing. A copy is a change by hand, so it may lower the score or go below "
+      "cover, and it stops Keep improving. It's one step for Undo. With the keyboard, press Enter on "
+      "a time, and Tab on to its panel."
     </p>
     <footer><button class="primary" on.click={on.close()}>"Close"</button></footer>
   </dialog.Dialog>

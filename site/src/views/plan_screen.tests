@@ -16,7 +16,7 @@ test "the explanation opens and closes" {
   tab = open_tab("/")
   tab.click("How it works")
   expect tab.is_visible("How the figures are worked out")
-  expect tab.texts(css(".method h3"))[5..] == ["Cover", "Below cover", "Locks"]
+  expect tab.texts(css(".method h3"))[5..] == ["Cover", "Below cover", "Locks", "Copying a split"]
   tab.press("escape")
   expect not tab.is_visible("How the figures are worked out")
 }
