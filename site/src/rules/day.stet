@@ -107,6 +107,9 @@ pub fn Day.copy_split(edit self, from: Hour, last: Hour) -> Size {
 
   var changed = 0
   for hour in from + 1..=last {
+    invariant changed
+      == range_list(0, hours_a_day).count(other => @plan[other] != (old @plan)[other])
+
     copied = @plan[from].fitted(@desk.forecast[hour].on_duty)
     if @desk.locks[hour] or @plan[hour] == copied { continue }
     @plan[hour] = copied
