@@ -35,8 +35,8 @@ It opens on an example desk.
 
 - **Copy this split**, in the hour's panel, gives the shown hour's split to the hours after it, up to
   and including the later open hour that you choose. The day's last open hour doesn't offer it.
-- The choice starts at the next hour. It goes back to that when the panel shows another hour, when the
-  chosen hour is closed, and when you come back from Forecast and targets.
+- The choice starts at the next hour. It goes back to that when the panel shows another hour, while
+  the chosen hour is closed, and when you come back from Forecast and targets.
 - An hour with another crew gets the split fitted to it: email takes the difference, then chat, then
   phones. Each is fitted from the shown hour, so a small crew on the way doesn't affect those after it.
 - A copy passes over locked hours. You can copy from one, since that doesn't change it.
@@ -86,7 +86,8 @@ return, and doesn't show that none can panic. It ends at the figures: what the p
 and which rule a button or a pointer calls, is only tested.
 
 - **Each hour's assignments are whole people, and add up to those on duty,** after any drag, move,
-  change of crew or opening of a saved plan. A smaller crew comes out of email, then chat, then phones.
+  copy, change of crew or opening of a saved plan. A smaller crew comes out of email, then chat, then
+  phones.
 - **A person on the phones takes one call at a time.** Nothing on the page can change that.
 - **Phones or chat are overloaded exactly when they have customers, and at least as much work as
   their people can do.** An overloaded hour has no wait in it for the page to show. Each hour's queue
@@ -120,9 +121,13 @@ and which rule a button or a pointer calls, is only tested.
 - **After Restore cover, no open hour that's unlocked is below cover, and advice keeps it so.** It
   changes only the hours that were below cover, moves as few people as any way could, and takes them
   from email, then chat, then phones. That Keep improving does it first is only tested.
-- **No key, drag, move, Restore cover or opening of a plan changes a locked hour, or any lock.** A
-  change of the desk refits only the hours whose crew it changes. That the locks outlast such a change
-  is only tested.
+- **No key, drag, move, copy, Restore cover or opening of a plan changes a locked hour, or any lock.**
+  A change of the desk refits only the hours whose crew it changes. That the locks outlast such a
+  change is only tested.
+- **A copy gives each unlocked hour of its stretch the split, fitted to that hour's crew, and changes
+  no other hour, forecast, setting or saved plan.** It counts exactly the hours that it changed. Which
+  stretch the panel passes it is only tested. So is the score that's shown beforehand, which comes from
+  trying the same copy on a spare of the day, and so is Undo.
 - **A sweep changes no hour that it didn't cross.** The unlocked ones that it jumps over are set along
   a straight line, as far as their crews allow. Turning the pointer's place into an hour and a level
   is only tested.
@@ -152,8 +157,8 @@ These are only tested.
 - Cover settings and locks change no wait, no score and nothing in the CSV, and work that was saved
   before there were any still opens.
 - Drawn days can be scored and advised on without a panic, and the largest day can be scored.
-- On the largest desk, the advice comes within a second of a change, with or without cover, and Stop
-  stops Keep improving.
+- On the largest desk, the advice comes within a second of a change, with or without cover, a copy to
+  the whole day takes under a second, and Stop stops Keep improving.
 - Each setting changes the field that it's named for, and an edit of the forecast changes only its own
   cells, even if Undo or another tab has changed that hour meanwhile.
 - A click or tap on a forecast cell that's wholly in sight selects that cell alone, and moves neither
@@ -229,5 +234,7 @@ leaves out these parts:
 - extra/panes' divider reports movement along one axis, and a boundary here is swept across hours too.
 - widgets/range_slider has one track for its two thumbs, so it can't sweep either. For the opening
   hours, two selects name the exact times, and make each change one step for Undo.
+- widgets/menus and widgets/combobox are for options that need markup or a search. A copy's last hour
+  is one of a few plain times, so it's the browser's select, which a phone shows in its own picker.
 - The figures under the board aren't a data table, since they're part of its chart and have to line up
   with its columns.

@@ -1,7 +1,7 @@
 #!/usr/bin/env python3
-"""Times the advice on the largest desk, and stops Keep improving there, in Chromium.
+"""Times the advice and a copy on the largest desk, and stops Keep improving there, in Chromium.
 
-A page test's clock stands still while the page works, so it can't show either of these.
+A page test's clock stands still while the page works, so it can't show any of these.
 """
 import json
 import statistics
@@ -66,6 +66,25 @@ def check_advice_time(tab, has_cover):
     assert statistics.median(seconds) < 1, "that's over a second"
 
 
+def check_copy_time(tab):
+    open_desk(tab, calls=9999, emails=9999)
+    seconds = []
+    for people in range(1, 4):
+        tab.value("document.querySelector('#grip-0-lower').focus()")
+        tab.call("Input.dispatchKeyEvent", type="keyDown", key="ArrowUp")
+        tab.value("document.querySelector('.copy-split select').focus()")
+        tab.call("Input.dispatchKeyEvent", type="keyDown", key="End", windowsVirtualKeyCode=35)
+        tab.wait_for_draw()
+        start = time.monotonic()
+        tab.value("document.querySelector('.copy-split button').click()")
+        shown = tab.on_phones()
+        seconds.append(time.monotonic() - start)
+        assert shown == [people] * 24, shown
+
+    print("a copy to the whole day took", " ".join(f"{each:.2f}s" for each in seconds))
+    assert statistics.median(seconds) < 1, "that's over a second"
+
+
 def check_stop(tab):
     # Each hour needs a group on the phones, so every move starts the whole search again.
     open_desk(tab, calls=600, emails=0)
@@ -85,4 +104,5 @@ with open_site() as site:
     site.call("Emulation.setCPUThrottlingRate", rate=SLOWDOWN)
     check_advice_time(site, has_cover=False)
     check_advice_time(site, has_cover=True)
+    check_copy_time(site)
     check_stop(site)
