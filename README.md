@@ -81,67 +81,65 @@ It opens on an example desk.
 
 ## The rules that it keeps
 
-These are proved, for every desk and plan that the page accepts. A proof covers the calls that
-return, and doesn't show that none can panic. It ends at the figures: what the page draws from them,
-and which rule a button or a pointer calls, is only tested.
+These are proved, for every desk and plan that the page accepts. The proofs are about the figures, and
+don't rule out a panic. The rest of the page is only tested: what it draws, the CSV, Undo and Redo,
+and which rule and hours a button, key or pointer picks.
 
 - **Each hour's assignments are whole people, and add up to those on duty,** after any drag, move,
   copy, change of crew or opening of a saved plan. A smaller crew comes out of email, then chat, then
   phones.
 - **A person on the phones takes one call at a time.** Nothing on the page can change that.
 - **Phones or chat are overloaded exactly when they have customers, and at least as much work as
-  their people can do.** An overloaded hour has no wait in it for the page to show. Each hour's queue
-  is worked out from its own arrivals and people, but the formula for its wait is only tested.
+  their people can do.** An overloaded hour is given no wait. Any other hour's wait and share in time
+  come from its own arrivals and people, by formulas that are only tested.
 - **Every email is answered or carried forward,** whether it waited at opening or came in an open
-  hour. Each hour starts with what the one before left. The emails that are said not to be counted are
-  exactly the rest of the forecast's.
-- **Each hour answers just the email that its own people on email have time for.** No hour uses a
-  later one's time, idle time isn't saved up, and no time is wasted while email waits. All that passes
-  from one hour to another is a half-written reply, and an hour with nobody on email answers none.
-- **An email counts as in time exactly when its turn, oldest first, comes by its deadline** and
-  before closing.
-- **The score is weighted as described below:** hours by their customers, and channels by their
-  weights. It's 100 exactly when every channel's share in time reaches its target in every hour that
-  has customers. A channel earns nothing for an hour when it's overloaded, and a plan that serves
-  every channel at least as well in every hour never scores less. The share in time of phones or chat
-  that aren't overloaded is only tested.
+  hour. Each hour starts with what the one before left. The notice of uncounted email gives exactly
+  the number that's forecast for closed hours.
+- **Each hour answers just the email that its own people on email have time for.** It may finish one
+  reply that was begun earlier, but can't use a later hour's time or an earlier one's idle time. Nobody
+  on email is idle while email waits, and an hour with nobody on email answers none.
+- **An email counts as in time exactly when its reply is finished by its deadline,** and by closing.
+  The oldest is answered first, and deadlines go by whole hours.
+- **In the score, hours count by their customers, and channels by their weights.** It's 100 exactly
+  when every channel reaches its target in every hour that has customers. A channel earns nothing for
+  an hour when it's overloaded, and a plan that serves every channel at least as well in every hour
+  never scores less.
 - **The day's score and shares in time are worked out exactly from its hours,** and only then rounded
   down to a millionth. So 9 emails in time out of 10 is 90%, however the hours divide them.
-- **An hour's cover is its requirements, as far as its crew goes, in the order given above,** and it's
-  short of exactly the rest. An hour is neither below cover nor short exactly when every channel has
-  its minimum, and none whose switch is on is overloaded.
+- **An hour's cover is as much of its requirements as its crew can supply,** in the order given under
+  Cover, and the hour is short of exactly the rest. It's neither below cover nor short exactly when
+  every channel has its minimum, and none with Avoid overloads on is overloaded.
 - **Advice never takes a channel below its cover, or further below it, and is never for a locked
-  hour.** Every other move is allowed, so with minimums of 0, both switches off and nothing locked,
-  they all are. Whether cover or locks rule out any move in an open hour is worked out exactly.
+  hour.** Every other move is allowed. The page knows exactly whether cover or locks rule out any move
+  in an open hour.
 - **The advised move raises the score, to the figure that's given, and no allowed move of one person
-  would raise it more.** It's for an open hour, and for a group only if no one person helps.
+  would raise it more.** The gain may be too small to show, as in 19.6 → 19.6. The move is in an open
+  hour, and is for a group only if no one person helps.
 - **If there's no advice, no allowed move of any number of people between two channels in one hour
   raises the score. If a group is advised, no such move raises it more.** Which of two equal moves is
   advised is only tested.
-- **After Restore cover, no open hour that's unlocked is below cover, and advice keeps it so.** It
-  changes only the hours that were below cover, moves as few people as any way could, and takes them
-  from email, then chat, then phones. That Keep improving does it first is only tested.
-- **No key, drag, move, copy, Restore cover or opening of a plan changes a locked hour, or any lock.**
-  A change of the desk refits only the hours whose crew it changes. That the locks outlast such a
-  change is only tested.
-- **A copy gives each unlocked hour of its stretch the split, fitted to that hour's crew, and changes
-  no other hour, forecast, setting or saved plan.** It counts exactly the hours that it changed. Which
-  stretch the panel passes it is only tested. So is the score that's shown beforehand, which comes from
-  trying the same copy on a spare of the day, and so is Undo.
-- **A sweep changes no hour that it didn't cross.** The unlocked ones that it jumps over are set along
-  a straight line, as far as their crews allow. Turning the pointer's place into an hour and a level
-  is only tested.
-- **A pasted hour is never accepted for another hour's row,** and the first row that doesn't match is
-  the one that's named. Which spellings are accepted is only tested, and so are catching the paste,
-  laying it over the rows and putting its figures in.
-- **Saving or deleting a plan leaves the board and every other plan as they were.** Opening one puts
-  that plan in the board's unlocked hours, fitted to the crew, and changes no saved plan, forecast or
-  setting. No other rule changes the saved plans, and no two get the same name. Which spellings count
-  as one name is only tested, and so is Undo, which puts back the whole of the work.
+- **After Restore cover, no open, unlocked hour is below cover, and advice keeps it so.** It changes
+  only the hours that were below cover, moves as few people as any way could, and takes them from
+  email, then chat, then phones. That Keep improving does it first is only tested.
+- **No arrow key, drag, move, copy, Restore cover or opening of a plan changes a locked hour, or any
+  lock.** Editing the forecast or settings changes an hour's split only if its crew changes, and then
+  does so even if it's locked. That the locks stay on through such an edit is only tested.
+- **A copy gives the split to each unlocked hour up to the last one chosen, fitted to that hour's
+  crew.** It changes no other hour, forecast, setting or saved plan, and counts exactly the hours that
+  it changed. That the score shown beforehand is the one you get is only tested.
+- **A sweep changes no hour that it didn't cross.** The unlocked ones that a quick pointer jumps over
+  are set along a straight line, as far as their crews allow.
+- **When a paste covers the Hour column, no hour is accepted for another hour's row,** and the first
+  row that doesn't match is the one that's named. Only that check is proved. Which spellings it
+  accepts, and the rest of pasting, are only tested.
+- **Saving or deleting a plan leaves the board, and every plan of another name, as they were.** Opening
+  one puts it in the board's unlocked hours, fitted to the crew, and changes no saved plan, forecast or
+  setting. Only saving, deleting, Undo and Redo change the saved plans, and no two get the same name.
+  Which spellings count as one name is only tested.
 - **Each saved plan is compared under its own name, with the figures that it would have if it were
-  opened,** including its hours below cover. The board is listed as unsaved exactly when it differs
-  from every fitted plan in an open hour, locked or not. "Best" marks those with the top score, unless
-  all tie. The order of the rows is only tested.
+  opened,** including its hours below cover. The board is listed as unsaved exactly when no saved plan,
+  fitted to the crew, matches it in every open hour, locked or not. "Best" marks those with the top
+  score, unless all tie. The order of the rows is only tested.
 
 Saved work is checked each time that it's read. It's set aside for the example, with a warning, if a
 number is out of range, the board's assignments don't add up, its phones take several calls at once,
