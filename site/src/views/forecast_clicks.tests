@@ -1,8 +1,8 @@
 // The pointer and the keys in the forecast, in a window that's too small to show all of it.
 import random
-import test_tabs { BrowserTab, css, open_blank_tab, wait }
+import test_tabs { BrowserTab, css, wait }
 import ../words
-import ./screen { cell, readouts }
+import ./screen { cell, open_window, readouts, scroll, scrolled }
 
 with test_tabs
 
@@ -19,21 +19,13 @@ fn open_desk(
   closes: Int,
   has_touch: Bool = false,
 ) -> BrowserTab {
-  tab = open_blank_tab()
-  if has_touch { tab.add_touch_screen() }
-  tab.resize(width, height)
-  tab.visit("/")
+  tab = open_window(width, height, has_touch: has_touch)
   tab.click("Forecast and targets")
   tab.type("Opens", words.clock(opens))
   tab.type("Closes", words.clock(closes))
   expect scrolled(tab) == 0.0
   tab
 }
-
-// How far down the page is scrolled.
-fn scrolled(tab: BrowserTab) -> F64 { 0.0 - tab.bounding_box(css("html")).y }
-
-fn scroll(tab: BrowserTab, pixels: F64) { tab.scroll_by(css("html"), 0.0, pixels) }
 
 // The button is held for as long as a person would hold it, so the page has time to move under it.
 fn click(tab: BrowserTab, target: Str) {

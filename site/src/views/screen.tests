@@ -1,5 +1,5 @@
 // Ways for the page tests to read the screen.
-import test_tabs { BrowserTab, css, open_tab }
+import test_tabs { BrowserTab, css, open_blank_tab, open_tab }
 
 // The number of people on a channel in each hour, as the board shows it.
 pub fn staff_on(tab: BrowserTab, channel: Str) -> Text {
@@ -28,6 +28,19 @@ pub fn splits(tab: BrowserTab) -> Text {
   bands = tab.texts(css(".band")).map(band => if band.is_empty() { "0" } else { band })
   bands.chunks(3).map(split => split.join("/")).join(" ")
 }
+
+pub fn open_window(width: Int, height: Int, has_touch: Bool = false) -> BrowserTab {
+  tab = open_blank_tab()
+  if has_touch { tab.add_touch_screen() }
+  tab.resize(width, height)
+  tab.visit("/")
+  tab
+}
+
+// How far down the page is scrolled.
+pub fn scrolled(tab: BrowserTab) -> F64 { 0.0 - tab.bounding_box(css("html")).y }
+
+pub fn scroll(tab: BrowserTab, pixels: F64) { tab.scroll_by(css("html"), 0.0, pixels) }
 
 pub fn open_forecast() -> BrowserTab {
   tab = open_tab("/")
