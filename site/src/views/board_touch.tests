@@ -33,3 +33,36 @@ test "swiping down to the panel leaves it on the hour that was tapped, so Copy c
   tab.tap(foot)
   expect shown(tab) == "14:00"
 }
+
+// A locked hour's handles can't be dragged, so they scroll like the rest of its column.
+test "from any part of a column, a swipe chooses no hour and changes nothing, and a tap shows it" {
+  set_time_limit(180s)
+  tab = open_window(each(390, 700), 800, has_touch: true)
+  tab.tap("Lock 14:00")
+  before = splits(tab)
+  parts = [".time", ".pointer", ".band[data-channel=phones]", ".cover-marks", ".overloaded.readout"]
+  for target in parts.map(selector => part(13, selector))
+      + [part(14, ".lower"), part(14, ".pile")] {
+    tab.tap(part(12, ".time"))
+    tab.type("Last hour", "17:00")
+    for (right, down) in [(0.0, -60.0), (0.0, 60.0), (-40.0, 0.0), (40.0, 0.0)] {
+      scroll(tab, tab.bounding_box(target).y - 300.0)
+      expect swipe(tab, target, right, down) or right != 0.0
+      expect (shown(tab), tab.value("Last hour"), splits(tab)) == ("12:00", "17", before)
+    }
+
+    tab.tap(target)
+    expect target.contains("'{shown(tab).first_bytes(2)}'") and splits(tab) == before
+  }
+}
+
+test "a touch on a handle is a drag, and the panel stays where the sweep ends" {
+  tab = open_window(390, 800, has_touch: true)
+  scroll(tab, 400.0)
+  handle = part(12, ".lower")
+  tab.finger_down(handle, 20.0, 13.0)
+  tab.finger_move(handle, 75.0, -19.0)
+  tab.finger_up()
+  expect scrolled(tab) == 400.0 and shown(tab) == "13:00"
+  expect splits(tab).contains("10/4/3 10/2/2 10/1/3 9/4/3")
+}
