@@ -26,6 +26,8 @@ It opens on an example desk.
 - Click an hour to see how many people are on each channel, their cover, its waits with more or fewer
   of them, and what each move there is worth. The Tab key stops only at the shown hour's handles, so
   it reaches that hour's panel. Left and Right on a handle, or Enter on a time, show another hour.
+- A tap anywhere in a column shows its hour. A swipe that scrolls the page or the board leaves the
+  panel's hour, and its Last hour, alone.
 - **Best single move** names the move of one person that raises the score most. If none helps, it
   names the best group of any size, from one channel to another in one hour. **Keep improving** makes
   such moves until none helps, which gives a good plan but not always the best one.
@@ -162,6 +164,7 @@ These are only tested.
 - A click or tap on a forecast cell that's wholly in sight selects that cell alone, and moves neither
   it nor the page. A figure that's then typed or pasted, or Delete, changes only that cell. The cell
   that the keys reach is brought into sight.
+- A swipe from any part of a column, other than a handle that can be dragged, chooses no hour.
 - All that the page draws, and its dragging, mouse buttons, keys, touch, Undo, storage and second
   tabs. The tests read its figures back and compare them with answers that were worked out separately.
 
@@ -207,6 +210,8 @@ These are only tested.
 - Work that couldn't be read stays in the browser, but the page has no way to fetch it. The warning
   goes with the first change. On Forecast and targets it leaves a gap until the screen is changed, so
   that the cells don't move.
+- A touch on a handle is a drag, even if you meant to scroll, so it shows that hour and may change its
+  split. Undo takes the change back. To scroll, start away from the handles.
 - A cell that's partly out of sight is scrolled into sight when it's pressed. A phone may also scroll
   to make room for its keyboard.
 - A pasted hour has to be written as 09:00, 9:00 or 9. Any other spelling, such as 09, 9am or 09:00:00,

@@ -66,8 +66,24 @@ pub view Board() {
       on.pointercancel={grip.lose(event)}
       on.lostpointercapture={grip.lose(event)}
     >
-      for hour in planner.expected.hours key hour.hour { <Column hour={hour}/> }
+      for hour in planner.expected.hours key hour.hour {
+        <ShowsHour hour={hour.hour}><Column hour={hour}/></ShowsHour>
+      }
     </div>
+  </div>
+}
+
+fn can_swipe(event: PointerEvent) -> Bool { event.touch or event.pen }
+
+// A finger or a pen may have come down only to scroll, so it shows no hour until it has tapped.
+view ShowsHour(hour: Hour, children: view()) {
+  <div
+    role="presentation"
+    style.display="contents"
+    on.pointerdown={if not can_swipe(event) { planner.show_hour(hour) }}
+    on.click={if can_swipe(event) { planner.show_hour(hour) }}
+  >
+    children()
   </div>
 }
 
@@ -82,7 +98,6 @@ view Column(hour: HourOutlook) {
     role="group"
     aria-label="Hour from {words.clock(hour.hour)}"
     data-hour={hour.hour}
-    on.pointerdown={planner.show_hour(hour.hour)}
   >
     <button class="time plain" aria-pressed={is_shown} on.click={planner.show_hour(hour.hour)}>
       {words.clock(hour.hour)}

@@ -40,7 +40,7 @@ test "from any part of a column, a swipe chooses no hour and changes nothing, an
   tab = open_window(each(390, 700), 800, has_touch: true)
   tab.tap("Lock 14:00")
   before = splits(tab)
-  parts = [".time", ".pointer", ".band[data-channel=phones]", ".cover-marks", ".overloaded.readout"]
+  parts = [".time", ".band[data-channel=phones]", ".cover-marks", ".overloaded.readout"]
   for target in parts.map(selector => part(13, selector))
       + [part(14, ".lower"), part(14, ".pile")] {
     tab.tap(part(12, ".time"))

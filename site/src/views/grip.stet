@@ -72,6 +72,7 @@ pub view Grip(hour: Hour, split: Split, boundary: Boundary, is_locked: Bool, per
   }
 
   // The empty handler makes the grip keep the pointer, whose moves then bubble up to the board.
+  // A sweep ends with a click here, which mustn't show the hour that it began in.
   // The focus shows a grip's hour, so Tab skips the other hours' grips on its way to the panel.
   <div
     id={id_of(hour, boundary)}
@@ -90,6 +91,7 @@ pub view Grip(hour: Hour, split: Split, boundary: Boundary, is_locked: Bool, per
     aria-valuetext="{split.phones} on phones, {split.chat} on chat, {split.email} on email"
     on.pointerdown={take_hold(event)}
     on.pointermove={}
+    on.click={if not is_locked { event.stop_propagation() }}
     on.focus={planner.show_hour(hour)}
     on.keydown={press(event)}
   ></div>
