@@ -28,6 +28,8 @@ It opens on an example desk.
   it reaches that hour's panel. Left and Right on a handle, or Enter on a time, show another hour.
 - A tap anywhere in a column shows its hour. A swipe that scrolls the page or the board leaves the
   panel's hour, and its Last hour, alone.
+- A move leaves the panel's move buttons where they were, so pressing one place again repeats it, for
+  as long as there's someone to move. Make this move isn't one of them, and follows the latest advice.
 - **Best single move** names the move of one person that raises the score most. If none helps, it
   names the best group of any size, from one channel to another in one hour. **Keep improving** makes
   such moves until none helps, which gives a good plan but not always the best one.
@@ -164,6 +166,7 @@ These are only tested.
 - A click or tap on a forecast cell that's wholly in sight selects that cell alone, and moves neither
   it nor the page. A figure that's then typed or pasted, or Delete, changes only that cell. The cell
   that the keys reach is brought into sight.
+- No move shifts a move button, in windows from 320 to 1400 pixels wide, however far they're scrolled.
 - A swipe from any part of a column, other than a handle that can be dragged, chooses no hour.
 - All that the page draws, and its dragging, mouse buttons, keys, touch, Undo, storage and second
   tabs. The tests read its figures back and compare them with answers that were worked out separately.
@@ -208,8 +211,8 @@ These are only tested.
 - A board that differs from a saved plan only in closed hours is listed as that plan, so its changes
   look saved.
 - Work that couldn't be read stays in the browser, but the page has no way to fetch it. The warning
-  goes with the first change. On Forecast and targets it leaves a gap until the screen is changed, so
-  that the cells don't move.
+  goes with the first change. It leaves a gap until the screen is changed, so that the cells and the
+  move buttons don't move.
 - A touch on a handle is a drag, even if you meant to scroll, so it shows that hour and may change its
   split. Undo takes the change back. To scroll, start away from the handles.
 - A cell that's partly out of sight is scrolled into sight when it's pressed. A phone may also scroll

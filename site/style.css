@@ -76,8 +76,12 @@
    narrow window. A row that overhangs both edges is left where it is. */
 .panel [role="grid"] tr { scroll-margin-inline: 100vw; }
 
-/* This keeps the cells from moving sideways when a message makes the scroll bar come or go. */
-:root:has(.desk-screen) { scrollbar-gutter: stable; }
+/* This keeps cells and buttons from moving sideways when a change makes the scroll bar come or go. */
+:root { scrollbar-gutter: stable; }
+
+/* The browser scrolls to follow what's at the top of the window. That has to be a whole panel, and
+   not a band or a bar that a move shifts. */
+.plan-screen .column > * > * { overflow-anchor: none; }
 
 /* The grid never saw that paste, so its own line is about an earlier one. */
 .paste-refused [role="status"] { display: none; }

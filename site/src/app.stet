@@ -52,7 +52,7 @@ view Page() {
       </tabs.Tabs>
       <UndoButtons/>
     </header>
-    <UnreadableWarning keeps_room={@screen == :desk}/>
+    <UnreadableWarning key={@screen}/>
     <main>
       <tabs.Panel id="screens">
         match @screen {
@@ -79,17 +79,14 @@ view Title() {
   </hgroup>
 }
 
-// The first change ends the warning. Over the forecast it leaves its room, since that change may be
-// an edit that's kept by pressing another cell, which mustn't slide from under the pointer.
-view UnreadableWarning(keeps_room: Bool) {
+// The first change ends the warning. It leaves its room until the screen is changed, so that a cell
+// or a move button doesn't slide from under the pointer.
+view UnreadableWarning() {
   var has_room = false
 
   task keep_room {
-    restart on keeps_room
-
-    @has_room = false
     await until planner.is_unreadable
-    @has_room = keeps_room
+    @has_room = true
   }
 
   if planner.is_unreadable or @has_room {

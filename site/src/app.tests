@@ -45,7 +45,7 @@ test "a saved plan that doesn't add up is set aside for the example" {
   expect split_at(tab, 10) == ["8", "3", "5"]
   expect tab.has_text(css(".alert"), "couldn't be read")
   raise_phones(tab)
-  expect tab.count(css(".alert")) == 0
+  expect not tab.is_visible(css(".alert"))
 }
 
 test "saved work whose phones take several calls at once is set aside for the example" {

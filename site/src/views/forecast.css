@@ -14,9 +14,6 @@ select { width: auto; }
   white-space: pre-wrap;
 }
 
-/* It's placed from the top of the page, so nothing round it may be positioned. */
-.scroll-holder { position: absolute; width: 1px; height: 100dvh; visibility: hidden; }
-
 .workload { display: flex; align-items: center; gap: 0.5rem; }
 .workload b { min-width: 2rem; font-weight: 400; text-align: right; }
 

@@ -11,6 +11,7 @@ import ../rules/outlook
 import ../rules/paste { Mismatch }
 import ../rules/split { Channel, People }
 import ../words
+import ./scroll_holder { ScrollHolder }
 
 pub view OpeningHours() {
   desk = planner.day.desk
@@ -204,16 +205,6 @@ pub view ForecastGrid() {
     if @mismatch is some(wrong) { <Refusal wrong={wrong}/> }
     <ScrollHolder top={edit @held_scroll}/>
   </div>
-}
-
-// A press keeps any open edit, and a message that then goes makes the page shorter. This keeps it
-// long enough to stay scrolled down to `top`, and gives way as it's scrolled back up.
-view ScrollHolder(edit top: F64) {
-  <div
-    class="scroll-holder"
-    style.top="{@top}px"
-    on.mount={window.on_scroll(_ => @top = min(@top, window.scroll_y))}
-  ></div>
 }
 
 view Refusal(wrong: Mismatch) {

@@ -1,4 +1,7 @@
+/* Whatever a move can change is kept from wrapping, so that the move buttons hold still. */
 .hour-panel { gap: 0.6rem; }
+.staffing, .cover, .sum, .juggled { white-space: nowrap; }
+.staffing, .moves { container-type: inline-size; }
 
 .staffing, .cover {
   display: grid;
@@ -11,10 +14,10 @@
 
 .staffing li {
   margin: 0;
-  padding: 0.15rem 0.3rem;
+  padding-block: 0.15rem;
   border-radius: var(--radius);
   background: var(--channel-soft);
-  font-size: 0.82rem;
+  font-size: min(0.82rem, 4.4cqi);
   font-variant-numeric: tabular-nums;
   text-align: center;
 }
@@ -31,13 +34,14 @@ h3 { color: var(--channel, inherit); font-size: 0.85rem; }
 h3 small { margin-left: 0.35rem; color: var(--muted-foreground); font-size: 0.78rem; font-weight: 400; }
 
 .part p { color: var(--muted-foreground); font-size: 0.78rem; line-height: 1.35; }
+.juggled { display: block; height: 1lh; }
 
 .sum { display: flex; justify-content: space-between; align-items: start; text-align: center; }
 .sum b { display: block; color: var(--foreground); font-size: 0.95rem; }
 
 .moves {
   display: grid;
-  grid-template-columns: 1fr 1fr;
+  grid-template-columns: repeat(2, minmax(0, 1fr));
   gap: 0.3rem;
 }
 
@@ -47,7 +51,7 @@ h3 small { margin-left: 0.35rem; color: var(--muted-foreground); font-size: 0.78
   justify-content: space-between;
   gap: 0.2rem;
   padding-inline: 0.5rem;
-  font-size: 0.76rem;
+  font-size: min(0.76rem, 4cqi);
   font-variant-numeric: tabular-nums;
 }
 

@@ -1,4 +1,5 @@
 // One hour in detail: how steeply its waits depend on each person, and what each move is worth.
+import browser
 import ../planner
 import ../rules/advice
 import ../rules/cover
@@ -10,6 +11,7 @@ import ../rules/split { Channel, Split, max_crew }
 import ../words
 import ./copy_split { CopySplit }
 import ./ladder { Ladder }
+import ./scroll_holder { ScrollHolder }
 
 pub view HourPanel() {
   hour = planner.expected.at(planner.shown_hour)
@@ -63,9 +65,12 @@ view LiveChannel(channel: Channel, line: Line, arrivals: Arrivals, split: Split)
         } else {
           "The target takes over {max_crew}."
         }
-        if line.at_once > 1
-            and queue.predict(line, arrivals, split.on(channel)) is :flowing(service) {
-          " Juggled, each lasts {words.duration(service.conversation)}."
+        if line.at_once > 1 {
+          <span class="juggled">
+            if queue.predict(line, arrivals, split.on(channel)) is :flowing(service) {
+              " Juggled, each lasts {words.duration(service.conversation)}."
+            }
+          </span>
         }
       </p>
     }
@@ -87,7 +92,16 @@ view Inbox(tally: Tally) {
   </div>
 }
 
+// The buttons have to stay under the pointer, so nothing above them may change its height with a
+// move. The list of plans below them may get shorter, which would scroll the page.
 view Moves(hour: Hour) {
+  var held_scroll = 0.0
+
+  fn make(move: Move) {
+    @held_scroll = window.scroll_y
+    planner.make_move(move)
+  }
+
   <div class="moves">
     <h3>
       "Move one person"
@@ -101,13 +115,16 @@ view Moves(hour: Hour) {
     </h3>
     for to in Channel.all {
       for from in Channel.all {
-        if from != to { <MoveButton move={Move { hour, from, to }}/> }
+        if from != to {
+          <MoveButton move={Move { hour, from, to }} on.make={make(value)}/>
+        }
       }
     }
   </div>
+  <ScrollHolder top={edit @held_scroll}/>
 }
 
-view MoveButton(move: Move) {
+view MoveButton(move: Move, on.make: Move) {
   live score = advice.score_after(planner.day, move)
   live change = @score.map(after => words.score_change(planner.expected.score(), after)) else ""
 
@@ -116,7 +133,7 @@ view MoveButton(move: Move) {
     disabled={@score is none}
     aria-label="Move one person from {move.from.name} to {move.to.name}"
     aria-description={@score.map(_ => "{@change} to the score")}
-    on.click={planner.make_move(move)}
+    on.click={on.make(move)}
   >
     "{move.from.label} → {move.to.label} "
     <b class.success={@change.starts_with("+")} class.danger={@change.starts_with("−")}>

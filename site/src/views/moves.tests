@@ -12,17 +12,16 @@ test "a second press in the same place makes the same move" {
   tab = open_window(width, height, has_touch: has_touch)
   show(tab, "10:00")
   button = "Move one person from chat to phones"
-  tab.hover(button)
+  if has_touch { scroll(tab, tab.bounding_box(button).y - 400.0) }
   box = tab.bounding_box(button)
+  tab.point_at(button, box.width / 2.0, box.height * 0.75)
   for expected in ["9/2/5", "10/1/5"] {
-    // This is the same point of the window, wherever the buttons have gone.
-    panel = tab.bounding_box(css(".hour-panel"))
-    (x, y) = (box.x + box.width / 2.0 - panel.x, box.y + box.height * 0.75 - panel.y)
     if has_touch {
-      tab.finger_down(css(".hour-panel"), x, y)
+      // This is the same point of the window, wherever the buttons have gone.
+      moves = tab.bounding_box(css(".moves"))
+      tab.finger_down(css(".moves"), box.width / 2.0, box.y + box.height * 0.75 - moves.y)
       tab.finger_up()
     } else {
-      tab.point_at(css(".hour-panel"), x, y)
       tab.pointer_down()
       tab.pointer_up()
     }
@@ -38,8 +37,8 @@ fn move(tab: BrowserTab, direction: Str) { tab.click("Move one person from {dire
 
 fn places(tab: BrowserTab) -> List<BoundingBox> { tab.bounding_boxes(css(".moves button")) }
 
-// These lie on both sides of each width at which the layout changes.
-const widths = [320, 360, 390, 415, 416, 480, 735, 736, 895, 896, 1151, 1152, 1400]
+// These include the narrowest window for each layout.
+const widths = [320, 384, 416, 736, 896, 1152, 1400]
 
 // Where the buttons are at each width. Nothing may have been cut off to keep them there.
 fn places_at_each_width(tab: BrowserTab) -> List<(Int, List<BoundingBox>)> {
@@ -76,7 +75,7 @@ type Start = example | unreadable | small_crew | quiet | largest | locked_below_
 test "no move shifts a move button, whatever it does to the waits, the cover or the advice" {
   set_time_limit(300s)
   start = each(Start.all)
-  tab = open_window(1400, 4000)
+  tab = open_window(1400, 4000, has_touch: Int(start) % 2 == 1)
   match start {
     :example => show(tab, "10:00")
     :unreadable => tab.store(:local, "workbook", "unreadable")

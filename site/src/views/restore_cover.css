@@ -3,6 +3,7 @@
   align-items: center;
   justify-content: space-between;
   gap: 0.5rem;
+  contain: size;
   min-height: 3.25rem;
   padding: 0.35rem 0.6rem;
   border: 1px solid var(--border);

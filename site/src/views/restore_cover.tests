@@ -75,7 +75,7 @@ test "the largest desk has its cover as soon as Keep improving starts, even if i
 test "the offer takes no more room as it comes, so it doesn't push the move buttons down" {
   set_time_limit(120s)
   tab = open_tab("/")
-  tab.resize(each(320, 390, 420, 1400), 2400)
+  tab.resize(each(320, 390, 420, 1400), 3000)
   tab.click("Restore cover")
   tab.click("13:00")
   before = tab.bounding_box(css(".restore-cover"))

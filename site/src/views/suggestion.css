@@ -1,11 +1,26 @@
-/* It keeps an offer's room when there's none. Otherwise a copy that brought one would push a move
-   button under the second press of a double click. */
-.suggestion { gap: 0.5rem; min-height: 13.8rem; outline: none; transition: opacity 0.2s; }
+/* It takes the same room whatever it says, so that the move buttons below it hold still. */
+.suggestion {
+  contain: size;
+  gap: 0.5rem;
+  min-height: 14.6rem;
+  overflow-y: auto;
+  outline: none;
+  transition: opacity 0.2s;
+}
+
+/* A touch screen has larger words and buttons, and in a narrow window the buttons wrap. */
+@media (pointer: coarse) {
+  .suggestion { min-height: 16.3rem; }
+}
+
+@media (width < 24rem) {
+  .suggestion { min-height: 19rem; }
+}
 
 /* The advice is for the plan as it was before the drag began. */
 .stale { opacity: 0.5; }
 
-h2 { display: flex; align-items: center; gap: 0.4rem; }
+h2 { display: flex; align-items: center; gap: 0.4rem; margin: 0; }
 
 .instruction b { color: var(--channel); }
 

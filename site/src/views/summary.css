@@ -8,8 +8,9 @@
   .summary { grid-template-columns: repeat(4, minmax(0, 1fr)); }
 }
 
-/* Nothing here wraps, so that the board doesn't shift under a pointer that's dragging. */
+/* No figure changes a tile's height, so that the board and the move buttons hold still. */
 .tile {
+  container-type: inline-size;
   display: grid;
   grid-template-columns: minmax(0, 1fr);
   gap: 0.3rem;
@@ -18,8 +19,9 @@
   border-radius: 12px;
   background: var(--card);
   font-variant-numeric: tabular-nums;
-  white-space: nowrap;
 }
+
+.tile > * { white-space: nowrap; }
 
 .score { --channel: var(--foreground); }
 
@@ -61,3 +63,8 @@ h2 small { color: var(--muted-foreground); font-size: 0.75rem; font-weight: 400;
 
 .note { overflow: hidden; font-size: 0.78rem; text-overflow: ellipsis; }
 .note:not(.warning, .danger) { color: var(--muted-foreground); }
+
+@container (width < 11.5em) {
+  .figure b { display: block; }
+  .tile .note { height: 2lh; white-space: normal; }
+}
