@@ -1,5 +1,5 @@
 import test_tabs { BrowserTab, css, open_blank_tab }
-import ./screen { cell, open_forecast, readouts, split_at }
+import ./screen { cell, figures, open_forecast, paste_at, readouts, split_at }
 
 with test_tabs
 
@@ -56,16 +56,6 @@ test "a block from a spreadsheet is pasted as one step" {
   expect tab.texts(cell(0, 4)) == ["3"]
   tab.click("Undo")
   expect tab.texts(cell(0, 4)) == ["22"] and tab.is_disabled("Undo")
-}
-
-fn paste_at(tab: BrowserTab, row: Int, column: Int, text: Str) {
-  tab.click(cell(row, column))
-  tab.paste(css("[role=grid]"), text)
-}
-
-// A row's crew, calls, chats and emails.
-fn figures(tab: BrowserTab, row: Int) -> Text {
-  [1, 2, 3, 4].flat_map(column => tab.texts(cell(row, column))).join(" ")
 }
 
 // What the page says of the last paste.

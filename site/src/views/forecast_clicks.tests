@@ -2,15 +2,9 @@
 import random
 import test_tabs { BrowserTab, css, wait }
 import ../words
-import ./screen { cell, open_window, readouts, scroll, scrolled }
+import ./screen { calls, cell, chats, emails, on_duty, open_window, readouts, scroll, scrolled }
 
 with test_tabs
-
-// The columns.
-const on_duty = 1
-const calls = 2
-const chats = 3
-const emails = 4
 
 fn open_desk(
   width: Int,

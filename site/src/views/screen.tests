@@ -68,6 +68,27 @@ pub fn cover_settings(tab: BrowserTab) -> Text {
 // The forecast's rows are counted from the first open hour, and columns from the time.
 pub fn cell(row: Int, column: Int) -> Text { css("td[id$='-{row}-{column}']") }
 
+// The forecast's columns.
+pub const on_duty = 1
+pub const calls = 2
+pub const chats = 3
+pub const emails = 4
+
+// A row's crew, calls, chats and emails.
+pub fn figures(tab: BrowserTab, row: Int) -> Text {
+  [on_duty, calls, chats, emails].flat_map(column => tab.texts(cell(row, column))).join(" ")
+}
+
+// Presses each of the keys, which have spaces between them, wherever the focus is.
+pub fn press_keys(tab: BrowserTab, keys: Str) {
+  for key in keys.words() { tab.press(key) }
+}
+
+pub fn paste_at(tab: BrowserTab, row: Int, column: Int, text: Str) {
+  tab.click(cell(row, column))
+  tab.paste(css("[role=grid]"), text)
+}
+
 // Pastes figures into the forecast from a row's crew onward, and goes back to the plan.
 pub fn paste_from_crew(tab: BrowserTab, row: Int, text: Str) {
   tab.click("Forecast and targets")
