@@ -1,6 +1,7 @@
 // What the supervisor is told when the forecast doesn't take what she entered.
 import test_tabs { BrowserTab, css, wait }
-import ./screen { calls, cell, figures, on_duty, open_window, paste_at, press_keys, score }
+import ../words
+import ./screen { emails, calls, cell, figures, on_duty, open_window, paste_at, press_keys, score }
 
 with test_tabs
 
@@ -69,4 +70,118 @@ test "a refusal is in a laptop's window, and outlasts the next figure" {
   expect is_told(tab, laptop, ["10:00", "Calls"])
   tab.click("Plan the day")
   expect score(tab) == "80.3"
+}
+
+const headings = ["Hour", "On duty", "Calls", "Chats", "Emails", "Work"]
+
+// What a message about that cell of the example has to say.
+fn about(row: Int, column: Int) -> List<Text> {
+  most = if column == on_duty { 100 } else { 9999 }
+  [words.clock(8 + row), headings[column], "a whole number from 0 to {most}"]
+}
+
+fn press_on(tab: BrowserTab, device: Device, target: Str) {
+  if device.has_touch { tab.tap(target) } else { tab.click(target) }
+}
+
+fn enter_text(tab: BrowserTab, row: Int, column: Int, text: Str) {
+  tab.double_click(cell(row, column))
+  tab.type(css("td input"), text)
+}
+
+type Exit = enter | tab | other_cell | heading | title | setting | other_screen | opening_hours
+
+test "however an entry is left, a refusal is in the window for five seconds" {
+  set_time_limit(300s)
+  device = each(laptop, phone)
+  tab = open_desk(device)
+  for exit in Exit.all {
+    (row, column) = (Int(exit), on_duty + Int(exit) % 4)
+    before = figures(tab, row)
+    enter_text(tab, row, column, ["12.5", "-1", "10000", "ten"][Int(exit) / 2])
+
+    // Leaving it later gets five seconds of its own.
+    if Int(exit) % 3 == 0 {
+      tab.press("enter")
+      wait(8s)
+    }
+
+    match exit {
+      :enter => tab.press("enter")
+      :tab => tab.press("tab")
+      :other_cell => press_on(tab, device, cell(row + 1, column))
+      :heading => press_on(tab, device, css("th", text: "Calls"))
+      :title => press_on(tab, device, css("#forecast-title"))
+      :setting => press_on(tab, device, "Minimum on email")
+      :other_screen => press_on(tab, device, "Plan the day")
+      :opening_hours => tab.focus("Opens")
+    }
+
+    wait(5s)
+    expect (exit, is_told(tab, device, about(row, column))) == (exit, true)
+    tab.click("Plan the day")
+    tab.click("Forecast and targets")
+    expect figures(tab, row) == before and tab.is_disabled("Undo")
+    wait(1m)
+  }
+}
+
+test "a figure that's typed or pasted goes into its cell, or else its refusal is told of" {
+  set_time_limit(300s)
+  is_pasted = each(false, true)
+  tab = open_desk(laptop)
+  for (column, text, kept) in [
+    (on_duty, "100", "100"), (on_duty, "101", ""), (calls, "9999", "9999"), (calls, "10000", ""),
+    (calls, " +07 ", "7"), (calls, "5.0", ""), (calls, "1e2", ""), (emails, " ", "0"),
+    (emails, "1,200", ""), (emails, "-1", ""), (emails, "9".repeat(40)[..], ""),
+  ] {
+    var expected = tab.texts(css("td.numeric"))
+    if is_pasted {
+      paste_at(tab, 1, column, text)
+    } else {
+      enter_text(tab, 1, column, text)
+      tab.click(cell(0, 0))
+    }
+
+    if kept != "" { expected[4 + column - on_duty] = kept }
+    expect (text, tab.texts(css("td.numeric"))) == (text, expected)
+    expect (text, is_told(tab, laptop, about(1, column))) == (text, kept == "")
+    wait(1m)
+  }
+}
+
+test "whatever else the forecast turns away is told of, with where it was going" {
+  set_time_limit(120s)
+  tab = open_desk(laptop)
+  paste_at(tab, 10, calls, "1\n2\n3")
+  expect is_told(tab, laptop, about(10, calls) + ["doesn't fit"])
+  paste_at(tab, 1, 0, "9\t1\n10\t101")
+  expect is_told(tab, laptop, about(2, on_duty))
+  paste_at(tab, 3, 0, "{"noon ".repeat(500)}\t1")
+  expect is_told(tab, laptop, ["11:00", "its hour must be 11:00 or 11"])
+  for column in [0, 5] {
+    tab.click(cell(4, column))
+    tab.press("7")
+    expect is_told(tab, laptop, ["12:00", headings[column], "can't be edited"])
+  }
+
+  expect tab.is_disabled("Undo")
+  paste_at(tab, 5, emails, "1\t2")
+  expect is_told(tab, laptop, ["13:00", "Work", "can't be edited"])
+  expect figures(tab, 5) == "14 74 48 1"
+}
+
+test "an entry is told of if another tab closes its hour" {
+  tab = open_desk(laptop)
+  enter_text(tab, 0, calls, "50")
+  open_desk(laptop).type("Opens", "09:00")
+  expect is_told(tab, laptop, ["08:00", "Calls", "closed"])
+}
+
+test "Escape drops an entry without a message" {
+  tab = open_desk(desktop)
+  enter_text(tab, 0, calls, "12.5")
+  tab.press("escape")
+  tab.click(cell(1, calls))
+  expect figures(tab, 0) == "10 38 14 22" and not is_told(tab, desktop, [])
 }
