@@ -35,6 +35,18 @@ It opens on an example desk.
   such moves until none helps, which gives a good plan but not always the best one.
 - **Compare plans** saves plans and ranks them.
 
+### Refused figures
+
+- However an entry is left, a figure or a paste that's refused gets a message at the top of the window.
+  It names the hour and the column, and the whole numbers that are allowed. For a paste, that's its
+  first bad figure, or where it began if it doesn't fit. Escape drops an entry without a message.
+- So does a figure that's typed on Hour or Work, one that's pasted on Work, and an entry whose hour
+  another tab closes. Those messages say why instead.
+- A message stays for ten seconds, on either screen, unless you press its ×. One about an entry goes
+  sooner if that cell is changed, or is refused again, which brings a new message.
+- A message may lie over cells, but doesn't move them, and a press goes through it. Its × is in the
+  page's margin.
+
 ### Copying a split
 
 - **Copy this split**, in the hour's panel, gives the shown hour's split to the hours after it, up to
@@ -166,6 +178,8 @@ These are only tested.
 - A click or tap on a forecast cell that's wholly in sight selects that cell alone, and moves neither
   it nor the page. A figure that's then typed or pasted, or Delete, changes only that cell. The cell
   that the keys reach is brought into sight.
+- A refused figure or paste gets its message, in a laptop's window and a phone's, however the entry is
+  left. Touch was only emulated, with no on-screen keyboard.
 - No move shifts a move button, in windows from 320 to 1400 pixels wide, however far they're scrolled.
 - A swipe from any part of a column, other than a handle that can be dragged, chooses no hour.
 - All that the page draws, and its dragging, mouse buttons, keys, touch, Undo, storage and second
@@ -230,13 +244,15 @@ views/ draws it. rules/scoring.stet defines the score a second time, for the cla
 apart from the code that it checks.
 
 Both tables are extra/data_table, and the forecast is its grid. The grid has no way to check a paste,
-so views/forecast.stet catches those over the Hour column before they reach it. The grid also scrolls
-to its whole table as it takes the focus, and to a pressed cell's whole row. The same file and
-style.css prevent both, since a row that slides under a held pointer counts as a drag.
+or to report a refusal, so views/forecast.stet hears pastes, keys and presses before it does. The grid
+also scrolls to its whole table as it takes the focus, and to a pressed cell's whole row. The same file
+and style.css prevent both, since a row that slides under a held pointer counts as a drag.
 
 The page also uses Stet's look, icons, tabs, dialog, toasts, tooltips, shortcuts and extra/undo. It
 leaves out these parts:
 
+- widgets/toasts doesn't show the forecast's refusals. A plain toast can't be renewed or withdrawn, so
+  each Enter on a bad figure would add another, and on a phone they'd take presses meant for cells.
 - extra/panes' divider reports movement along one axis, and a boundary here is swept across hours too.
 - widgets/range_slider has one track for its two thumbs, so it can't sweep either. For the opening
   hours, two selects name the exact times, and make each change one step for Undo.

@@ -83,8 +83,16 @@
    not a band or a bar that a move shifts. */
 .plan-screen .column > * > * { overflow-anchor: none; }
 
-/* The grid never saw that paste, so its own line is about an earlier one. */
-.paste-refused [role="status"] { display: none; }
+/* The grid's own line never wraps, so that it can't change the page's length and move the cells. */
+.panel .grid-news { overflow: hidden; white-space: nowrap; text-overflow: ellipsis; }
+
+/* The grid never saw that paste, so its line is about an earlier one. */
+.paste-refused .grid-news { visibility: hidden; }
+
+/* Cells that scroll sideways stay out of the page's margin, where a refusal has its button. */
+@media (width < 36rem) {
+  .panel .data-grid { margin-left: -2px; padding-left: 2px; }
+}
 
 @media (prefers-reduced-motion: reduce) {
   * { transition: none !important; }

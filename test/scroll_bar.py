@@ -1,5 +1,5 @@
 #!/usr/bin/env python3
-"""Presses a forecast cell just as the page stops needing its scroll bar, in Chromium.
+"""Makes a move, and has a figure refused, where the page only just needs its scroll bar, in Chromium.
 
 A page test's window has no scroll bars, so it can't show the page shifting when one goes.
 """
@@ -28,7 +28,24 @@ def overflow(tab):
     return tab.value("document.documentElement.scrollHeight - innerHeight")
 
 
-def check_press(tab):
+def check_move(tab):
+    # The board is saved, so a move away from it lists an unsaved plan, and the move back unlists it.
+    resize(tab, 1400)
+    click(tab, ".saved-plans form button")
+    click(tab, "[data-hour='10'] .time")
+    click(tab, ".moves button:nth-of-type(1)")
+    resize(tab, 600)
+    resize(tab, 600 + overflow(tab) - 5)
+    assert overflow(tab) == 5, overflow(tab)
+
+    back = ".moves button:nth-of-type(3)"
+    before = tab.middle(back)
+    click(tab, back)
+    assert overflow(tab) == 0, "the page should fit the window now"
+    assert tab.middle(back) == before, f"the button went from {before} to {tab.middle(back)}"
+
+
+def check_refusal(tab):
     resize(tab, 600)
     click(tab, "[role=tab]:last-of-type")
 
@@ -39,24 +56,19 @@ def check_press(tab):
       opens.dispatchEvent(new Event("change", { bubbles: true }));
     }""")
     tab.wait_for_draw()
-
-    # A long refusal makes the page taller, until the next change.
-    click(tab, cell(0, 0))
-    tab.value("""{
-      const clipboardData = new DataTransfer();
-      clipboardData.setData("text/plain", "noon ".repeat(100));
-      document.activeElement.dispatchEvent(new ClipboardEvent("paste", { clipboardData, bubbles: true }));
-    }""")
-    click(tab, cell(0, 2))
-    tab.call("Input.dispatchKeyEvent", type="keyDown", key="7", text="7")
-    resize(tab, 600 + overflow(tab) - 5)
-    assert overflow(tab) == 5, overflow(tab)
-
+    resize(tab, 600 + overflow(tab))
     before = tab.middle(cell(3, 2))
+
+    click(tab, cell(0, 2))
+    tab.call("Input.dispatchKeyEvent", type="keyDown", key="x", text="x")
+    tab.wait_for_draw()
+    tab.call("Input.insertText", text=" lots" * 100)
     click(tab, cell(3, 2))
-    assert overflow(tab) == 0, "the page should fit the window now"
+    assert tab.value("document.querySelector('.refusal') !== null")
+    assert overflow(tab) == 0, "a refusal shouldn't make the page longer"
     assert tab.middle(cell(3, 2)) == before, f"the cell went from {before} to {tab.middle(cell(3, 2))}"
 
 
 with open_site() as site:
-    check_press(site)
+    check_move(site)
+    check_refusal(site)

@@ -6,6 +6,7 @@ import widgets/tooltips
 import ./planner
 import ./views/desk_screen { DeskScreen }
 import ./views/plan_screen { PlanScreen }
+import ./views/refusals { Refusals }
 
 table Screen | label: Str {
   plan       | "Plan the day"
@@ -61,6 +62,7 @@ view Page() {
         }
       </tabs.Panel>
     </main>
+    <Refusals/>
     <toasts.ToastList/>
     <tooltips.Tooltips/>
   </div>

@@ -3,17 +3,6 @@
 label { display: flex; align-items: center; gap: 0.5rem; }
 select { width: auto; }
 
-/* It stays in sight when the grid runs off the bottom of the window. */
-.refusal {
-  position: sticky;
-  bottom: 0.5rem;
-  z-index: 2;
-  max-height: 8rem;
-  overflow: auto;
-  overflow-wrap: anywhere;
-  white-space: pre-wrap;
-}
-
 .workload { display: flex; align-items: center; gap: 0.5rem; }
 .workload b { min-width: 2rem; font-weight: 400; text-align: right; }
 

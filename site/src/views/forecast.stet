@@ -1,7 +1,7 @@
 // The opening hours, and each hour's crew and arrivals in a grid that works like a spreadsheet.
 import browser
 import fields
-import extra/data_table
+import extra/data_table { Column }
 import extra/data_table/cells { Block }
 import extra/data_table/clipboard_text
 import extra/data_table/grid
@@ -11,7 +11,7 @@ import ../rules/outlook
 import ../rules/paste { Mismatch }
 import ../rules/split { Channel, People }
 import ../words
-import ./scroll_holder { ScrollHolder }
+import ./refusals
 
 pub view OpeningHours() {
   desk = planner.day.desk
@@ -68,6 +68,15 @@ data Row is fields.Fields {
   emails: Arrivals?,
 }
 
+const columns = [
+  data_table.column("time", "Hour", sortable: false, width: 58),
+  data_table.column("on_duty", "On duty", sortable: false, width: 78, numeric: true),
+  data_table.column("calls", "Calls", sortable: false, width: 68, numeric: true),
+  data_table.column("chats", "Chats", sortable: false, width: 68, numeric: true),
+  data_table.column("emails", "Emails", sortable: false, width: 68, numeric: true),
+  data_table.column("work", "Work, in people", sortable: false, has_data: false),
+]
+
 live rows = planner.day.desk.open_hours().map(hour => {
   Forecast { on_duty, calls, chats, emails } = planner.day.desk.forecast[hour]
   Row { hour, time: words.clock(hour), on_duty, calls, chats, emails }
@@ -75,6 +84,12 @@ live rows = planner.day.desk.open_hours().map(hour => {
 
 // An edit's row dates from when the edit began, so its other figures may be out of date.
 fn save(edits: [grid.Edit<Row>]) {
+  for change in edits {
+    for column in columns {
+      if change.fields.has(column.field) { refusals.withdraw(name_of(change.after, column)) }
+    }
+  }
+
   planner.change_desk(desk => {
     for change in edits {
       row = change.after
@@ -104,54 +119,152 @@ fn pasted_rows(text: Str, block: Block) -> List<List<Text>> {
   List.filled(block.bottom - block.top + 1, List.filled(block.right - block.left + 1, only))
 }
 
+fn name_of(row: Row, column: Column) -> Text { "{row.time}'s {column.label}" }
+
+// The grid reads a figure in just this way.
+fn problem_with(text: Str, column: Column) -> fields.FieldError? {
+  var typed = Map<Text, Text>()
+  typed[column.field] = text
+  (try fields.inspect<Row>(typed).first_where(field => field.name == column.field)).problem
+}
+
+fn rule_of(row: Row, column: Column) -> Text {
+  if not can_edit(row, column.field) { return "{name_of(row, column)} can't be edited." }
+
+  // A number that's out of range gets the words of the column's own type.
+  allowed = problem_with("-1", column) else panic("no figure can be negative")
+  "{name_of(row, column)} {allowed}."
+}
+
+// A long text is cut short, so that its message fits a phone.
+fn quoted(text: Str) -> Text {
+  if text.is_blank() { return "a blank" }
+  if text.size > 24 { "“{text.first_bytes(24)}…”" } else { "“{text}”" }
+}
+
+fn tell_not_kept(text: Str, row: Row, column: Column) {
+  refusals.tell("{quoted(text)} wasn't kept. {rule_of(row, column)}", subject: name_of(row, column))
+}
+
+fn wrong_hour(wrong: Mismatch) -> Text {
+  ways = paste.spellings(wrong.hour)
+  "Nothing was changed. The {words.clock(wrong.hour)} row was given {quoted(wrong.given)}, "
+    + "and its hour must be {ways[..ways.size - 1].join(", ")} or {ways[ways.size - 1]}."
+}
+
+// Says why a paste can't go in at the block's corner, if it can't.
+fn paste_refusal(pasted: [List<Text>], block: Block) -> Text? {
+  below = @rows[block.top..]
+  if block.left == 0 {
+    given = pasted[..min(pasted.size, below.size)].map(texts => texts[0])
+    if paste.first_mismatch(given, below.map(row => row.hour)) is some(wrong) {
+      return wrong_hour(wrong)
+    }
+  }
+
+  if pasted.size > below.size or pasted.any(texts => texts.size > columns.size - block.left) {
+    first_figure = columns[max(1, block.left)]
+    return "Nothing was pasted, since it doesn't fit here. {rule_of(below[0], first_figure)}"
+  }
+
+  for i, texts in pasted {
+    for j, text in texts {
+      column = columns[block.left + j]
+      if can_edit(below[i], column.field) and problem_with(text, column) is not none {
+        return "Nothing was changed. {rule_of(below[i], column)} It was given {quoted(text)}."
+      }
+    }
+  }
+
+  none
+}
+
+// The rest of such a paste goes in, but it may have begun a column too far to the right.
+fn tell_of_pasted_work(pasted: [List<Text>], block: Block) {
+  for i, texts in pasted {
+    if texts.get(work_column - block.left) is some(text) and not text.is_blank() {
+      return tell_not_kept(text, @rows[block.top + i], columns[work_column])
+    }
+  }
+}
+
+fn is_in_field(event: Event) -> Bool { event.target?.as<HTMLInputElement>() is not none }
+
 pub view ForecastGrid() {
-  live columns = [
-    data_table.column("time", "Hour", sortable: false, width: 58),
-    data_table.column("on_duty", "On duty", sortable: false, width: 78, numeric: true),
-    data_table.column("calls", "Calls", sortable: false, width: 68, numeric: true),
-    data_table.column("chats", "Chats", sortable: false, width: 68, numeric: true),
-    data_table.column("emails", "Emails", sortable: false, width: 68, numeric: true),
-    data_table.column("work", "Work, in people", sortable: false, has_data: false),
-  ]
-  live table = data_table.table(@rows, row => "{row.hour}", @columns, is_paged: false)
+  live table = data_table.table(@rows, row => "{row.hour}", columns, is_paged: false)
   live cursor = grid.cursor(@table, can_edit: can_edit, on.edit: save(value))
 
-  var mismatch: Mismatch? = none
-  var held_scroll = 0.0
+  var is_paste_refused = false
+  var last_entry: grid.Editing<Row>? = none
 
-  task forget_mismatch {
+  task forget_refused_paste {
     restart on @rows, @cursor.news
 
-    @mismatch = none
+    @is_paste_refused = false
   }
 
-  // The grid pastes by position alone, so a paste over the Hour column is caught on its way there.
+  // The grid pastes by position alone, and says little of a refusal, so a paste is caught on its
+  // way.
   fn catch_paste(event: ClipboardEvent) {
-    if event.target?.as<HTMLInputElement>() is not none { return }
-    @mismatch = none
+    if is_in_field(event) { return }
     block = @cursor.block else return
-    if block.left > 0 { return }
+    pasted = pasted_rows(event.clipboard_data?.get_data("text/plain") else "", block)
+    refusal = paste_refusal(pasted, block)
+    @is_paste_refused = refusal is not none
+    if refusal is some(why) {
+      refusals.tell(why)
+    } else if block.left == 0 {
+      paste_with_hours(pasted, block)
+    } else {
+      return tell_of_pasted_work(pasted, block)
+    }
+
     event.prevent_default()
     event.stop_propagation()
-    paste_with_hours(event.clipboard_data?.get_data("text/plain") else "", block)
   }
 
-  fn paste_with_hours(text: Str, block: Block) {
-    var pasted = pasted_rows(text, block)
-    hours = @rows[block.top..].map(row => row.hour)
-
-    // If there are more rows than hours, the grid says that they don't fit.
-    landed = min(pasted.size, hours.size)
-    @mismatch = paste.first_mismatch(pasted[..landed].map(row => row[0]), hours)
-    if @mismatch is not none { return }
-
-    // The grid complains of a cell that can't be edited, unless it's given what's there already.
-    for i in 0..landed {
-      pasted[i][0] = words.clock(hours[i])
-      if pasted[i].size > work_column { pasted[i][work_column] = "" }
+  // The grid complains of a cell that can't be edited, unless it's given what's there already.
+  fn paste_with_hours(take pasted: List<List<Text>>, block: Block) {
+    for i, edit texts in pasted {
+      texts[0] = @rows[block.top + i].time
+      if texts.size > work_column { texts[work_column] = "" }
     }
 
     @cursor.paste(TextEvent { text: clipboard_text.write(pasted) })
+  }
+
+  // This comes before anything that may end an entry, since the grid drops a refused one unseen.
+  fn check_entry() {
+    entry = @cursor.editing else return
+    if problem_with(entry.text, entry.column) is not none {
+      tell_not_kept(entry.text, entry.record, entry.column)
+    }
+  }
+
+  // Another tab may close the hour of an entry that's open, and the grid then drops it.
+  task tell_of_closed_hour {
+    restart on @cursor.editing
+
+    entry = replace(edit @last_entry, @cursor.editing) else return
+    if @rows.any(row => row.hour == entry.record.hour) { return }
+    name = name_of(entry.record, entry.column)
+    refusals.tell("{quoted(entry.text)} wasn't kept for {name}, since that hour has been closed.")
+  }
+
+  fn catch_key(event: KeyboardEvent) {
+    cell = @cursor.cell else return
+    (row, column) = (@rows[cell.line], columns[cell.column])
+    if event.key is "Enter" | "Tab" { check_entry() }
+    is_figure = event.key.parse_digits(10) is not none and not (event.ctrl_key or event.meta_key)
+    if is_figure and not can_edit(row, column.field) { tell_not_kept(event.key, row, column) }
+  }
+
+  // These hear their events before the grid does.
+  fn listen(element: HTMLElement) {
+    element.on_paste(event => catch_paste(event), capture: true)
+    element.on_keydown(event => catch_key(event), capture: true)
+    element.on_mousedown(event => if not is_in_field(event) { check_entry() }, capture: true)
+    element.on_focusout(event => if is_in_field(event) { check_entry() }, capture: true)
   }
 
   // A finger can't begin an edit by typing, so a tap does that. The drag that the tap began has to
@@ -183,14 +296,11 @@ pub view ForecastGrid() {
 
   <div
     role="presentation"
-    class.paste-refused={@mismatch is not none}
-    on.mousedown={
-      @held_scroll = window.scroll_y
-      focus_in_place()
-    }
+    class.paste-refused={@is_paste_refused}
+    on.mousedown={focus_in_place()}
     on.keyup={if event.key == "Tab" { show_selected_cell() }}
     on.click={if event.touch { edit_tapped_cell() }}
-    on.mount={element.on_paste(pasting => catch_paste(pasting), capture: true)}
+    on.mount={listen(element)}
   >
     <grid.Grid
       table={@table}
@@ -202,19 +312,7 @@ pub view ForecastGrid() {
         if field == "work" { <Workload hour={row.hour}/> } else { {@table.cell_text(row, field)} }
       }
     </grid.Grid>
-    if @mismatch is some(wrong) { <Refusal wrong={wrong}/> }
-    <ScrollHolder top={edit @held_scroll}/>
   </div>
-}
-
-view Refusal(wrong: Mismatch) {
-  given = if wrong.given.is_blank() { "a blank" } else { "“{wrong.given}”" }
-  ways = paste.spellings(wrong.hour)
-
-  <p class="alert warning refusal" role="alert">
-    "Nothing was changed. The {words.clock(wrong.hour)} row was given {given}, "
-    "and its hour must be {ways[..ways.size - 1].join(", ")} or {ways[ways.size - 1]}."
-  </p>
 }
 
 fn total_work(hour: Hour) -> F64 {

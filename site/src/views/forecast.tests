@@ -43,7 +43,7 @@ test "a crew that isn't whole people is refused" {
   set_time_limit(120s)
   tab = open_forecast()
   enter(tab, 2, 1, each("2.5", "-1", "101", "ten"))
-  expect tab.has_text(css(".desk-screen"), "On duty: ")
+  expect tab.has_text(css(".refusal"), "10:00's On duty must be a whole number from 0 to 100.")
   tab.press("escape")
   expect tab.texts(cell(2, 1)) == ["16"] and tab.is_disabled("Undo")
 }
@@ -58,9 +58,9 @@ test "a block from a spreadsheet is pasted as one step" {
   expect tab.texts(cell(0, 4)) == ["22"] and tab.is_disabled("Undo")
 }
 
-// What the page says of the last paste.
+// What the page says of the last paste, in the grid's line and the newest refusal.
 fn news(tab: BrowserTab) -> List<Text> {
-  tab.texts(css(".desk-screen :is([role=status], [role=alert])")).filter(text => text != "")
+  tab.texts(css(".grid-news, .refusal:first-child")).filter(text => text != "")
 }
 
 test "a paste whose hours aren't those of its rows is refused whole" {
@@ -97,7 +97,7 @@ test "a paste is checked from the corner of the selected block, which a lone val
   expect figures(tab, 1) == "1 64 24 34" and figures(tab, 2) == "2 88 34 36"
 }
 
-test "whole rows can be pasted with their work, and a refusal gives way to the next news" {
+test "whole rows can be pasted with their work, and a refusal outlasts the next figure" {
   tab = open_forecast()
   paste_at(tab, 0, 0, "8\t1\t2\t\t4\t6.3\r\n9\t5\r\n")
   expect figures(tab, 0) == "1 2 0 4" and figures(tab, 1) == "5 64 24 34"
@@ -107,19 +107,24 @@ test "whole rows can be pasted with their work, and a refusal gives way to the n
     "Nothing was changed. The 09:00 row was given a blank, and its hour must be 09:00, 9:00 or 9.",
   ]
   enter(tab, 0, 1, "9")
-  expect tab.count(css(".refusal")) == 0
+  expect tab.count(css(".refusal")) == 1
 }
 
 test "a paste with the right hours is still refused for a bad figure, or if it doesn't fit" {
   tab = open_forecast()
   paste_at(tab, 10, 0, "18\t5\n19\t-1")
-  expect news(tab)[0].starts_with("Nothing was changed. In 19:00, On duty: ")
+  expect news(tab) == [
+    "Nothing was changed. 19:00's On duty must be a whole number from 0 to 100. It was given “-1”.",
+  ]
+  too_large: List<Text> = [
+    "Nothing was pasted, since it doesn't fit here. 19:00's On duty must be a whole number from 0 to 100.",
+  ]
   paste_at(tab, 11, 0, "19\t5\n20\t5")
-  expect news(tab) == ["Nothing was pasted, since it doesn't fit here."]
+  expect news(tab) == too_large
   paste_at(tab, 11, 0, "18\t5\n19\t5")
   expect news(tab)[0].contains("The 19:00 row was given “18”")
   paste_at(tab, 11, 0, "19\t1\t2\t3\t4\t5\t6")
-  expect news(tab) == ["Nothing was pasted, since it doesn't fit here."]
+  expect news(tab) == too_large
   expect tab.is_disabled("Undo")
 }
 

@@ -188,7 +188,7 @@ fn warning() -> Text { css(".page > .alert") }
 fn refuse_paste(tab: BrowserTab) {
   tab.click(cell(0, 0))
   tab.paste(css(":focus"), "noon\t1")
-  expect tab.count(css(".refusal")) == 1
+  expect tab.count(css(".refusal", showing: "noon")) == 1
 }
 
 test "a click holds its cell when the edit that it keeps ends the warning above the forecast" {
@@ -207,21 +207,18 @@ test "a click holds its cell when the edit that it keeps ends the warning above 
   expect tab.bounding_box(cell(3, calls)).y < before.y
 }
 
-test "a click holds its cell at the foot of the page, when a refusal goes from under the forecast" {
+test "a cell at the foot of the page holds still, as a long refusal comes and goes" {
   tab = open_desk(1366, 650, 0, 24)
-  refuse_paste(tab)
-  begin_edit(tab, ["7"])
+  begin(tab, :abandoning_long_entry)
   scroll(tab, 5000.0)
   before = tab.bounding_box(cell(18, calls))
   click(tab, cell(18, calls))
   expect is_only_selected(tab, cell(18, calls)) and tab.bounding_box(cell(18, calls)) == before
-  expect tab.count(css(".refusal")) == 0
-
-  // The page is only that long until it's scrolled back up.
-  held = scrolled(tab)
-  scroll(tab, -5000.0)
+  expect tab.count(css(".refusal")) == 1
   scroll(tab, 5000.0)
-  expect scrolled(tab) < held
+  tab.press("7")
+  wait(1m)
+  expect tab.count(css(".refusal")) == 0 and tab.bounding_box(cell(18, calls)) == before
 }
 
 // What the supervisor was doing when she reached for a cell.
@@ -252,11 +249,9 @@ fn begin(tab: BrowserTab, before: Before) {
       tab.paste(css("td input"), " lots".repeat(30))
     }
     :editing_after_refusal => {
-      // This clears the grid's news, since the refusal would go when that changed.
-      begin_edit(tab, ["8", "escape"])
       refuse_paste(tab)
       begin_edit(tab, ["8"])
-      expect tab.count(css(".refusal")) == 1
+      expect tab.count(css(".refusal", showing: "noon")) == 1
     }
     :editing_under_warning => {
       tab.store(:local, "workbook", "unreadable")
@@ -273,7 +268,7 @@ fn begin(tab: BrowserTab, before: Before) {
 // The row and column of each cell that's wholly in sight, but for one that's being edited.
 fn cells_in_sight(tab: BrowserTab, window_height: Int) -> List<(Int, Int)> {
   frame = tab.bounding_box(css(".data-grid"))
-  cover = css("td input, .refusal")
+  cover = css("td input")
   covers = if tab.count(cover) > 0 { tab.bounding_boxes(cover) } else { [] }
   var found = List<(Int, Int)>()
   for i, box in tab.bounding_boxes(css("td")) {

@@ -1,7 +1,9 @@
 // What the supervisor is told when the forecast doesn't take what she entered.
 import test_tabs { BrowserTab, css, wait }
 import ../words
-import ./screen { emails, calls, cell, figures, on_duty, open_window, paste_at, press_keys, score }
+import ./screen {
+  emails, calls, cell, figures, on_duty, open_window, paste_at, press_keys, score, scroll,
+}
 
 with test_tabs
 
@@ -184,4 +186,39 @@ test "Escape drops an entry without a message" {
   tab.press("escape")
   tab.click(cell(1, calls))
   expect figures(tab, 0) == "10 38 14 22" and not is_told(tab, desktop, [])
+}
+
+test "a message catches no press that's meant for a cell, however the forecast is scrolled" {
+  set_time_limit(120s)
+  device = each(laptop, phone)
+  tab = open_desk(device)
+  paste_at(tab, 0, calls, "many")
+  scroll(tab, tab.bounding_box(cell(0, calls)).y - 10.0)
+  tab.scroll_by(css(".data-grid"), 40.0, 0.0)
+  expect tab.bounding_box(css(".refusal")).overlaps(tab.bounding_box(cell(0, calls)))
+  dismiss = tab.bounding_box("Dismiss")
+  expect dismiss.x + dismiss.width <= tab.bounding_box(css(".data-grid")).x
+  for column in on_duty..=emails {
+    press_on(tab, device, cell(0, column))
+    expect tab.attribute(cell(0, column), "aria-selected") == "true"
+  }
+
+  expect tab.count(css(".refusal")) == 1
+}
+
+test "an entry has one message at a time, until it's dismissed, corrected or ten seconds old" {
+  tab = open_desk(desktop)
+  enter_text(tab, 0, calls, "12.5")
+  press_keys(tab, "enter enter 0 enter")
+  expect tab.texts(css(".refusal"))
+    == ["“12.50” wasn't kept. 08:00's Calls must be a whole number from 0 to 9999."]
+  tab.click("Dismiss")
+  expect tab.count(css(".refusal")) == 0 and tab.is_focused(css("td input"))
+  tab.press("enter")
+  wait(9s)
+  expect tab.count(css(".refusal")) == 1
+  wait(1s)
+  expect tab.count(css(".refusal")) == 0
+  press_keys(tab, "enter backspace backspace backspace enter")
+  expect figures(tab, 0) == "10 12 14 22" and tab.count(css(".refusal")) == 0
 }
