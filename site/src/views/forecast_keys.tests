@@ -1,4 +1,5 @@
 // Filling in the forecast from the keyboard.
+import random
 import test_tabs { BrowserTab, css }
 import ./screen {
   calls, cell, emails, figures, on_duty, open_forecast, press_keys, score, split_at,
@@ -31,4 +32,109 @@ test "Tab goes from figure to figure, and not into the settings" {
   tab.click("Plan the day")
   expect split_at(tab, 8) == ["5", "2", "5"] and split_at(tab, 9) == ["8", "3", "4"]
   expect score(tab) == "86.8"
+}
+
+test "Tab leaves past the first or last figure, with an entry kept, and not with one refused" {
+  (row, column, key, next) =
+    each((0, on_duty, "shift+tab", "Restore the example"), (11, emails, "tab", "A call takes"))
+  tab = open_forecast()
+  tab.click(cell(row, column))
+  press_keys(tab, "7 x {key}")
+  expect tab.is_focused(css("td input"))
+  press_keys(tab, "backspace {key}")
+  expect tab.is_focused(next) and tab.texts(cell(row, column)) == ["7"]
+}
+
+test "only the key straight after Escape leaves, and not after an Escape that drops an entry" {
+  tab = open_forecast()
+  tab.click(cell(4, calls))
+  press_keys(tab, "7 escape tab escape down tab escape")
+  tab.click(cell(2, calls))
+  tab.press("tab")
+  expect is_selected(tab, 2, calls + 1) and is_in_forecast(tab)
+  tab.press("escape")
+  tab.key_down("shift")
+  tab.press("tab")
+  tab.key_up("shift")
+  expect tab.is_focused("Restore the example")
+  press_keys(tab, "tab tab")
+  expect is_selected(tab, 2, emails) and is_in_forecast(tab)
+}
+
+// The forecast's first three hours, as the rules in README.md describe them.
+data Model {
+  figures: List<Int> = [10, 38, 14, 22, 14, 64, 24, 34, 16, 88, 34, 36],
+  row: Int = 1,
+  column: Int = calls,
+  entry: Text? = none,
+  is_after_escape: Bool = false,
+  has_left: Bool = false,
+}
+
+// Returns false if the entry is refused, and so stays open.
+fn Model.keep(edit self) -> Bool {
+  text = @entry else return true
+  number = text.to_int() else return false
+  if number > (if @column == on_duty { 100 } else { 9999 }) { return false }
+  @figures[@row * 4 + @column - on_duty] = number
+  @entry = none
+  true
+}
+
+fn Model.tab(edit self, step: Int) {
+  var place = @row * 6 + @column + step
+  while 0 <= place < 18 and place % 6 is 0 | 5 { place += step }
+
+  if 0 <= place < 18 { (@row, @column) = (place / 6, place % 6) } else { @has_left = true }
+}
+
+fn Model.press(edit self, key: Str) {
+  is_after_escape = replace(edit @is_after_escape, key == "escape" and @entry is none)
+  is_figure = on_duty <= @column <= emails
+  match key {
+    "escape" => @entry = none
+    "tab" | "shift+tab" if is_after_escape => @has_left = true
+    "tab" | "shift+tab" => if @keep() {
+      @tab(if key == "tab" { 1 } else { -1 })
+    }
+    "enter" if @entry is not none => if @keep() { @row = min(2, @row + 1) }
+    "enter" => if is_figure { @entry = "{@figures[@row * 4 + @column - on_duty]}" }
+    "up" => @row = max(0, @row - 1)
+    "down" => @row = min(2, @row + 1)
+    "left" => @column = max(0, @column - 1)
+    "right" => @column = min(5, @column + 1)
+    else => if is_figure { @entry = (@entry else "") + key }
+  }
+}
+
+const arrows: List<Text> = ["up", "down", "left", "right"]
+
+const other_keys: List<Text> = [
+  "1", "2", "7", "tab", "tab", "shift+tab", "shift+tab", "enter", "escape",
+]
+
+test "whatever keys are pressed, each figure goes into the selected cell and nowhere else" {
+  set_time_limit(300s)
+  var draws = random.new(each(u64(1), 2, 3))
+  tab = open_forecast()
+  tab.type("Closes", "11:00")
+  var model = Model {}
+  tab.click(cell(model.row, model.column))
+  for step in 0..100 {
+    keys = if model.entry is none { other_keys + arrows } else { other_keys }
+    key = keys[draws.below(keys.size)]
+    tab.press(key)
+    model.press(key)
+    expect (step, key, is_in_forecast(tab)) == (step, key, not model.has_left)
+    expect (step, key, is_selected(tab, model.row, model.column)) == (step, key, true)
+    if model.entry is some(text) {
+      expect tab.value(css("td input:focus")) == text
+    } else {
+      expect tab.texts(css("td.numeric")) == model.figures.map(figure => "{figure}")
+    }
+
+    if replace(edit model.has_left, false) { tab.focus(css("[role=grid]")) }
+  }
+
+  expect tab.value("A call takes") == "300"
 }
