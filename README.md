@@ -21,6 +21,10 @@ It opens on an example desk.
   the Hour column goes in only if each pasted hour is that of the row that it lands on.
 - Click or tap a cell of the forecast to select it, and double-click to edit it. A tap opens it for
   editing too. Drag, or hold Shift with the arrows, to select a block.
+- In the forecast, Tab selects the next figure, going from Emails to the next hour's On duty, and
+  Shift+Tab the one before. They keep any open entry first, and leave it open if it's refused. They
+  leave the forecast only past its last or first figure, or straight after an Escape that was pressed
+  with no entry open.
 - **Plan the day** has a column for each hour. Drag a handle up or down to move a boundary, and sweep
   sideways to set several of the hours in sight. The arrow keys work too, and Escape calls off a drag.
 - Click an hour to see how many people are on each channel, their cover, its waits with more or fewer
@@ -148,6 +152,9 @@ and which rule and hours a button, key or pointer picks.
 - **When a paste covers the Hour column, no hour is accepted for another hour's row,** and the first
   row that doesn't match is the one that's named. Only that check is proved. Which spellings it
   accepts, and the rest of pasting, are only tested.
+- **From any cell of the forecast, the figure that's found for Tab is the next in reading order, and
+  for Shift+Tab the one before.** There's none only past the last or the first. That the keys then
+  select it is only tested.
 - **Saving or deleting a plan leaves the board, and every plan of another name, as they were.** Opening
   one puts it in the board's unlocked hours, fitted to the crew, and changes no saved plan, forecast or
   setting. Only saving, deleting, Undo and Redo change the saved plans, and no two get the same name.

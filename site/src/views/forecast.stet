@@ -2,7 +2,7 @@
 import browser
 import fields
 import extra/data_table { Column }
-import extra/data_table/cells { Block }
+import extra/data_table/cells { Block, Cell }
 import extra/data_table/clipboard_text
 import extra/data_table/grid
 import ../planner
@@ -10,6 +10,7 @@ import ../rules/desk { Arrivals, Forecast, Hour, hours_a_day }
 import ../rules/outlook
 import ../rules/paste { Mismatch }
 import ../rules/split { Channel, People }
+import ../rules/tab_order
 import ../words
 import ./refusals
 
@@ -195,6 +196,7 @@ pub view ForecastGrid() {
   live cursor = grid.cursor(@table, can_edit: can_edit, on.edit: save(value))
 
   var is_paste_refused = false
+  var is_after_escape = false
   var last_entry: grid.Editing<Row>? = none
 
   task forget_refused_paste {
@@ -206,6 +208,7 @@ pub view ForecastGrid() {
   // The grid pastes by position alone, and says little of a refusal, so a paste is caught on its
   // way.
   fn catch_paste(event: ClipboardEvent) {
+    @is_after_escape = false
     if is_in_field(event) { return }
     block = @cursor.block else return
     pasted = pasted_rows(event.clipboard_data?.get_data("text/plain") else "", block)
@@ -251,20 +254,58 @@ pub view ForecastGrid() {
     refusals.tell("{quoted(entry.text)} wasn't kept for {name}, since that hour has been closed.")
   }
 
+  // Returns false if the entry is refused, and then the key does nothing more.
+  fn keep_entry(event: KeyboardEvent) -> Bool {
+    event.stop_propagation()
+    check_entry()
+    if @cursor.editing is none or @cursor.keep() { return true }
+    event.prevent_default()
+    false
+  }
+
+  fn press_tab(event: KeyboardEvent, from: Cell) {
+    if not keep_entry(event) { return }
+    next = if event.shift_key {
+      tab_order.figure_before(from, @rows.size)
+    } else {
+      tab_order.figure_after(from, @rows.size)
+    }
+
+    // With no figure left, the browser goes on from the table.
+    focus_in_place()
+    if next is some(cell) {
+      event.prevent_default()
+      @cursor.go_to(cell)
+    }
+  }
+
   fn catch_key(event: KeyboardEvent) {
+    if event.is_composing or event.key == "Shift" { return }
     cell = @cursor.cell else return
     (row, column) = (@rows[cell.line], columns[cell.column])
-    if event.key is "Enter" | "Tab" { check_entry() }
-    is_figure = event.key.parse_digits(10) is not none and not (event.ctrl_key or event.meta_key)
-    if is_figure and not can_edit(row, column.field) { tell_not_kept(event.key, row, column) }
+    is_shortcut = event.ctrl_key or event.meta_key or event.alt_key
+    may_leave = replace(edit @is_after_escape, event.key == "Escape" and @cursor.editing is none)
+    match event.key {
+      "Enter" => check_entry()
+      "Tab" if not may_leave and not is_shortcut => press_tab(event, cell)
+      else => {
+        is_digit = event.key.parse_digits(10) is not none and not is_shortcut
+        if is_digit and not can_edit(row, column.field) { tell_not_kept(event.key, row, column) }
+      }
+    }
+  }
+
+  fn turn_elsewhere() {
+    @is_after_escape = false
+    check_entry()
   }
 
   // These hear their events before the grid does.
   fn listen(element: HTMLElement) {
     element.on_paste(event => catch_paste(event), capture: true)
     element.on_keydown(event => catch_key(event), capture: true)
-    element.on_mousedown(event => if not is_in_field(event) { check_entry() }, capture: true)
-    element.on_focusout(event => if is_in_field(event) { check_entry() }, capture: true)
+    element.on_mousedown(event => if not is_in_field(event) { turn_elsewhere() }, capture: true)
+    element.on_focusout(_ => turn_elsewhere(), capture: true)
   }
 
   // A finger can't begin an edit by typing, so a tap does that. The drag that the tap began has to
@@ -298,6 +339,7 @@ pub view ForecastGrid() {
     role="presentation"
     class.paste-refused={@is_paste_refused}
     on.mousedown={focus_in_place()}
+    on.focusin={if @cursor.editing is not none { Window.focus(@cursor.editor_id) }}
     on.keyup={if event.key == "Tab" { show_selected_cell() }}
     on.click={if event.touch { edit_tapped_cell() }}
     on.mount={listen(element)}

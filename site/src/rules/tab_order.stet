@@ -1,0 +1,47 @@
+// The order in which the keys reach the forecast's figures.
+import extra/data_table/cells { Cell }
+
+// The figures run from On duty to Emails, between the hour and the work.
+const first_column = 1
+const last_column = 4
+
+pub fn is_figure(cell: Cell, hours: Size) -> Bool {
+  cell.line < hours and first_column <= cell.column <= last_column
+}
+
+fn is_read_before(a: Cell, b: Cell) -> Bool {
+  a.line < b.line or (a.line == b.line and a.column < b.column)
+}
+
+pub fn figure_after(from: Cell, hours: Size) -> Cell? {
+  require from.line < hours
+  claim if result is some(next) { is_figure(next, hours) and is_read_before(from, next) }
+
+  // No figure is skipped, and there's none only past the last.
+  claim every other: Cell {
+    if is_figure(other, hours) and is_read_before(from, other) {
+      result is some(next) and not is_read_before(other, next)
+    }
+  }
+
+  if from.column < last_column { return Cell { ..from, column: from.column + 1 } }
+  if from.line + 1 < hours { return Cell { line: from.line + 1, column: first_column } }
+  none
+}
+
+pub fn figure_before(from: Cell, hours: Size) -> Cell? {
+  require from.line < hours
+  claim if result is some(next) { is_figure(next, hours) and is_read_before(next, from) }
+  claim every other: Cell {
+    if is_figure(other, hours) and is_read_before(other, from) {
+      result is some(next) and not is_read_before(next, other)
+    }
+  }
+
+  if from.column > first_column {
+    return Cell { ..from, column: min(from.column - 1, last_column) }
+  }
+
+  if from.line > 0 { return Cell { line: from.line - 1, column: last_column } }
+  none
+}
