@@ -138,3 +138,34 @@ test "whatever keys are pressed, each figure goes into the selected cell and now
 
   expect tab.value("A call takes") == "300"
 }
+
+test "an arrow key ends a typed figure, so the next one doesn't run on from it" {
+  tab = open_forecast()
+  tab.click(cell(0, calls))
+  press_keys(tab, "5 0 down 6 0 enter")
+  expect figures(tab, 0) == "10 50 14 22" and figures(tab, 1) == "14 60 24 34"
+  tab.click("Plan the day")
+  expect score(tab) == "85.5"
+  tab.click("Undo")
+  tab.click("Forecast and targets")
+  expect figures(tab, 0) == "10 50 14 22" and figures(tab, 1) == "14 64 24 34"
+  tab.click(cell(2, calls))
+  press_keys(tab, "9 0 right 3 0 enter")
+  expect figures(tab, 2) == "16 90 30 36"
+}
+
+test "Left moves the caret in an entry that was opened to edit, and Down keeps it unless it's refused" {
+  tab = open_forecast()
+
+  // An earlier entry that was typed makes no difference.
+  tab.click(cell(3, calls))
+  press_keys(tab, "7 escape")
+  tab.double_click(cell(0, calls))
+  press_keys(tab, "left 0 down")
+  expect figures(tab, 0) == "10 308 14 22" and is_selected(tab, 1, calls)
+  press_keys(tab, "1 2 . 5 down")
+  expect tab.value(css("td input:focus")) == "12.5"
+    and tab.has_text(css(".refusal"), "09:00's Calls")
+  tab.press("escape")
+  expect figures(tab, 1) == "14 64 24 34"
+}
