@@ -67,6 +67,8 @@ data Model {
   row: Int = 1,
   column: Int = calls,
   entry: Text? = none,
+  caret: Int = 0,
+  is_typed: Bool = false,
   is_after_escape: Bool = false,
   has_left: Bool = false,
 }
@@ -98,19 +100,38 @@ fn Model.press(edit self, key: Str) {
       @tab(if key == "tab" { 1 } else { -1 })
     }
     "enter" if @entry is not none => if @keep() { @row = min(2, @row + 1) }
-    "enter" => if is_figure { @entry = "{@figures[@row * 4 + @column - on_duty]}" }
-    "up" => @row = max(0, @row - 1)
-    "down" => @row = min(2, @row + 1)
-    "left" => @column = max(0, @column - 1)
-    "right" => @column = min(5, @column + 1)
-    else => if is_figure { @entry = (@entry else "") + key }
+    "enter" | "f2" => if is_figure and @entry is none {
+      text = "{@figures[@row * 4 + @column - on_duty]}"
+      (@entry, @caret, @is_typed) = (some(text), text.size, false)
+    }
+    "up" => @arrow(-1, 0)
+    "down" => @arrow(1, 0)
+    "left" => @arrow(0, -1)
+    "right" => @arrow(0, 1)
+    else => if is_figure {
+      if @entry is none { (@caret, @is_typed) = (0, true) }
+      text = @entry else ""
+      @entry = "{text[..@caret]}{key}{text[@caret..]}"
+      @caret += 1
+    }
   }
 }
 
-const arrows: List<Text> = ["up", "down", "left", "right"]
+fn Model.arrow(edit self, down: Int, right: Int) {
+  if @entry is some(text) and down == 0 and not @is_typed {
+    @caret = (@caret + right).clamp(0, text.size)
+    return
+  }
 
-const other_keys: List<Text> = [
-  "1", "2", "7", "tab", "tab", "shift+tab", "shift+tab", "enter", "escape",
+  (first, last) = if @entry is none { (0, 5) } else { (on_duty, emails) }
+  if @keep() {
+    (@row, @column) = ((@row + down).clamp(0, 2), (@column + right).clamp(first, last))
+  }
+}
+
+const keys: List<Text> = [
+  "1", "2", "7", "1", "2", "7", "tab", "shift+tab", "enter", "f2", "escape", "up", "down", "left",
+  "right",
 ]
 
 test "whatever keys are pressed, each figure goes into the selected cell and nowhere else" {
@@ -120,8 +141,7 @@ test "whatever keys are pressed, each figure goes into the selected cell and now
   tab.type("Closes", "11:00")
   var model = Model {}
   tab.click(cell(model.row, model.column))
-  for step in 0..100 {
-    keys = if model.entry is none { other_keys + arrows } else { other_keys }
+  for step in 0..150 {
     key = keys[draws.below(keys.size)]
     tab.press(key)
     model.press(key)
@@ -168,4 +188,18 @@ test "Left moves the caret in an entry that was opened to edit, and Down keeps i
     and tab.has_text(css(".refusal"), "09:00's Calls")
   tab.press("escape")
   expect figures(tab, 1) == "14 64 24 34"
+}
+
+test "an arrow with no figure beyond it keeps the entry, and stays" {
+  tab = open_forecast()
+  for (row, column, key) in [
+    (0, calls, "up"),
+    (11, calls, "down"),
+    (3, on_duty, "left"),
+    (3, emails, "right"),
+  ] {
+    tab.click(cell(row, column))
+    press_keys(tab, "7 {key}")
+    expect tab.texts(cell(row, column)) == ["7"] and is_selected(tab, row, column)
+  }
 }
