@@ -25,6 +25,9 @@ It opens on an example desk.
   Shift+Tab the one before. They keep any open entry first, and leave it open if it's refused. They
   leave the forecast only past its last or first figure, or straight after an Escape that was pressed
   with no entry open.
+- In an entry that you began by typing, each arrow key keeps the figure and selects the next one that
+  way, or stays where there's none. In one that you opened to edit, by a double click, a tap, Enter or
+  F2, Left and Right move the caret instead. A refused figure leaves the entry open.
 - **Plan the day** has a column for each hour. Drag a handle up or down to move a boundary, and sweep
   sideways to set several of the hours in sight. The arrow keys work too, and Escape calls off a drag.
 - Click an hour to see how many people are on each channel, their cover, its waits with more or fewer
@@ -153,8 +156,8 @@ and which rule and hours a button, key or pointer picks.
   row that doesn't match is the one that's named. Only that check is proved. Which spellings it
   accepts, and the rest of pasting, are only tested.
 - **From any cell of the forecast, the figure that's found for Tab is the next in reading order, and
-  for Shift+Tab the one before.** There's none only past the last or the first. That the keys then
-  select it is only tested.
+  for Shift+Tab the one before.** There's none only past the last or the first. An arrow from an entry
+  never finds Hour or Work. Which way it goes, and that the keys select what's found, are only tested.
 - **Saving or deleting a plan leaves the board, and every plan of another name, as they were.** Opening
   one puts it in the board's unlocked hours, fitted to the crew, and changes no saved plan, forecast or
   setting. Only saving, deleting, Undo and Redo change the saved plans, and no two get the same name.
@@ -187,6 +190,8 @@ These are only tested.
   that the keys reach is brought into sight.
 - A refused figure or paste gets its message, in a laptop's window and a phone's, however the entry is
   left. Touch was only emulated, with no on-screen keyboard.
+- Drawn runs of digits, arrows, Tab, Enter, F2 and Escape leave the same figures, entry and selected
+  cell as a plain model, and leave the forecast just when it does.
 - No move shifts a move button, in windows from 320 to 1400 pixels wide, however far they're scrolled.
 - A swipe from any part of a column, other than a handle that can be dragged, chooses no hour.
 - All that the page draws, and its dragging, mouse buttons, keys, touch, Undo, storage and second

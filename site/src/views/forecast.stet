@@ -10,7 +10,7 @@ import ../rules/desk { Arrivals, Forecast, Hour, hours_a_day }
 import ../rules/outlook
 import ../rules/paste { Mismatch }
 import ../rules/split { Channel, People }
-import ../rules/tab_order
+import ../rules/key_order
 import ../words
 import ./refusals
 
@@ -197,6 +197,7 @@ pub view ForecastGrid() {
 
   var is_paste_refused = false
   var is_after_escape = false
+  var is_entry_typed = false
   var last_entry: grid.Editing<Row>? = none
 
   task forget_refused_paste {
@@ -266,9 +267,9 @@ pub view ForecastGrid() {
   fn press_tab(event: KeyboardEvent, from: Cell) {
     if not keep_entry(event) { return }
     next = if event.shift_key {
-      tab_order.figure_before(from, @rows.size)
+      key_order.figure_before(from, @rows.size)
     } else {
-      tab_order.figure_after(from, @rows.size)
+      key_order.figure_after(from, @rows.size)
     }
 
     // With no figure left, the browser goes on from the table.
@@ -279,13 +280,26 @@ pub view ForecastGrid() {
     }
   }
 
+  // Left and Right are for the caret in an entry that was opened to edit.
+  fn press_arrow(event: KeyboardEvent, from: Cell, down: Int, right: Int) {
+    if @cursor.editing is none or event.alt_key or (down == 0 and not @is_entry_typed) { return }
+    if not keep_entry(event) { return }
+    event.prevent_default()
+    @cursor.go_to(key_order.figure_toward(from, down, right, @rows.size), extend: event.shift_key)
+  }
+
   fn catch_key(event: KeyboardEvent) {
     if event.is_composing or event.key == "Shift" { return }
     cell = @cursor.cell else return
     (row, column) = (@rows[cell.line], columns[cell.column])
     is_shortcut = event.ctrl_key or event.meta_key or event.alt_key
     may_leave = replace(edit @is_after_escape, event.key == "Escape" and @cursor.editing is none)
+    if @cursor.editing is none { @is_entry_typed = event.key is not "Enter" | "F2" }
     match event.key {
+      "ArrowUp" => press_arrow(event, cell, -1, 0)
+      "ArrowDown" => press_arrow(event, cell, 1, 0)
+      "ArrowLeft" => press_arrow(event, cell, 0, -1)
+      "ArrowRight" => press_arrow(event, cell, 0, 1)
       "Enter" => check_entry()
       "Tab" if not may_leave and not is_shortcut => press_tab(event, cell)
       else => {
@@ -341,7 +355,10 @@ pub view ForecastGrid() {
     on.mousedown={focus_in_place()}
     on.focusin={if @cursor.editing is not none { Window.focus(@cursor.editor_id) }}
     on.keyup={if event.key == "Tab" { show_selected_cell() }}
-    on.click={if event.touch { edit_tapped_cell() }}
+    on.click={
+      if @cursor.editing is none { @is_entry_typed = false }
+      if event.touch { edit_tapped_cell() }
+    }
     on.mount={listen(element)}
   >
     <grid.Grid

@@ -45,3 +45,12 @@ pub fn figure_before(from: Cell, hours: Size) -> Cell? {
   if from.line > 0 { return Cell { line: from.line - 1, column: last_column } }
   none
 }
+
+// Where an arrow key goes from an entry. It stays if there's no figure that way.
+pub fn figure_toward(from: Cell, down: Int, right: Int, hours: Size) -> Cell {
+  claim if is_figure(from, hours) { is_figure(result, hours) }
+
+  line = Size.of(from.line + down) else return from
+  column = Size.of(from.column + right) else return from
+  if is_figure(Cell { line, column }, hours) { Cell { line, column } } else { from }
+}
