@@ -1,17 +1,17 @@
 // The opening hours, and each hour's crew and arrivals in a grid that works like a spreadsheet.
 import browser
 import fields
-import extra/data_table { Column }
+import extra/data_table
 import extra/data_table/cells { Block, Cell }
 import extra/data_table/clipboard_text
 import extra/data_table/grid
 import ../planner
 import ../rules/desk { Arrivals, Forecast, Hour, hours_a_day }
 import ../rules/outlook
-import ../rules/paste { Mismatch }
 import ../rules/split { Channel, People }
 import ../rules/key_order
 import ../words
+import ./forecast_checks { name_of, paste_refusal, tell_not_kept, tell_of_pasted_work }
 import ./refusals
 
 pub view OpeningHours() {
@@ -60,7 +60,7 @@ view HourSelect(label: Str, hour: Int, from: Int, to: Int, on.choose: Int) {
 }
 
 // A cell that's cleared, or blank in a paste, counts as 0.
-data Row is fields.Fields {
+pub data Row is fields.Fields {
   hour: Hour,
   time: Text,
   on_duty: People?,
@@ -69,7 +69,7 @@ data Row is fields.Fields {
   emails: Arrivals?,
 }
 
-const columns = [
+pub const columns = [
   data_table.column("time", "Hour", sortable: false, width: 58),
   data_table.column("on_duty", "On duty", sortable: false, width: 78, numeric: true),
   data_table.column("calls", "Calls", sortable: false, width: 68, numeric: true),
@@ -78,7 +78,7 @@ const columns = [
   data_table.column("work", "Work, in people", sortable: false, has_data: false),
 ]
 
-live rows = planner.day.desk.open_hours().map(hour => {
+pub live rows = planner.day.desk.open_hours().map(hour => {
   Forecast { on_duty, calls, chats, emails } = planner.day.desk.forecast[hour]
   Row { hour, time: words.clock(hour), on_duty, calls, chats, emails }
 })
@@ -108,85 +108,16 @@ fn save(edits: [grid.Edit<Row>]) {
   })
 }
 
-fn can_edit(_: Row, field: Text) -> Bool { field is not "time" | "work" }
+pub fn can_edit(_: Row, field: Text) -> Bool { field is not "time" | "work" }
 
 // Hour is the first column, and the work is this one.
-const work_column = 5
+pub const work_column = 5
 
 // What a paste puts in each row, from the top of the selected block. A lone value fills the block.
 fn pasted_rows(text: Str, block: Block) -> List<List<Text>> {
   values = clipboard_text.read(text)
   [[only]] = values else return values
   List.filled(block.bottom - block.top + 1, List.filled(block.right - block.left + 1, only))
-}
-
-fn name_of(row: Row, column: Column) -> Text { "{row.time}'s {column.label}" }
-
-// The grid reads a figure in just this way.
-fn problem_with(text: Str, column: Column) -> fields.FieldError? {
-  var typed = Map<Text, Text>()
-  typed[column.field] = text
-  (try fields.inspect<Row>(typed).first_where(field => field.name == column.field)).problem
-}
-
-fn rule_of(row: Row, column: Column) -> Text {
-  if not can_edit(row, column.field) { return "{name_of(row, column)} can't be edited." }
-
-  // A number that's out of range gets the words of the column's own type.
-  allowed = problem_with("-1", column) else panic("no figure can be negative")
-  "{name_of(row, column)} {allowed}."
-}
-
-// A long text is cut short, so that its message fits a phone.
-fn quoted(text: Str) -> Text {
-  if text.is_blank() { return "a blank" }
-  if text.size > 24 { "“{text.first_bytes(24)}…”" } else { "“{text}”" }
-}
-
-fn tell_not_kept(text: Str, row: Row, column: Column) {
-  refusals.tell("{quoted(text)} wasn't kept. {rule_of(row, column)}", subject: name_of(row, column))
-}
-
-fn wrong_hour(wrong: Mismatch) -> Text {
-  ways = paste.spellings(wrong.hour)
-  "Nothing was changed. The {words.clock(wrong.hour)} row was given {quoted(wrong.given)}, "
-    + "and its hour must be {ways[..ways.size - 1].join(", ")} or {ways[ways.size - 1]}."
-}
-
-// Says why a paste can't go in at the block's corner, if it can't.
-fn paste_refusal(pasted: [List<Text>], block: Block) -> Text? {
-  below = @rows[block.top..]
-  if block.left == 0 {
-    given = pasted[..min(pasted.size, below.size)].map(texts => texts[0])
-    if paste.first_mismatch(given, below.map(row => row.hour)) is some(wrong) {
-      return wrong_hour(wrong)
-    }
-  }
-
-  if pasted.size > below.size or pasted.any(texts => texts.size > columns.size - block.left) {
-    first_figure = columns[max(1, block.left)]
-    return "Nothing was pasted, since it doesn't fit here. {rule_of(below[0], first_figure)}"
-  }
-
-  for i, texts in pasted {
-    for j, text in texts {
-      column = columns[block.left + j]
-      if can_edit(below[i], column.field) and problem_with(text, column) is not none {
-        return "Nothing was changed. {rule_of(below[i], column)} It was given {quoted(text)}."
-      }
-    }
-  }
-
-  none
-}
-
-// The rest of such a paste goes in, but it may have begun a column too far to the right.
-fn tell_of_pasted_work(pasted: [List<Text>], block: Block) {
-  for i, texts in pasted {
-    if texts.get(work_column - block.left) is some(text) and not text.is_blank() {
-      return tell_not_kept(text, @rows[block.top + i], columns[work_column])
-    }
-  }
 }
 
 fn is_in_field(event: Event) -> Bool { event.target?.as<HTMLInputElement>() is not none }
@@ -206,8 +137,7 @@ pub view ForecastGrid() {
     @is_paste_refused = false
   }
 
-  // The grid pastes by position alone, and says little of a refusal, so a paste is caught on its
-  // way.
+  // The grid pastes by position alone and says little of a refusal, so a paste is checked first.
   fn catch_paste(event: ClipboardEvent) {
     @is_after_escape = false
     if is_in_field(event) { return }
@@ -239,10 +169,7 @@ pub view ForecastGrid() {
 
   // This comes before anything that may end an entry, since the grid drops a refused one unseen.
   fn check_entry() {
-    entry = @cursor.editing else return
-    if problem_with(entry.text, entry.column) is not none {
-      tell_not_kept(entry.text, entry.record, entry.column)
-    }
+    if @cursor.editing is some(entry) { forecast_checks.check_entry(entry) }
   }
 
   // Another tab may close the hour of an entry that's open, and the grid then drops it.
@@ -250,9 +177,7 @@ pub view ForecastGrid() {
     restart on @cursor.editing
 
     entry = replace(edit @last_entry, @cursor.editing) else return
-    if @rows.any(row => row.hour == entry.record.hour) { return }
-    name = name_of(entry.record, entry.column)
-    refusals.tell("{quoted(entry.text)} wasn't kept for {name}, since that hour has been closed.")
+    forecast_checks.check_hour_is_open(entry)
   }
 
   // Returns false if the entry is refused, and then the key does nothing more.
@@ -309,6 +234,7 @@ pub view ForecastGrid() {
     }
   }
 
+  // A press or a change of focus may end an entry, and comes between an Escape and a Tab.
   fn turn_elsewhere() {
     @is_after_escape = false
     check_entry()
