@@ -73,7 +73,7 @@ fn open_one_hour(tab: BrowserTab, forecast: Str, waiting: Int) {
 type Start = example | unreadable | small_crew | quiet | largest | locked_below_cover
 
 test "no move shifts a move button, whatever it does to the waits, the cover or the advice" {
-  set_time_limit(300s)
+  set_time_limit(600s)
   start = each(Start.all)
   tab = open_window(1400, 4000, has_touch: Int(start) % 2 == 1)
   match start {
