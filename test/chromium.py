@@ -73,6 +73,28 @@ class Tab:
           ({{ x: box.x + box.width / 2, y: box.y + box.height / 2 }})
         }}""")
 
+    def click(self, selector):
+        # It doesn't scroll, so a target that's covered or outside the window is an error.
+        point = self.middle(selector)
+        under_pointer = f"document.elementFromPoint({point['x']}, {point['y']})"
+        is_hit = self.value(f"Boolean({under_pointer}?.closest({json.dumps(selector)}))")
+        assert is_hit, f"a click at {point} would miss {selector}"
+        self.press("left", point)
+        self.wait_for_draw()
+        self.release("left", point)
+        self.wait_for_draw()
+
+    def wait_for(self, selector):
+        while not self.value(f"document.querySelector({json.dumps(selector)}) !== null"):
+            time.sleep(0.1)
+
+    def reload(self):
+        # The browser would otherwise scroll back to where the page was. The old page is emptied, so
+        # that it can't be taken for the new one.
+        self.value("history.scrollRestoration = 'manual'; document.body.remove()")
+        self.call("Page.reload")
+        self.wait_for(".grip")
+
 
 class QuietFiles(http.server.SimpleHTTPRequestHandler):
     def log_message(self, *_):
@@ -103,8 +125,7 @@ def open_site():
             try:
                 tab = Tab(chromium)
                 tab.call("Page.navigate", url=f"http://127.0.0.1:{server.server_port}/")
-                while not tab.value("document.querySelector('.grip') !== null"):
-                    time.sleep(0.1)
+                tab.wait_for(".grip")
                 yield tab
             finally:
                 os.killpg(chromium.pid, signal.SIGKILL)

@@ -33,20 +33,13 @@ def open_desk(tab, calls, emails, has_cover=False):
 
     plan = [{"phones": 0, "chat": 100, "email": 0}] * 24
     saved = json.dumps({"day": {"desk": desk, "plan": plan}, "saved": []})
-    tab.value(f"localStorage.setItem('workbook', {json.dumps(saved)}); document.body.remove()")
-    tab.call("Page.reload")
-    while not tab.value("document.querySelector('#grip-23-lower') !== null"):
-        time.sleep(0.1)
+    tab.value(f"localStorage.setItem('workbook', {json.dumps(saved)})")
+    tab.reload()
+    tab.wait_for("#grip-23-lower")
 
 
 def advice(tab):
     return tab.value("document.querySelector('.suggestion').innerText")
-
-
-def click(tab, selector):
-    point = tab.middle(selector)
-    tab.press("left", point)
-    tab.release("left", point)
 
 
 def check_advice_time(tab, has_cover):
@@ -89,11 +82,11 @@ def check_stop(tab):
     # Each hour needs a group on the phones, so every move starts the whole search again.
     open_desk(tab, calls=600, emails=0)
     button = ".suggestion button:not(.primary)"
-    click(tab, button)
+    tab.click(button)
     while tab.on_phones()[2] == 0:
         time.sleep(0.05)
 
-    click(tab, button)
+    tab.click(button)
     stopped = tab.on_phones()
     time.sleep(2)
     assert tab.on_phones() == stopped and stopped[-1] == 0, f"it wasn't stopped at {stopped}"

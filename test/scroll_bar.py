@@ -5,6 +5,8 @@ A page test's window has no scroll bars, so it can't show the page shifting when
 """
 from chromium import open_site
 
+CALLS = 2
+
 
 def cell(row, column):
     return f"td[id$='-{row}-{column}']"
@@ -16,14 +18,6 @@ def resize(tab, height):
     tab.wait_for_draw()
 
 
-def click(tab, selector):
-    point = tab.middle(selector)
-    tab.press("left", point)
-    tab.wait_for_draw()
-    tab.release("left", point)
-    tab.wait_for_draw()
-
-
 def overflow(tab):
     return tab.value("document.documentElement.scrollHeight - innerHeight")
 
@@ -31,23 +25,23 @@ def overflow(tab):
 def check_move(tab):
     # The board is saved, so a move away from it lists an unsaved plan, and the move back unlists it.
     resize(tab, 1400)
-    click(tab, ".saved-plans form button")
-    click(tab, "[data-hour='10'] .time")
-    click(tab, ".moves button:nth-of-type(1)")
+    tab.click(".saved-plans form button")
+    tab.click("[data-hour='10'] .time")
+    tab.click(".moves button:nth-of-type(1)")
     resize(tab, 600)
     resize(tab, 600 + overflow(tab) - 5)
     assert overflow(tab) == 5, overflow(tab)
 
     back = ".moves button:nth-of-type(3)"
     before = tab.middle(back)
-    click(tab, back)
+    tab.click(back)
     assert overflow(tab) == 0, "the page should fit the window now"
     assert tab.middle(back) == before, f"the button went from {before} to {tab.middle(back)}"
 
 
 def check_refusal(tab):
     resize(tab, 600)
-    click(tab, "[role=tab]:last-of-type")
+    tab.click("[role=tab]:last-of-type")
 
     # Opening at midnight makes the forecast taller than the settings beside it.
     tab.value("""{
@@ -57,16 +51,16 @@ def check_refusal(tab):
     }""")
     tab.wait_for_draw()
     resize(tab, 600 + overflow(tab))
-    before = tab.middle(cell(3, 2))
+    before = tab.middle(cell(3, CALLS))
 
-    click(tab, cell(0, 2))
+    tab.click(cell(0, CALLS))
     tab.call("Input.dispatchKeyEvent", type="keyDown", key="x", text="x")
     tab.wait_for_draw()
     tab.call("Input.insertText", text=" lots" * 100)
-    click(tab, cell(3, 2))
+    tab.click(cell(3, CALLS))
     assert tab.value("document.querySelector('.refusal') !== null")
     assert overflow(tab) == 0, "a refusal shouldn't make the page longer"
-    assert tab.middle(cell(3, 2)) == before, f"the cell went from {before} to {tab.middle(cell(3, 2))}"
+    assert tab.middle(cell(3, CALLS)) == before, f"the cell went from {before} to {tab.middle(cell(3, CALLS))}"
 
 
 with open_site() as site:
