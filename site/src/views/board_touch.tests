@@ -1,6 +1,6 @@
 // Taps and swipes on the board, on a phone.
 import test_tabs { BrowserTab, css }
-import ./screen { open_window, score, scroll, scrolled, splits }
+import ./screen { Device, open_window, phone, score, scroll, scrolled, splits }
 
 with test_tabs
 
@@ -20,7 +20,7 @@ fn swipe(tab: BrowserTab, target: Str, right: F64, down: F64) -> Bool {
 }
 
 test "swiping down to the panel leaves it on the hour that was tapped, so Copy copies that one" {
-  tab = open_window(390, 800, has_touch: true)
+  tab = open_window(phone)
   before = splits(tab)
   tab.tap(part(12, ".time"))
   scroll(tab, 400.0)
@@ -37,7 +37,7 @@ test "swiping down to the panel leaves it on the hour that was tapped, so Copy c
 // A locked hour's handles can't be dragged, so they scroll like the rest of its column.
 test "from any part of a column, a swipe chooses no hour and changes nothing, and a tap shows it" {
   set_time_limit(180s)
-  tab = open_window(each(390, 700), 800, has_touch: true)
+  tab = open_window(Device { ..phone, width: each(390, 700) })
   tab.tap("Lock 14:00")
   before = splits(tab)
   parts = [".time", ".band[data-channel=phones]", ".cover-marks", ".overloaded.readout"]
@@ -57,7 +57,7 @@ test "from any part of a column, a swipe chooses no hour and changes nothing, an
 }
 
 test "a touch on a handle is a drag, and the panel stays where the sweep ends" {
-  tab = open_window(390, 800, has_touch: true)
+  tab = open_window(phone)
   scroll(tab, 400.0)
   handle = part(12, ".lower")
   tab.finger_down(handle, 20.0, 13.0)

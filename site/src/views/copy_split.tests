@@ -1,5 +1,7 @@
-import test_tabs { BrowserTab, css, open_blank_tab, open_tab, wait }
-import ./screen { flip_switches, hours_with, paste_from_crew, readouts, score, split_at, splits }
+import test_tabs { BrowserTab, css, open_tab, wait }
+import ./screen {
+  flip_switches, hours_with, open_window, paste_from_crew, phone, readouts, score, split_at, splits,
+}
 
 with test_tabs
 
@@ -96,10 +98,7 @@ test "a copy stops at closing time, and leaves the closed hours as they were" {
 }
 
 test "on a phone, a tap copies beyond the edge of the screen, and changes no saved plan" {
-  tab = open_blank_tab()
-  tab.add_touch_screen()
-  tab.resize(390, 800)
-  tab.visit("/")
+  tab = open_window(phone)
   level_the_crew(tab)
   tab.type("Name for this plan", "Level")
   tab.tap("Save plan")

@@ -1,5 +1,7 @@
-import test_tabs { BrowserTab, css, open_blank_tab }
-import ./screen { cell, figures, open_forecast, paste_at, readouts, split_at }
+import test_tabs { BrowserTab, css }
+import ./screen {
+  cell, figures, open_forecast, open_window, paste_at, readouts, set_hours, split_at, tablet,
+}
 
 with test_tabs
 
@@ -164,13 +166,11 @@ test "whatever hours a paste names, it fills just those rows or none" {
 
 test "shorter opening hours hide the others without losing them" {
   tab = open_forecast()
-  tab.type("Opens", "10:00")
-  tab.type("Closes", "12:00")
+  set_hours(tab, 10, 12)
   tab.click("Plan the day")
   expect tab.texts(css(".time")) == ["10:00", "11:00"] and readouts(tab, "email") == "16, 16"
   tab.click("Forecast and targets")
-  tab.type("Opens", "08:00")
-  tab.type("Closes", "20:00")
+  set_hours(tab, 8, 20)
   tab.click("Plan the day")
   expect tab.texts(css(".score b")) == ["86.8"]
 }
@@ -192,8 +192,7 @@ test "email that's forecast for closed hours isn't counted, and the page says so
   expect score(tab) == ["85.0"]
   tab.type("Closes", "18:00")
   expect tab.has_text(css(".uncounted"), "76 emails aren't counted") and score(tab) == ["83.4"]
-  tab.type("Opens", "08:00")
-  tab.type("Closes", "20:00")
+  set_hours(tab, 8, 20)
   expect tab.count(css(".uncounted")) == 0
 }
 
@@ -201,20 +200,18 @@ test "email that's forecast for closed hours isn't counted, and the page says so
 test "every email that's forecast is either in an open hour's row or said to be uncounted" {
   set_time_limit(120s)
   tab = open_forecast()
-  tab.type("Opens", "00:00")
-  tab.type("Closes", "24:00")
+  set_hours(tab, 0, 24)
   tab.focus(css("[role=grid]"))
   tab.press("ctrl+home")
-  emails = List.filled_by(24, hour => [0, 1, 11, 12, 22, 23].find(hour).map(at => 1 << at) else 0)
+  arriving = List.filled_by(24, hour => [0, 1, 11, 12, 22, 23].find(hour).map(at => 1 << at) else 0)
   tab.paste(
     css("[role=grid]"),
-    List.filled_by(24, hour => "{hour}\t1\t5\t5\t{emails[hour]}").join("\n"),
+    List.filled_by(24, hour => "{hour}\t1\t5\t5\t{arriving[hour]}").join("\n"),
   )
   for (opens, closes) in [(0, 24), (1, 24), (0, 23), (2, 22), (11, 12), (12, 24), (23, 24)] {
     tab.type("Closes", "24:00")
-    tab.type("Opens", words.clock(opens))
-    tab.type("Closes", words.clock(closes))
-    left_out = 63 - emails[opens..closes].sum()
+    set_hours(tab, opens, closes)
+    left_out = 63 - arriving[opens..closes].sum()
     expect tab.texts(css(".uncounted")).map(text => Text(text.cut(' ').0))
       == [left_out].filter(count => count > 0).map(count => "{count}")
   }
@@ -230,9 +227,7 @@ test "the example can be restored, and that can be undone" {
 }
 
 test "a tap begins an edit, and a tap on another cell keeps it" {
-  tab = open_blank_tab()
-  tab.add_touch_screen()
-  tab.visit("/")
+  tab = open_window(tablet)
   tab.tap("Forecast and targets")
   tab.tap(cell(2, 2))
   tab.type(css("td input"), "70")

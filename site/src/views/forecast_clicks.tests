@@ -2,24 +2,11 @@
 import random
 import test_tabs { BrowserTab, css, wait }
 import ../words
-import ./screen { calls, cell, chats, emails, on_duty, open_window, readouts, scroll, scrolled }
+import ./screen {
+  Device, calls, cell, chats, emails, laptop, on_duty, open_desk, phone, readouts, scroll, scrolled,
+}
 
 with test_tabs
-
-fn open_desk(
-  width: Int,
-  height: Int,
-  opens: Int,
-  closes: Int,
-  has_touch: Bool = false,
-) -> BrowserTab {
-  tab = open_window(width, height, has_touch: has_touch)
-  tab.click("Forecast and targets")
-  tab.type("Opens", words.clock(opens))
-  tab.type("Closes", words.clock(closes))
-  expect scrolled(tab) == 0.0
-  tab
-}
 
 // The button is held for as long as a person would hold it, so the page has time to move under it.
 fn click(tab: BrowserTab, target: Str) {
@@ -45,7 +32,7 @@ fn figures(tab: BrowserTab, column: Int, rows: [Int]) -> Text {
 }
 
 test "a figure that's typed after a click goes to the hour that was clicked" {
-  tab = open_desk(1366, 650, 7, 22)
+  tab = open_desk(laptop, hours: (7, 22))
   click(tab, cell(3, calls))
   expect is_only_selected(tab, cell(3, calls)) and scrolled(tab) == 0.0
   type_120(tab)
@@ -56,7 +43,7 @@ test "a figure that's typed after a click goes to the hour that was clicked" {
 
 test "a paste or Delete after a click changes that cell alone, as one step" {
   (is_paste, crews) = each((true, "15 17 14 14"), (false, "0 17 14 14"))
-  tab = open_desk(1366, 650, 7, 22)
+  tab = open_desk(laptop, hours: (7, 22))
   click(tab, cell(3, on_duty))
   if is_paste { tab.paste(css(":focus"), "15") } else { tab.press("delete") }
   expect figures(tab, on_duty, [3, 4, 5, 6]) == crews
@@ -65,14 +52,14 @@ test "a paste or Delete after a click changes that cell alone, as one step" {
 }
 
 test "a click finds its hour in the untouched example, in a short window" {
-  tab = open_desk(1280, 600, 8, 20)
+  tab = open_desk(Device { width: 1280, height: 600 }, hours: (8, 20))
   click(tab, cell(3, calls))
   type_120(tab)
   expect figures(tab, calls, [3, 4]) == "120 78"
 }
 
 test "a double click edits the cell that's under the pointer" {
-  tab = open_desk(1920, 950, 0, 24)
+  tab = open_desk(Device { width: 1920, height: 950 }, hours: (0, 24))
   tab.double_click(cell(3, calls))
   expect tab.is_focused(css("td[id$='-3-{calls}'] input"))
   tab.type(css("td input"), "120")
@@ -81,7 +68,7 @@ test "a double click edits the cell that's under the pointer" {
 }
 
 test "a click that comes back from a setting leaves the page where it's been scrolled to" {
-  tab = open_desk(1366, 650, 0, 24)
+  tab = open_desk(laptop, hours: (0, 24))
   click(tab, cell(3, calls))
   click(tab, "A call takes")
   scroll(tab, 60.0)
@@ -96,7 +83,7 @@ test "a click that comes back from a setting leaves the page where it's been scr
 }
 
 test "a tapped cell stays where it was on a phone's screen" {
-  tab = open_desk(390, 750, 0, 24, has_touch: true)
+  tab = open_desk(Device { ..phone, height: 750 }, hours: (0, 24))
   before = tab.bounding_box(cell(3, on_duty))
   tab.tap(cell(3, on_duty))
   expect is_only_selected(tab, cell(3, on_duty))
@@ -104,7 +91,7 @@ test "a tapped cell stays where it was on a phone's screen" {
 }
 
 test "a drag selects just the cells that it spans, and Shift with an arrow adds to them" {
-  tab = open_desk(1366, 650, 7, 22)
+  tab = open_desk(laptop, hours: (7, 22))
   (start, end) = (tab.bounding_box(cell(2, calls)), tab.bounding_box(cell(3, chats)))
   tab.hover(cell(2, calls))
   tab.pointer_down()
@@ -128,7 +115,7 @@ fn is_in_sight(tab: BrowserTab, target: Str, window_height: Int) -> Bool {
 }
 
 test "Tab reaches the forecast, and the cell that Down moves to is in sight" {
-  tab = open_desk(1366, 650, 0, 24)
+  tab = open_desk(laptop, hours: (0, 24))
   tab.press_in("Restore the example", "tab")
   expect tab.is_focused(css("[role=grid]"))
   for hour in 1..24 {
@@ -138,7 +125,7 @@ test "Tab reaches the forecast, and the cell that Down moves to is in sight" {
 }
 
 test "the keys still scroll a narrow forecast sideways, to the cell that they move to" {
-  tab = open_desk(390, 750, 0, 24)
+  tab = open_desk(Device { width: 390, height: 750 }, hours: (0, 24))
   click(tab, cell(3, calls))
   expect not is_in_sight(tab, cell(3, 5), 750)
   for key in ["end", "home", "ctrl+end", "left", "ctrl+home"] {
@@ -149,7 +136,7 @@ test "the keys still scroll a narrow forecast sideways, to the cell that they mo
 
 test "Tab shows the selected cell, from either side and wherever it was left" {
   (from, key) = each(("Restore the example", "tab"), ("A call takes", "shift+tab"))
-  tab = open_desk(each(1366, 390), 650, 0, 24)
+  tab = open_desk(Device { width: each(1366, 390), height: 650 }, hours: (0, 24))
   for row in [0, 12, 23] {
     tab.click(cell(row, calls))
     tab.press_in(from, key)
@@ -159,7 +146,7 @@ test "Tab shows the selected cell, from either side and wherever it was left" {
 }
 
 test "ending an edit by any key leaves the page where it is, and the keys with the grid" {
-  tab = open_desk(1366, 650, 0, 24)
+  tab = open_desk(laptop, hours: (0, 24))
   for key in ["enter", "shift+enter", "tab", "shift+tab", "escape"] {
     click(tab, cell(3, calls))
     tab.press("7")
@@ -169,7 +156,7 @@ test "ending an edit by any key leaves the page where it is, and the keys with t
 }
 
 test "leaving an edit for a setting keeps both, and the focus goes where the click was" {
-  tab = open_desk(1366, 650, 8, 20)
+  tab = open_desk(laptop, hours: (8, 20))
   begin_edit(tab, ["7"])
   click(tab, "A call takes")
   expect tab.is_focused("A call takes") and figures(tab, calls, [0]) == "7"
@@ -192,7 +179,7 @@ fn refuse_paste(tab: BrowserTab) {
 }
 
 test "a click holds its cell when the edit that it keeps ends the warning above the forecast" {
-  tab = open_desk(1366, 650, 8, 20)
+  tab = open_desk(laptop, hours: (8, 20))
   tab.store(:local, "workbook", "unreadable")
   begin_edit(tab, ["7"])
   expect tab.is_visible(warning())
@@ -208,7 +195,7 @@ test "a click holds its cell when the edit that it keeps ends the warning above 
 }
 
 test "a cell at the foot of the page holds still, as a long refusal comes and goes" {
-  tab = open_desk(1366, 650, 0, 24)
+  tab = open_desk(laptop, hours: (0, 24))
   begin(tab, :abandoning_long_entry)
   scroll(tab, 5000.0)
   before = tab.bounding_box(cell(18, calls))
@@ -323,7 +310,7 @@ test "a press finds its cell and moves nothing, whatever the window, scroll or e
   set_time_limit(300s)
   (width, height) = each((1366, 650), (1920, 950), (700, 480), (390, 750))
   press = each(Press.click, :double_click, :tap)
-  tab = open_desk(width, height, 0, 24, has_touch: press == :tap)
+  tab = open_desk(Device { width, height, has_touch: press == :tap }, hours: (0, 24))
   var draws = random.new(u64(width + Int(press)))
   for before in Before.all {
     begin(tab, before)

@@ -1,5 +1,5 @@
-import test_tabs { BrowserTab, css, open_blank_tab, open_tab, wait }
-import ./screen { open_largest_desk, readouts, split_at, staff_on }
+import test_tabs { BrowserTab, css, open_tab, wait }
+import ./screen { open_largest_desk, open_window, readouts, split_at, staff_on, tablet }
 
 with test_tabs
 
@@ -142,9 +142,7 @@ test "Escape calls off a drag, and the rest of that gesture does nothing" {
 }
 
 test "a finger drags too, a second one is ignored, and an interrupted touch is called off" {
-  tab = open_blank_tab()
-  tab.add_touch_screen()
-  tab.visit("/")
+  tab = open_window(tablet)
   tab.finger_down(crew_at(10), 25.0, height_of(8))
   tab.finger_move(crew_at(10), 25.0, height_of(10))
   tab.finger_down(crew_at(15), 25.0, height_of(10), finger: 2)

@@ -1,4 +1,4 @@
-import test_tabs { BrowserTab, css, open_tab, wait }
+import test_tabs { BrowserTab, css, open_tab }
 import ./screen { open_forecast, set_opening_crew, split_at }
 
 with test_tabs

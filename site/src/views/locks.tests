@@ -1,6 +1,8 @@
 // Locking an hour. Sweeps are in grip.tests, and saved plans in saved_plans.tests.
-import test_tabs { BrowserTab, css, open_blank_tab, open_tab, wait }
-import ./screen { flip_switches, hours_with, paste_from_crew, score, split_at, splits }
+import test_tabs { BrowserTab, css, open_tab, wait }
+import ./screen {
+  flip_switches, hours_with, open_window, paste_from_crew, phone, score, split_at, splits,
+}
 
 with test_tabs
 
@@ -60,10 +62,7 @@ test "the keyboard locks and unlocks any hour, even one with nobody on duty" {
 }
 
 test "a tap locks its own hour, even one that's mostly off the edge of a phone" {
-  tab = open_blank_tab()
-  tab.add_touch_screen()
-  tab.resize(390, 800)
-  tab.visit("/")
+  tab = open_window(phone)
   (board, lock) = (tab.bounding_box(css("#board")), tab.bounding_box("Lock 16:00"))
   tab.scroll_by(css("#board"), lock.x + 15.0 - board.x - board.width, 0.0)
   before = tab.bounding_box("Lock 16:00").x

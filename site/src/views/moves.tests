@@ -1,22 +1,24 @@
 // The panel's move buttons, pressed again and again in one place.
 import random
 import test_tabs { BoundingBox, BrowserTab, css, wait }
-import ./screen { open_window, paste_from_crew, score, scroll, set_minimum, split_at }
+import ./screen {
+  Device, desktop, open_window, phone, plan_one_hour_on_chat, score, scroll, set_minimum, split_at,
+}
 
 with test_tabs
 
 fn show(tab: BrowserTab, time: Str) { tab.click(css(".time", text: time)) }
 
 test "a second press in the same place makes the same move" {
-  (width, height, has_touch) = each((1400, 900, false), (390, 800, true))
-  tab = open_window(width, height, has_touch: has_touch)
+  device = each(desktop, phone)
+  tab = open_window(device)
   show(tab, "10:00")
   button = "Move one person from chat to phones"
-  if has_touch { scroll(tab, tab.bounding_box(button).y - 400.0) }
+  if device.has_touch { scroll(tab, tab.bounding_box(button).y - 400.0) }
   box = tab.bounding_box(button)
   tab.point_at(button, box.width / 2.0, box.height * 0.75)
   for expected in ["9/2/5", "10/1/5"] {
-    if has_touch {
+    if device.has_touch {
       // This is the same point of the window, wherever the buttons have gone.
       moves = tab.bounding_box(css(".moves"))
       tab.finger_down(css(".moves"), box.width / 2.0, box.y + box.height * 0.75 - moves.y)
@@ -60,28 +62,18 @@ fn places_at_each_width(tab: BrowserTab) -> List<(Int, List<BoundingBox>)> {
   found
 }
 
-// Leaves 08:00 as the only open hour, with everyone on chat.
-fn open_one_hour(tab: BrowserTab, forecast: Str, waiting: Int) {
-  tab.click("Forecast and targets")
-  tab.type("Closes", "09:00")
-  tab.type("Waiting at opening", "{waiting}")
-  paste_from_crew(tab, 0, forecast)
-  tab.press_in("Phones and chat at 08:00", "home")
-  tab.press_in("Chat and email at 08:00", "end")
-}
-
 type Start = example | unreadable | small_crew | quiet | largest | locked_below_cover
 
 test "no move shifts a move button, whatever it does to the waits, the cover or the advice" {
   set_time_limit(600s)
   start = each(Start.all)
-  tab = open_window(1400, 4000, has_touch: Int(start) % 2 == 1)
+  tab = open_window(Device { width: 1400, height: 4000, has_touch: Int(start) % 2 == 1 })
   match start {
     :example => show(tab, "10:00")
     :unreadable => tab.store(:local, "workbook", "unreadable")
-    :small_crew => open_one_hour(tab, "9\t37\t60\t0", 0)
-    :quiet => open_one_hour(tab, "4\t3\t0\t0", 0)
-    :largest => open_one_hour(tab, "100\t9\t1490\t9999", 9999)
+    :small_crew => plan_one_hour_on_chat(tab, "9\t37\t60\t0")
+    :quiet => plan_one_hour_on_chat(tab, "4\t3\t0\t0")
+    :largest => plan_one_hour_on_chat(tab, "100\t9\t1490\t9999", waiting: 9999)
     :locked_below_cover => {
       set_minimum(tab, "email", 1)
       tab.click("Lock 13:00")
@@ -112,7 +104,7 @@ test "no move shifts a move button, whatever it does to the waits, the cover or 
 test "no move shifts a move button, however far the page has been scrolled" {
   set_time_limit(300s)
   (width, height) = each((1400, 900), (1000, 1000), (390, 800))
-  tab = open_window(width, height)
+  tab = open_window(Device { width, height })
   tab.click("Save plan")
   show(tab, "08:00")
   first = tab.bounding_box(css(".moves"))

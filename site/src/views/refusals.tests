@@ -2,22 +2,11 @@
 import test_tabs { BrowserTab, css, wait }
 import ../words
 import ./screen {
-  emails, calls, cell, figures, on_duty, open_window, paste_at, press_keys, score, scroll,
+  Device, calls, cell, desktop, emails, figures, laptop, on_duty, open_desk, paste_at, phone,
+  press_keys, score, scroll,
 }
 
 with test_tabs
-
-data Device { width: Int, height: Int, has_touch: Bool = false }
-
-const desktop = Device { width: 1400, height: 900 }
-const laptop = Device { width: 1366, height: 650 }
-const phone = Device { width: 390, height: 800, has_touch: true }
-
-fn open_desk(device: Device) -> BrowserTab {
-  tab = open_window(device.width, device.height, has_touch: device.has_touch)
-  tab.click("Forecast and targets")
-  tab
-}
 
 // Whether a message that's wholly in the window has all of these words.
 fn is_told(tab: BrowserTab, device: Device, wanted: [Str]) -> Bool {
@@ -57,9 +46,7 @@ test "a refused figure is told of when the next cell is tapped" {
 }
 
 test "a refusal is in a laptop's window, and outlasts the next figure" {
-  tab = open_desk(laptop)
-  tab.type("Opens", "07:00")
-  tab.type("Closes", "22:00")
+  tab = open_desk(laptop, hours: (7, 22))
   before = (tab.texts(css("td")), tab.bounding_boxes(css("td")))
   paste_at(tab, 3, calls, "120\n130.5\n110")
   expect (tab.texts(css("td")), tab.bounding_boxes(css("td"))) == before

@@ -1,5 +1,5 @@
 import test_tabs { BrowserTab, css, open_tab }
-import ./screen { score, set_opening_crew, split_at, splits, staff_on }
+import ./screen { score, set_opening_crew, split_at, splits }
 
 with test_tabs
 

@@ -1,5 +1,6 @@
-// Ways for the page tests to read the screen.
+// Ways for the page tests to open the page, work it and read it.
 import test_tabs { BrowserTab, css, open_blank_tab, open_tab }
+import ../words
 
 // The number of people on a channel in each hour, as the board shows it.
 pub fn staff_on(tab: BrowserTab, channel: Str) -> Text {
@@ -29,12 +30,33 @@ pub fn splits(tab: BrowserTab) -> Text {
   bands.chunks(3).map(split => split.join("/")).join(" ")
 }
 
-pub fn open_window(width: Int, height: Int, has_touch: Bool = false) -> BrowserTab {
+pub data Device { width: Int, height: Int, has_touch: Bool = false }
+
+pub const desktop = Device { width: 1400, height: 900 }
+pub const laptop = Device { width: 1366, height: 650 }
+pub const tablet = Device { width: 1280, height: 800, has_touch: true }
+pub const phone = Device { width: 390, height: 800, has_touch: true }
+
+pub fn open_window(device: Device) -> BrowserTab {
   tab = open_blank_tab()
-  if has_touch { tab.add_touch_screen() }
-  tab.resize(width, height)
+  if device.has_touch { tab.add_touch_screen() }
+  tab.resize(device.width, device.height)
   tab.visit("/")
   tab
+}
+
+// Opens Forecast and targets, at the top of the page. `hours` are when the desk opens and closes.
+pub fn open_desk(device: Device, hours: (Int, Int)? = none) -> BrowserTab {
+  tab = open_window(device)
+  tab.click("Forecast and targets")
+  if hours is some((opens, closes)) { set_hours(tab, opens, closes) }
+  expect scrolled(tab) == 0.0
+  tab
+}
+
+pub fn set_hours(tab: BrowserTab, opens: Int, closes: Int) {
+  tab.type("Opens", words.clock(opens))
+  tab.type("Closes", words.clock(closes))
 }
 
 // How far down the page is scrolled.
@@ -124,11 +146,21 @@ pub fn flip_switches(tab: BrowserTab, channels: [Str]) {
 
 pub fn set_opening_crew(tab: BrowserTab, people: Int) { paste_from_crew(tab, 0, "{people}") }
 
+// Leaves 08:00 as the only open hour, with these figures from its crew onward, and goes back to the
+// plan to put everyone on chat.
+pub fn plan_one_hour_on_chat(tab: BrowserTab, forecast: Str, waiting: Int = 0) {
+  tab.click("Forecast and targets")
+  tab.type("Closes", "09:00")
+  tab.type("Waiting at opening", "{waiting}")
+  paste_from_crew(tab, 0, forecast)
+  tab.press_in("Phones and chat at 08:00", "home")
+  tab.press_in("Chat and email at 08:00", "end")
+}
+
 // Opens the plan for a desk that never closes, with the largest crew that's allowed.
 pub fn open_largest_desk() -> BrowserTab {
   tab = open_forecast()
-  tab.type("Opens", "00:00")
-  tab.type("Closes", "24:00")
+  set_hours(tab, 0, 24)
   tab.click(css("td[id$='-0-1']"))
   rows = List.filled_by(24, hour => "100\t{500 + hour * 8}\t{300 + hour * 3}\t{260 - hour * 4}")
   tab.paste(css("[role=grid]"), rows.join("\n"))

@@ -1,7 +1,7 @@
-import test_tabs { BrowserTab, css, open_tab, wait }
+import test_tabs { css, open_tab, wait }
 import ./screen {
   flip_switches, hours_with, improved_two_off, open_forecast, open_largest_desk, open_two_off,
-  score, set_minimum, split_at, splits, staff_on,
+  plan_one_hour_on_chat, score, set, set_hours, set_minimum, split_at, splits, staff_on,
 }
 
 with test_tabs
@@ -99,8 +99,7 @@ test "improving stops for good when it's interrupted" {
 
 test "a group is advised when one person is too few, and no move once every target is met" {
   tab = open_forecast()
-  tab.type("Opens", "10:00")
-  tab.type("Closes", "11:00")
+  set_hours(tab, 10, 11)
   tab.click(css("td[id$='-0-1']"))
   tab.paste(css("[role=grid]"), "40\t200\t0\t0")
   tab.click("Plan the day")
@@ -114,22 +113,10 @@ test "a group is advised when one person is too few, and no move once every targ
     == ["No hour is overloaded", "Met in every hour", "No chats today", "Met in every hour"]
 }
 
-// Opens the plan for one hour from 08:00, with no email and everyone on chat.
-fn open_all_on_chat(people: Int, calls: Int, chats: Int, chat_weight: Int = 3) -> BrowserTab {
-  tab = open_forecast()
-  tab.type("Closes", "09:00")
-  tab.type("Waiting at opening", "0")
-  tab.type("Weight of chat", "{chat_weight}")
-  tab.click(css("td[id$='-0-1']"))
-  tab.paste(css("[role=grid]"), "{people}\t{calls}\t{chats}\t0")
-  tab.click("Plan the day")
-  tab.press_in("Phones and chat at 08:00", "home")
-  tab.press_in("Chat and email at 08:00", "end")
-  tab
-}
-
 test "a group is advised when only its size helps" {
-  tab = open_all_on_chat(10, 37, 76, chat_weight: 5)
+  tab = open_forecast()
+  set(tab, "Weight of chat", "5")
+  plan_one_hour_on_chat(tab, "10\t37\t76\t0")
   expect tab.texts(css(".instruction")) == ["At 08:00, move 4 people from chat to phones."]
   expect tab.texts(css(".suggestion dd"))
     == ["Overloaded → 2m 58s", "<1s → 1m 16s", "0 → 0", "50.0 → 77.3"]
@@ -138,14 +125,16 @@ test "a group is advised when only its size helps" {
 }
 
 test "the best group is advised, though a smaller one helps too" {
-  tab = open_all_on_chat(10, 30, 75)
+  tab = open_tab("/")
+  plan_one_hour_on_chat(tab, "10\t30\t75\t0")
   expect tab.texts(css(".instruction")) == ["At 08:00, move 4 people from chat to phones."]
   expect tab.texts(css(".suggestion dd"))
     == ["Overloaded → 1m 4s", "<1s → 1m 4s", "0 → 0", "37.5 → 92.0"]
 }
 
 test "of the groups that score the same, the smallest is advised" {
-  tab = open_all_on_chat(12, 50, 0)
+  tab = open_tab("/")
+  plan_one_hour_on_chat(tab, "12\t50\t0\t0")
   expect tab.texts(css(".instruction")) == ["At 08:00, move 7 people from chat to phones."]
   expect tab.texts(css(".suggestion dd")).last() == "0.0 → 100.0"
 }
