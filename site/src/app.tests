@@ -1,5 +1,7 @@
 import test_tabs { BrowserTab, css, open_tab, wait }
-import ./views/screen { cover_settings, hours_with, readouts, score, set_opening_crew, split_at }
+import ./views/screen {
+  cover_settings, hours_with, readouts, score, set_opening_crew, shown, split_at,
+}
 
 with test_tabs
 
@@ -9,7 +11,7 @@ test "the plan is still there after a reload" {
   tab = open_tab("/")
   raise_phones(tab)
   tab.reload()
-  expect split_at(tab, 10) == ["9", "2", "5"]
+  expect split_at(tab, 10) == "9/2/5"
 }
 
 test "changes are undone and redone one at a time, by button or key" {
@@ -18,22 +20,22 @@ test "changes are undone and redone one at a time, by button or key" {
   raise_phones(tab)
   raise_phones(tab)
   tab.click("Undo")
-  expect split_at(tab, 10) == ["9", "2", "5"]
+  expect split_at(tab, 10) == "9/2/5"
   tab.press("ctrl+z")
-  expect split_at(tab, 10) == ["8", "3", "5"] and tab.is_disabled("Undo")
+  expect split_at(tab, 10) == "8/3/5" and tab.is_disabled("Undo")
   tab.press("ctrl+shift+z")
   tab.click("Redo")
-  expect split_at(tab, 10) == ["10", "1", "5"] and tab.is_disabled("Redo")
+  expect split_at(tab, 10) == "10/1/5" and tab.is_disabled("Redo")
 }
 
 test "two tabs share the plan, and neither can undo the other's work" {
   (first, second) = (open_tab("/"), open_tab("/"))
   raise_phones(first)
   second.press_in("Phones and chat at 11:00", "down")
-  expect split_at(second, 10) == ["9", "2", "5"] and split_at(first, 11) == ["9", "5", "3"]
+  expect split_at(second, 10) == "9/2/5" and split_at(first, 11) == "9/5/3"
   expect first.is_disabled("Undo")
   second.click("Undo")
-  expect split_at(first, 10) == ["9", "2", "5"] and split_at(first, 11) == ["10", "4", "3"]
+  expect split_at(first, 10) == "9/2/5" and split_at(first, 11) == "10/4/3"
 }
 
 test "a saved plan that doesn't add up is set aside for the example" {
@@ -42,7 +44,7 @@ test "a saved plan that doesn't add up is set aside for the example" {
   saved = tab.stored(:local, "workbook") else panic("nothing was saved")
   tab.store(:local, "workbook", saved.replace(`"phones":9,"chat":2`, `"phones":9,"chat":7`))
   tab.reload()
-  expect split_at(tab, 10) == ["8", "3", "5"]
+  expect split_at(tab, 10) == "8/3/5"
   expect tab.has_text(css(".alert"), "couldn't be read")
   raise_phones(tab)
   expect not tab.is_visible(css(".alert"))
@@ -67,7 +69,7 @@ test "saved work with two plans of one name is set aside, and kept" {
   twins = saved.replace("Email can wait", "FIXED teams")
   tab.store(:local, "workbook", twins)
   tab.reload()
-  expect split_at(tab, 10) == ["8", "3", "5"] and tab.has_text(css(".alert"), "couldn't be read")
+  expect split_at(tab, 10) == "8/3/5" and tab.has_text(css(".alert"), "couldn't be read")
   raise_phones(tab)
   expect tab.stored(:local, "workbook.unread") == twins
 }
@@ -100,7 +102,7 @@ test "planning goes on when the browser can't save" {
   tab.set_storage_full(true)
   raise_phones(tab)
   raise_phones(tab)
-  expect split_at(tab, 10) == ["10", "1", "5"]
+  expect split_at(tab, 10) == "10/1/5"
   expect tab.has_text(css("body"), "save")
 }
 

@@ -1,7 +1,7 @@
 // The figures for the example desk were worked out separately, from Erlang C's closed formula, a
 // sum over every length of the chat queue, and by following each email.
 import test_tabs { css, open_tab }
-import ./screen { readouts, staff_on }
+import ./screen { in_hour, paste_from_crew, readouts, staff_on }
 
 with test_tabs
 
@@ -12,6 +12,14 @@ test "the board shows who is on each channel in each hour" {
   expect staff_on(tab, "phones") == "5 8 8 10 8 6 9 10 8 7 6 4"
   expect staff_on(tab, "chat") == "2 3 3 4 4 5 4 3 3 3 3 2"
   expect staff_on(tab, "email") == "3 3 5 3 2 3 3 4 4 3 1 2"
+}
+
+test "a channel with nobody on it has no number" {
+  tab = open_tab("/")
+  tab.press_in("Phones and chat at 10:00", "end")
+  expect tab.texts(in_hour(10, ".band")) == ["16", "", ""]
+  paste_from_crew(tab, 2, "0")
+  expect tab.texts(in_hour(10, ".band")) == ["", "", ""]
 }
 
 test "the board shows each hour's waits, and the email that's left" {
@@ -28,18 +36,18 @@ test "only the hours that miss their target are marked, and an overloaded one ha
   expect tab.texts(css(".missed[data-channel=phones] small")).join(" ") == "75% 28% 67% 56% 66% 78%"
   expect tab.texts(css(".missed[data-channel=chat] small")).join(" ") == "77% 68% 77% 57%"
   expect tab.texts(css(".readout.overloaded")) == ["Phone wait: Overloaded"]
-  expect tab.count(css("[data-hour='13'] .band.overloaded[data-channel=phones]")) == 1
+  expect tab.count(in_hour(13, ".band.overloaded[data-channel=phones]")) == 1
 }
 
 test "bands and piles are drawn to scale" {
   tab = open_tab("/")
-  bands = tab.bounding_boxes(css("[data-hour='10'] .band"))
+  bands = tab.bounding_boxes(in_hour(10, ".band"))
   expect bands.map(band => band.height) == [8.0 * 16.0, 3.0 * 16.0, 5.0 * 16.0]
   expect bands[0].y > bands[1].y > bands[2].y
 
   // The scale is the 36 emails of the busiest hour.
-  pile = tab.bounding_box(css("[data-hour='9'] .heap div")).height
-  expect pile.is_near(tab.bounding_box(css("[data-hour='9'] .heap")).height * 26.0 / 36.0, 1.0)
+  pile = tab.bounding_box(in_hour(9, ".heap div")).height
+  expect pile.is_near(tab.bounding_box(in_hour(9, ".heap")).height * 26.0 / 36.0, 1.0)
 }
 
 test "an hour's email is marked only when too much of it is late" {

@@ -1,12 +1,8 @@
 // Taps and swipes on the board, on a phone.
-import test_tabs { BrowserTab, css }
-import ./screen { Device, open_window, phone, score, scroll, scrolled, splits }
+import test_tabs { BrowserTab }
+import ./screen { Device, in_hour, open_window, phone, score, scroll, scrolled, shown, splits }
 
 with test_tabs
-
-fn shown(tab: BrowserTab) -> Text { tab.texts(css("#hour-title"))[0].first_bytes(5) }
-
-fn part(hour: Int, selector: Str) -> Text { css("[data-hour='{hour}'] {selector}") }
 
 // Returns whether the page or the board scrolled.
 fn swipe(tab: BrowserTab, target: Str, right: F64, down: F64) -> Bool {
@@ -22,9 +18,9 @@ fn swipe(tab: BrowserTab, target: Str, right: F64, down: F64) -> Bool {
 test "swiping down to the panel leaves it on the hour that was tapped, so Copy copies that one" {
   tab = open_window(phone)
   before = splits(tab)
-  tab.tap(part(12, ".time"))
+  tab.tap(in_hour(12, ".time"))
   scroll(tab, 400.0)
-  foot = part(14, ".pile")
+  foot = in_hour(14, ".pile")
   expect swipe(tab, foot, 0.0, -250.0) and scrolled(tab) > 600.0
   expect swipe(tab, foot, -100.0, 0.0)
   expect shown(tab) == "12:00"
@@ -41,9 +37,9 @@ test "from any part of a column, a swipe chooses no hour and changes nothing, an
   tab.tap("Lock 14:00")
   before = splits(tab)
   parts = [".time", ".band[data-channel=phones]", ".cover-marks", ".overloaded.readout"]
-  for target in parts.map(selector => part(13, selector))
-      + [part(14, ".lower"), part(14, ".pile")] {
-    tab.tap(part(12, ".time"))
+  for target in parts.map(selector => in_hour(13, selector))
+      + [in_hour(14, ".lower"), in_hour(14, ".pile")] {
+    tab.tap(in_hour(12, ".time"))
     tab.type("Last hour", "17:00")
     for (right, down) in [(0.0, -60.0), (0.0, 60.0), (-40.0, 0.0), (40.0, 0.0)] {
       scroll(tab, tab.bounding_box(target).y - 300.0)
@@ -59,7 +55,7 @@ test "from any part of a column, a swipe chooses no hour and changes nothing, an
 test "a touch on a handle is a drag, and the panel stays where the sweep ends" {
   tab = open_window(phone)
   scroll(tab, 400.0)
-  handle = part(12, ".lower")
+  handle = in_hour(12, ".lower")
   tab.finger_down(handle, 20.0, 13.0)
   tab.finger_move(handle, 75.0, -19.0)
   tab.finger_up()

@@ -1,6 +1,7 @@
 import test_tabs { BrowserTab, css, open_tab, wait }
 import ./screen {
-  flip_switches, hours_with, open_window, paste_from_crew, phone, readouts, score, split_at, splits,
+  flip_switches, hours_with, in_hour, open_window, paste_from_crew, phone, readouts, score, show,
+  shown, split_at, splits,
 }
 
 with test_tabs
@@ -17,10 +18,6 @@ fn open_level_day() -> BrowserTab {
   expect splits(tab) == level_day and score(tab) == "86.8"
   tab
 }
-
-fn show(tab: BrowserTab, time: Str) { tab.click(css(".time", text: time)) }
-
-fn shown(tab: BrowserTab) -> Text { hours_with(tab, ".time[aria-pressed=true]") }
 
 fn choose(tab: BrowserTab, time: Str) { tab.type("Last hour", time) }
 
@@ -164,9 +161,9 @@ test "the score that's shown follows a drag, and is the one that a copy during t
   show(tab, "12:00")
   tab.hover("Phones and chat at 12:00")
   tab.pointer_down()
-  tab.point_at(css("[data-hour='12'] .crew"), 25.0, 0.0)
+  tab.point_at(in_hour(12, ".crew"), 25.0, 0.0)
   (dragged, promised) = (splits(tab), preview(tab))
-  expect split_at(tab, 12) == ["14", "", ""] and promised != "90.4"
+  expect split_at(tab, 12) == "14/0/0" and promised != "90.4"
   tab.press_in("Copy", "enter")
   tab.pointer_up()
   expect splits(tab) == dragged.replace("6/5/3", "14/0/0") and score(tab) == promised
@@ -210,7 +207,7 @@ test "the keyboard alone reaches the copy from either end of the page, and it ou
   expect splits(tab) == level_day.replace("9/4/1", "6/5/3") and score(tab) == "82.4"
   expect hours_with(tab, ".below") == "13:00 14:00" and tab.is_focused(css(".copy-split"))
   tab.reload()
-  expect split_at(tab, 14) == ["6", "5", "3"]
+  expect split_at(tab, 14) == "6/5/3"
 }
 
 test "the keyboard alone sets any hour, copies it to a later one, and undoes that" {

@@ -1,14 +1,12 @@
 // Cover, as the board and the hour's panel show it.
 import test_tabs { BrowserTab, css, open_tab }
-import ./screen { hours_with, paste_from_crew, score, set_minimum }
+import ./screen { hours_with, in_hour, paste_from_crew, score, set_minimum, show }
 
 with test_tabs
 
 fn panel_cover(tab: BrowserTab) -> Text { tab.texts(css(".hour-panel .cover b")).join("/") }
 
-fn marks_at(tab: BrowserTab, hour: Int) -> List<Text> {
-  tab.texts(css("[data-hour='{hour}'] .cover-marks b"))
-}
+fn marks_at(tab: BrowserTab, hour: Int) -> List<Text> { tab.texts(in_hour(hour, ".cover-marks b")) }
 
 test "the example is below cover at 13:00 alone, and no hour is short" {
   tab = open_tab("/")
@@ -22,7 +20,7 @@ test "the example is below cover at 13:00 alone, and no hour is short" {
 test "an hour's cover follows its customers, the minimums and its crew" {
   set_time_limit(120s)
   tab = open_tab("/")
-  tab.click("11:00")
+  show(tab, "11:00")
   for (customers, expected) in [
     ("95\t44", "8/3/0"), ("96\t45", "9/4/0"), ("0\t0", "0/0/0"), ("94\t40", "8/3/0"),
   ] {
@@ -62,11 +60,11 @@ test "the marks fit their columns on a phone, however short the hour is" {
   tab.type("A call takes", "7200")
   paste_from_crew(tab, 0, "100\t9999\t9999")
   expect marks_at(tab, 8) == ["Below", "20,566 short"]
-  place = tab.bounding_box(css("[data-hour='8'] .cover-marks"))
-  for mark in tab.bounding_boxes(css("[data-hour='8'] .cover-marks b")) {
+  place = tab.bounding_box(in_hour(8, ".cover-marks"))
+  for mark in tab.bounding_boxes(in_hour(8, ".cover-marks b")) {
     expect place.y <= mark.y and mark.y + mark.height <= place.y + place.height
   }
 
-  expect not tab.overflows_horizontally(css("[data-hour='8'] .cover-marks"))
+  expect not tab.overflows_horizontally(in_hour(8, ".cover-marks"))
   expect not tab.overflows_horizontally(css("html"))
 }

@@ -1,6 +1,6 @@
 import test_tabs { BrowserTab, css }
 import ./screen {
-  cell, figures, open_forecast, open_window, paste_at, readouts, set_hours, split_at, tablet,
+  cell, figures, open_forecast, open_window, paste_at, readouts, score, set_hours, split_at, tablet,
 }
 
 with test_tabs
@@ -34,8 +34,8 @@ test "a change of crew is taken up by the plan" {
   enter(tab, 3, 1, "0")
   enter(tab, 4, 1, "17")
   tab.click("Plan the day")
-  expect split_at(tab, 10) == ["8", "2", ""] and split_at(tab, 12) == ["8", "4", "5"]
-  expect split_at(tab, 11) == ["", "", ""]
+  expect split_at(tab, 10) == "8/2/0" and split_at(tab, 12) == "8/4/5"
+  expect split_at(tab, 11) == "0/0/0"
   expect readouts(tab, "email").starts_with("22, 26, 62, 92, 66")
   tab.press_in("Phones and chat at 10:00", "right")
   expect tab.is_focused("Phones and chat at 12:00")
@@ -172,14 +172,14 @@ test "shorter opening hours hide the others without losing them" {
   tab.click("Forecast and targets")
   set_hours(tab, 8, 20)
   tab.click("Plan the day")
-  expect tab.texts(css(".score b")) == ["86.8"]
+  expect score(tab) == "86.8"
 }
 
-fn score(tab: BrowserTab) -> List<Text> {
+fn score_on_plan_screen(tab: BrowserTab) -> Text {
   tab.click("Plan the day")
-  shown = tab.texts(css(".score b"))
+  found = score(tab)
   tab.click("Forecast and targets")
-  shown
+  found
 }
 
 test "email that's forecast for closed hours isn't counted, and the page says so" {
@@ -189,9 +189,10 @@ test "email that's forecast for closed hours isn't counted, and the page says so
   expect tab.texts(css(".uncounted")) == [
     "56 emails aren't counted, since they're forecast for closed hours. Any that will be waiting belong in “Waiting at opening”.",
   ]
-  expect score(tab) == ["85.0"]
+  expect score_on_plan_screen(tab) == "85.0"
   tab.type("Closes", "18:00")
-  expect tab.has_text(css(".uncounted"), "76 emails aren't counted") and score(tab) == ["83.4"]
+  expect tab.has_text(css(".uncounted"), "76 emails aren't counted")
+    and score_on_plan_screen(tab) == "83.4"
   set_hours(tab, 8, 20)
   expect tab.count(css(".uncounted")) == 0
 }

@@ -30,7 +30,7 @@ test "Tab goes from figure to figure, and not into the settings" {
   press_keys(tab, "escape tab")
   expect tab.is_focused("A call takes")
   tab.click("Plan the day")
-  expect split_at(tab, 8) == ["5", "2", "5"] and split_at(tab, 9) == ["8", "3", "4"]
+  expect split_at(tab, 8) == "5/2/5" and split_at(tab, 9) == "8/3/4"
   expect score(tab) == "86.8"
 }
 

@@ -1,5 +1,7 @@
 import test_tabs { BrowserTab, css, open_tab, wait }
-import ./screen { open_largest_desk, open_window, readouts, split_at, staff_on, tablet }
+import ./screen {
+  in_hour, open_largest_desk, open_window, readouts, show, split_at, staff_on, tablet,
+}
 
 with test_tabs
 
@@ -8,7 +10,9 @@ const first_phones = "5 8 8 10 8 6 9 10 8 7 6 4"
 // The example's largest crew is 17, so a person is 16 pixels high.
 fn height_of(level: Int) -> F64 { F64(17 - level) * 16.0 }
 
-fn crew_at(hour: Int) -> Text { css("[data-hour='{hour}'] .crew") }
+fn crew_at(hour: Int) -> Text { in_hour(hour, ".crew") }
+
+fn on_phones(tab: BrowserTab, hour: Int) -> Text { split_at(tab, hour).cut('/').0 }
 
 fn point(tab: BrowserTab, hour: Int, level: Int, x: F64 = 25.0) {
   tab.point_at(crew_at(hour), x, height_of(level))
@@ -27,7 +31,7 @@ test "dragging a boundary by one person turns a long wait into a short one, as i
   expect readouts(tab, "chat").starts_with("10s, 6s, Overloaded, 15s")
   tab.pointer_up()
   point(tab, 10, 3)
-  expect split_at(tab, 10) == ["9", "2", "5"]
+  expect split_at(tab, 10) == "9/2/5"
 }
 
 test "a sweep sets every hour that it crosses, as far as each crew allows" {
@@ -37,7 +41,7 @@ test "a sweep sets every hour that it crosses, as far as each crew allows" {
   point(tab, 19, 9)
   tab.pointer_up()
   expect staff_on(tab, "phones") == "5 8 8 10 8 6 9 10 9 9 9 8"
-  expect split_at(tab, 19) == ["8", "", ""]
+  expect split_at(tab, 19) == "8/0/0"
 }
 
 test "a sweep passes over a locked hour, and can't start in one" {
@@ -55,7 +59,7 @@ test "a sweep passes over a locked hour, and can't start in one" {
   expect staff_on(tab, "phones") == "5 8 8 10 5 6 5 10 8 7 6 4"
   tab.pointer_up()
   expect staff_on(tab, "phones") == "5 8 8 10 5 6 5 10 8 7 6 4"
-  expect split_at(tab, 13) == ["6", "5", "3"]
+  expect split_at(tab, 13) == "6/5/3"
 }
 
 test "a sweep off the edge of the board leaves closed hours and saved plans alone" {
@@ -78,7 +82,7 @@ test "a sweep off the edge of the board leaves closed hours and saved plans alon
 test "a sweep that overshoots a scrolling board stops at the last hour in sight" {
   tab = open_largest_desk()
   tab.resize(1400, 1000)
-  tab.click("00:00")
+  show(tab, "00:00")
   board = tab.bounding_box(css("#board"))
   expect tab.bounding_box(crew_at(17)).x > board.x + board.width
 
@@ -87,7 +91,7 @@ test "a sweep that overshoots a scrolling board stops at the last hour in sight"
   tab.point_at(crew_at(14), 25.0, 136.0)
   tab.point_at(crew_at(18), 25.0, 136.0)
   tab.pointer_up()
-  expect [15, 17, 18].map(hour => split_at(tab, hour)[0]) == ["50", "7", "6"]
+  expect [15, 17, 18].map(hour => on_phones(tab, hour)) == ["50", "7", "6"]
 }
 
 test "a sweep to either edge of any window sets the hours in sight on its way, and no others" {
@@ -95,7 +99,7 @@ test "a sweep to either edge of any window sets the hours in sight on its way, a
   (width, is_leftward) = (each(390, 1400), each(true, false))
   tab = open_largest_desk()
   tab.resize(width, 1600)
-  tab.click("00:00")
+  show(tab, "00:00")
   tab.scroll_by(css("#board"), 200.0, 0.0)
   tab.hover("Phones and chat at 06:00")
   (board, gutter) = (tab.bounding_box(css("#board")), tab.bounding_box(css(".gutter")))
@@ -110,7 +114,7 @@ test "a sweep to either edge of any window sets the hours in sight on its way, a
   for hour, column in columns {
     is_in_sight = column.x + column.width > left and column.x < right
     is_on_the_way = if is_leftward { hour <= 6 } else { hour >= 6 }
-    expect (hour, split_at(tab, hour)[0] == "50") == (hour, is_in_sight and is_on_the_way)
+    expect (hour, on_phones(tab, hour) == "50") == (hour, is_in_sight and is_on_the_way)
   }
 }
 
@@ -167,7 +171,7 @@ test "boundaries that have met can each be grabbed" {
   tab = open_tab("/")
   tab.press_in("Chat and email at 10:00", "home")
   wait(1s)
-  grips = tab.bounding_boxes(css("[data-hour='10'] .grip"))
+  grips = tab.bounding_boxes(in_hour(10, ".grip"))
   expect grips[0].y == grips[1].y and grips[0].x + grips[0].width <= grips[1].x
 }
 
@@ -180,7 +184,7 @@ test "the arrow keys move a boundary, and go from hour to hour" {
   expect staff_on(tab, "phones") == "6 7 8 10 8 6 9 10 8 7 6 4"
   tab.press("end")
   tab.press("up")
-  expect split_at(tab, 9) == ["14", "", ""]
+  expect split_at(tab, 9) == "14/0/0"
 }
 
 test "a sweep is one step for Undo, and a press that moves nothing is none" {

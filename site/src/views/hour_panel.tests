@@ -1,5 +1,5 @@
 import test_tabs { BrowserTab, css, open_tab }
-import ./screen { open_forecast, set_opening_crew, split_at }
+import ./screen { in_hour, open_forecast, score, set_opening_crew, show, split_at }
 
 with test_tabs
 
@@ -20,7 +20,7 @@ test "the first hour shown has the best move, and gives the waits with more and 
 
 test "each move of one person shows what it's worth, and can be made" {
   tab = open_tab("/")
-  tab.click("10:00")
+  show(tab, "10:00")
   expect tab.texts(css(".moves button")) == [
     "Chat → Phones −0.4",
     "Email → Phones +2.1",
@@ -30,7 +30,7 @@ test "each move of one person shows what it's worth, and can be made" {
     "Chat → Email −2.5",
   ]
   tab.click("Move one person from email to phones")
-  expect split_at(tab, 10) == ["9", "3", "4"] and tab.texts(css(".score b")) == ["88.9"]
+  expect split_at(tab, 10) == "9/3/4" and score(tab) == "88.9"
 }
 
 test "the panel follows the handle that has the focus, and can't move people who aren't there" {
@@ -45,7 +45,7 @@ test "the panel follows the handle that has the focus, and can't move people who
 test "the panel says who's where, even when the bands are too thin for their numbers" {
   tab = open_tab("/")
   set_opening_crew(tab, 100)
-  tab.click("18:00")
+  show(tab, "18:00")
   expect tab.texts(css(".staffing li")) == ["6 on phones", "3 on chat", "1 on email"]
   tab.click("Move one person from email to phones")
   expect tab.texts(css(".staffing li")) == ["7 on phones", "3 on chat", "0 on email"]
@@ -83,9 +83,9 @@ test "all three channels' people are in sight on a phone, for any crew on any ch
 // The example's largest crew is 17, so a person is 16 pixels high.
 test "who's where follows a drag, and goes back if it's called off" {
   tab = open_tab("/")
-  tab.point_at(css("[data-hour='10'] .crew"), 25.0, 9.0 * 16.0)
+  tab.point_at(in_hour(10, ".crew"), 25.0, 9.0 * 16.0)
   tab.pointer_down()
-  tab.point_at(css("[data-hour='10'] .crew"), 25.0, 5.0 * 16.0)
+  tab.point_at(in_hour(10, ".crew"), 25.0, 5.0 * 16.0)
   expect staffing(tab) == "12 on phones, 0 on chat, 4 on email"
   tab.press("escape")
   expect staffing(tab) == "8 on phones, 3 on chat, 5 on email"

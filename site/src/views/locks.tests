@@ -1,7 +1,7 @@
 // Locking an hour. Sweeps are in grip.tests, and saved plans in saved_plans.tests.
 import test_tabs { BrowserTab, css, open_tab, wait }
 import ./screen {
-  flip_switches, hours_with, open_window, paste_from_crew, phone, score, split_at, splits,
+  flip_switches, hours_with, in_hour, open_window, paste_from_crew, phone, score, split_at, splits,
 }
 
 with test_tabs
@@ -18,7 +18,7 @@ test "advice, Restore cover and Keep improving leave a locked hour alone, though
   expect tab.texts(css(".suggestion dd")).last() == "86.8 → 88.9"
   tab.click("Keep improving")
   wait(10s)
-  expect score(tab) == "93.7" and split_at(tab, 13) == ["6", "5", "3"]
+  expect score(tab) == "93.7" and split_at(tab, 13) == "6/5/3"
 }
 
 test "a locked hour's keys and move buttons change nothing, and the arrows go on through it" {
@@ -43,12 +43,12 @@ test "a lock outlasts a change of crew, closing its hour and a reload" {
   tab = open_tab("/")
   tab.click("Lock 13:00")
   paste_from_crew(tab, 5, "10")
-  expect split_at(tab, 13) == ["6", "4", ""] and locked(tab) == "13:00"
+  expect split_at(tab, 13) == "6/4/0" and locked(tab) == "13:00"
   tab.click("Forecast and targets")
   tab.type("Closes", "13:00")
   tab.type("Closes", "20:00")
   tab.reload()
-  expect split_at(tab, 13) == ["6", "4", ""] and locked(tab) == "13:00"
+  expect split_at(tab, 13) == "6/4/0" and locked(tab) == "13:00"
 }
 
 test "the keyboard locks and unlocks any hour, even one with nobody on duty" {
@@ -83,8 +83,8 @@ test "a lock from another tab holds against a drag or Keep improving that's unde
   if each(true, false) {
     tab.hover("Phones and chat at 10:00")
     tab.pointer_down()
-    tab.point_at(css("[data-hour='10'] .crew"), 25.0, 0.0)
-    expect split_at(tab, 10) == ["16", "", ""]
+    tab.point_at(in_hour(10, ".crew"), 25.0, 0.0)
+    expect split_at(tab, 10) == "16/0/0"
     other.click("Lock 10:00")
     tab.pointer_up()
   } else {
@@ -94,7 +94,7 @@ test "a lock from another tab holds against a drag or Keep improving that's unde
 
   wait(10s)
   for either in [tab, other] {
-    expect locked(either) == "10:00" and split_at(either, 10) == ["8", "3", "5"]
+    expect locked(either) == "10:00" and split_at(either, 10) == "8/3/5"
   }
 }
 
@@ -105,9 +105,9 @@ test "Restore the example takes off the locks, and Undo puts them back" {
   tab.click("Forecast and targets")
   tab.click("Restore the example")
   tab.click("Plan the day")
-  expect locked(tab) == "" and split_at(tab, 13) == ["6", "5", "3"]
+  expect locked(tab) == "" and split_at(tab, 13) == "6/5/3"
   tab.click("Undo")
-  expect locked(tab) == "13:00" and split_at(tab, 13) == ["7", "5", "2"]
+  expect locked(tab) == "13:00" and split_at(tab, 13) == "7/5/2"
 }
 
 test "with no cover, a lock alone makes the page say what advice keeps within" {

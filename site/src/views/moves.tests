@@ -2,12 +2,11 @@
 import random
 import test_tabs { BoundingBox, BrowserTab, css, wait }
 import ./screen {
-  Device, desktop, open_window, phone, plan_one_hour_on_chat, score, scroll, set_minimum, split_at,
+  Device, desktop, open_window, phone, plan_one_hour_on_chat, score, scroll, set_minimum, show,
+  split_at,
 }
 
 with test_tabs
-
-fn show(tab: BrowserTab, time: Str) { tab.click(css(".time", text: time)) }
 
 test "a second press in the same place makes the same move" {
   device = each(desktop, phone)
@@ -29,7 +28,7 @@ test "a second press in the same place makes the same move" {
     }
 
     wait(1s)
-    expect split_at(tab, 10).join("/") == expected
+    expect split_at(tab, 10) == expected
   }
 
   expect score(tab) == "87.7"

@@ -1,7 +1,7 @@
 import test_tabs { BrowserTab, css, open_tab, wait }
 import ./screen {
   flip_switches, hours_with, improved_two_off, open_largest_desk, open_two_off, score, set_minimum,
-  splits,
+  show, splits,
 }
 
 with test_tabs
@@ -16,7 +16,7 @@ test "Restore cover shows its score, mends the example's one hour, and comes bac
   expect splits(tab) == before.replace("6/5/3", "7/5/2") and score(tab) == "88.9"
   expect offer(tab) == ["No hour is below cover."] and hours_with(tab, ".below") == ""
 
-  tab.click("13:00")
+  show(tab, "13:00")
   tab.click("Move one person from phones to email")
   expect hours_with(tab, ".below") == "13:00" and tab.is_visible("Restore cover")
 }
@@ -77,7 +77,7 @@ test "the offer takes no more room as it comes, so it doesn't push the move butt
   tab = open_tab("/")
   tab.resize(each(320, 390, 420, 1400), 3000)
   tab.click("Restore cover")
-  tab.click("13:00")
+  show(tab, "13:00")
   before = tab.bounding_box(css(".restore-cover"))
   tab.click("Move one person from phones to email")
   expect tab.is_visible("Restore cover") and tab.bounding_box(css(".restore-cover")) == before

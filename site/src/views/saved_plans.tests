@@ -46,9 +46,9 @@ test "a saved plan outlasts later changes and a reload, and can be opened again"
   expect names(tab) == ["Unsaved plan Best On the board", "Monday", "Email can wait", "Fixed teams"]
   expect scores(tab) == ["88.9", "86.8", "86.6", "57.1"]
   tab.click("Open Monday")
-  expect split_at(tab, 13) == ["6", "5", "3"] and tab.is_disabled("Open Monday")
+  expect split_at(tab, 13) == "6/5/3" and tab.is_disabled("Open Monday")
   tab.click("Undo")
-  expect split_at(tab, 13) == ["7", "5", "2"]
+  expect split_at(tab, 13) == "7/5/2"
 }
 
 test "a blank name gets a number, and a name that's taken replaces that plan" {
@@ -84,12 +84,12 @@ test "a plan that was saved for another crew is fitted to this one, and isn't ha
   tab = open_tab("/")
   set_opening_crew(tab, 4)
   tab.click("Open Fixed teams")
-  expect split_at(tab, 8) == ["4", "", ""]
+  expect split_at(tab, 8) == "4/0/0"
   expect names(tab).has("Fixed teams On the board Fitted to this crew")
 
   set_opening_crew(tab, 10)
   tab.click("Open Fixed teams")
-  expect split_at(tab, 8) == ["7", "3", ""] and names(tab).has("Fixed teams On the board")
+  expect split_at(tab, 8) == "7/3/0" and names(tab).has("Fixed teams On the board")
 }
 
 test "what fitting does to a plan can be read without a mouse" {

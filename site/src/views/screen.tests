@@ -12,9 +12,27 @@ pub fn readouts(tab: BrowserTab, channel: Str) -> Text {
   tab.texts(css(".readout[data-channel={channel}] b")).join(", ")
 }
 
-// One hour's people on phones, chat and email.
-pub fn split_at(tab: BrowserTab, hour: Int) -> List<Text> {
-  tab.texts(css("[data-hour='{hour}'] .band"))
+// What matches the selector in an hour's column of the board.
+pub fn in_hour(hour: Int, selector: Str) -> Text { css("[data-hour='{hour}'] {selector}") }
+
+// An hour's people, written phones/chat/email.
+pub fn split_at(tab: BrowserTab, hour: Int) -> Text { read_splits(tab, in_hour(hour, ".band")) }
+
+pub fn splits(tab: BrowserTab) -> Text { read_splits(tab, css(".band")) }
+
+// A band that's too thin for its number reads as 0, like one with nobody in it.
+fn read_splits(tab: BrowserTab, bands: Str) -> Text {
+  people = tab.texts(bands).map(band => if band.is_empty() { "0" } else { band })
+  people.chunks(3).map(split => split.join("/")).join(" ")
+}
+
+pub fn show(tab: BrowserTab, time: Str) { tab.click(css(".time", text: time)) }
+
+// The time of the hour that's shown, on which the board and the panel have to agree.
+pub fn shown(tab: BrowserTab) -> Text {
+  marked = hours_with(tab, ".time[aria-pressed=true]")
+  expect tab.texts(css("#hour-title"))[0].first_bytes(5) == marked
+  marked
 }
 
 // The open hours whose columns have something that matches the selector.
@@ -23,12 +41,6 @@ pub fn hours_with(tab: BrowserTab, selector: Str) -> Text {
 }
 
 pub fn score(tab: BrowserTab) -> Text { tab.texts(css(".score b")).join(" ") }
-
-// Each hour's people, written phones/chat/email.
-pub fn splits(tab: BrowserTab) -> Text {
-  bands = tab.texts(css(".band")).map(band => if band.is_empty() { "0" } else { band })
-  bands.chunks(3).map(split => split.join("/")).join(" ")
-}
 
 pub data Device { width: Int, height: Int, has_touch: Bool = false }
 

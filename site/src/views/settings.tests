@@ -1,5 +1,5 @@
 import test_tabs { css }
-import ./screen { cover_settings, open_forecast, readouts, set, staff_on }
+import ./screen { cover_settings, open_forecast, readouts, score, set, staff_on }
 
 with test_tabs
 
@@ -28,7 +28,7 @@ test "handling times and the overnight inbox change the day" {
 
 test "each target and weight has its own effect on the score" {
   set_time_limit(120s)
-  (label, text, score) = each(
+  (label, text, expected) = each(
     ("Calls to answer", "60", "90.7"),
     ("Answer calls within", "90", "90.3"),
     ("Weight of phones", "1", "93.8"),
@@ -41,7 +41,7 @@ test "each target and weight has its own effect on the score" {
   tab = open_forecast()
   set(tab, label, text)
   tab.click("Plan the day")
-  expect tab.texts(css(".score b")) == [score]
+  expect score(tab) == expected
 }
 
 test "an entry that can't be used is turned down with the reason" {

@@ -1,7 +1,8 @@
 import test_tabs { css, open_tab, wait }
 import ./screen {
-  flip_switches, hours_with, improved_two_off, open_forecast, open_largest_desk, open_two_off,
-  plan_one_hour_on_chat, score, set, set_hours, set_minimum, split_at, splits, staff_on,
+  flip_switches, hours_with, improved_two_off, in_hour, open_forecast, open_largest_desk,
+  open_two_off, plan_one_hour_on_chat, score, set, set_hours, set_minimum, show, split_at, splits,
+  staff_on,
 }
 
 with test_tabs
@@ -13,10 +14,10 @@ test "the best move is named with its gain and its cost, and does what it says" 
     == ["Phone wait", "Emails left at 14:00", "Emails left at closing", "Score"]
   expect tab.texts(css(".suggestion dd"))
     == ["Overloaded → 4m 2s", "8 → 18", "0 → 0", "86.8 → 88.9"]
-  expect tab.count(css("[data-hour='13'] .pointer")) == 1 and tab.count(css(".pointer")) == 1
+  expect tab.count(in_hour(13, ".pointer")) == 1 and tab.count(css(".pointer")) == 1
 
   tab.click("Make this move")
-  expect split_at(tab, 13) == ["7", "5", "2"]
+  expect split_at(tab, 13) == "7/5/2"
   expect tab.texts(css(".score p")) == ["88.9 of 100", "No hour is overloaded"]
   expect tab.texts(css(".instruction")) == ["At 10:00, move 1 person from email to phones."]
 }
@@ -26,7 +27,7 @@ test "following the advice to its end says that no single move helps" {
   for _ in 0..12 { tab.click("Make this move") }
 
   expect tab.texts(css(".suggestion h2")) == ["No single move helps"]
-  expect tab.texts(css(".score b")) == ["97.3"] and tab.count(css(".pointer")) == 0
+  expect score(tab) == "97.3" and tab.count(css(".pointer")) == 0
 }
 
 test "Keep improving makes every helpful move, as one step for Undo" {
@@ -37,7 +38,7 @@ test "Keep improving makes every helpful move, as one step for Undo" {
   expect staff_on(tab, "chat") == "2 2 3 4 4 4 4 3 3 4 3 2"
   expect tab.texts(css(".suggestion h2")) == ["No single move helps"]
   tab.click("Undo")
-  expect tab.texts(css(".score b")) == ["86.8"] and tab.is_disabled("Undo")
+  expect score(tab) == "86.8" and tab.is_disabled("Undo")
 }
 
 const keeps_within = "Advice keeps within the cover and locks, which rule out some moves."
@@ -70,7 +71,7 @@ test "without cover, advice goes by the score alone, so it may empty the channel
   tab.click("Keep improving")
   wait(20s)
   expect tab.texts(css(".suggestion h2")) == ["No single move helps"]
-  tab.click("11:00")
+  show(tab, "11:00")
   expect tab.texts(css(".staffing li"))[0] == "0 on phones"
   expect score(tab) == "84.1" and not tab.is_visible(keeps_within)
 }
@@ -83,7 +84,7 @@ test "improving stops for good when it's interrupted" {
   tab = open_tab("/")
   tab.click("Keep improving")
   wait(500ms)
-  expect tab.texts(css(".score b")) == ["91.0"]
+  expect score(tab) == "91.0"
   match interruption {
     :stop => tab.click("Stop")
     :escape => tab.press("escape")

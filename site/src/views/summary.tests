@@ -1,4 +1,5 @@
 import test_tabs { css, open_tab }
+import ./screen { in_hour }
 
 with test_tabs
 
@@ -22,9 +23,9 @@ test "email that's left at closing is counted, and counts as missed" {
 
 test "a drag shows what it's doing to the score" {
   tab = open_tab("/")
-  tab.point_at(css("[data-hour='10'] .crew"), 25.0, 9.0 * 16.0)
+  tab.point_at(in_hour(10, ".crew"), 25.0, 9.0 * 16.0)
   tab.pointer_down()
-  tab.point_at(css("[data-hour='10'] .crew"), 25.0, 10.0 * 16.0)
+  tab.point_at(in_hour(10, ".crew"), 25.0, 10.0 * 16.0)
   expect tab.texts(css(".score .change")) == ["−1.9"]
   expect tab.texts(css(".score p")) == ["84.9 of 100", "2 hours overloaded"]
 }
