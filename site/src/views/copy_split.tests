@@ -1,7 +1,7 @@
 import test_tabs { BrowserTab, css, open_tab, wait }
 import ./screen {
-  flip_switches, hours_with, in_hour, open_window, paste_from_crew, phone, readouts, score, show,
-  shown, split_at, splits,
+  close_at, flip_switches, hours_with, in_hour, open_window, paste_from_crew, phone, press_keys,
+  readouts, score, show, shown, split_at, splits,
 }
 
 with test_tabs
@@ -26,12 +26,6 @@ fn choices(tab: BrowserTab) -> Text { tab.texts(css(".copy-split option")).join(
 fn preview(tab: BrowserTab) -> Text { tab.texts(css("#copy-score b")).join(" ") }
 
 fn exceptions(tab: BrowserTab) -> List<Text> { tab.texts(css(".exception")) }
-
-fn close_at(tab: BrowserTab, time: Str) {
-  tab.click("Forecast and targets")
-  tab.type("Closes", time)
-  tab.click("Plan the day")
-}
 
 test "a copy to the next hour gives the score that it showed, and can be undone and redone" {
   tab = open_tab("/")
@@ -216,11 +210,9 @@ test "the keyboard alone sets any hour, copies it to a later one, and undoes tha
   tab_to(tab, css(".time", text: "11:00"))
   tab.press("enter")
   tab_to(tab, "Phones and chat at 11:00")
-  for key in ["right", "up"] { tab.press(key) }
-
+  press_keys(tab, "right up")
   tab_to(tab, "Last hour")
-  for key in ["down", "down", "tab", "space"] { tab.press(key) }
-
+  press_keys(tab, "down down tab space")
   expect splits(tab) == level_day.replace("8/4/2 6/5/3 9/4/1 10/3/1", "9/3/2 9/3/2 9/3/2 9/3/2")
   tab.press("ctrl+z")
   expect splits(tab) == level_day.replace("8/4/2", "9/3/2")

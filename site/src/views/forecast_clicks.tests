@@ -3,40 +3,34 @@ import random
 import test_tabs { BrowserTab, css, wait }
 import ../words
 import ./screen {
-  Device, calls, cell, chats, emails, laptop, on_duty, open_desk, phone, readouts, scroll, scrolled,
+  Device, all_figures, calls, cell, chats, column_count, emails, entry_field, grid, hour_column,
+  is_only_selected, laptop, on_duty, open_desk, phone, press_keys, readouts, scroll, scrolled,
+  selected_cells, work,
 }
 
 with test_tabs
 
 // The button is held for as long as a person would hold it, so the page has time to move under it.
-fn click(tab: BrowserTab, target: Str) {
+fn slow_click(tab: BrowserTab, target: Str) {
   tab.hover(target)
   tab.pointer_down()
   wait(100ms)
   tab.pointer_up()
 }
 
-fn selected() -> Text { css("td[aria-selected=true]") }
-
-fn is_only_selected(tab: BrowserTab, target: Str) -> Bool {
-  tab.count(selected()) == 1 and tab.attribute(target, "aria-selected") == "true"
-}
-
 // The first figure is typed over the cell, which opens its field.
-fn type_120(tab: BrowserTab) {
-  for key in ["1", "2", "0", "enter"] { tab.press(key) }
-}
+fn type_120(tab: BrowserTab) { press_keys(tab, "1 2 0 enter") }
 
-fn figures(tab: BrowserTab, column: Int, rows: [Int]) -> Text {
+fn figures_down(tab: BrowserTab, column: Int, rows: [Int]) -> Text {
   rows.flat_map(row => tab.texts(cell(row, column))).join(" ")
 }
 
 test "a figure that's typed after a click goes to the hour that was clicked" {
   tab = open_desk(laptop, hours: (7, 22))
-  click(tab, cell(3, calls))
-  expect is_only_selected(tab, cell(3, calls)) and scrolled(tab) == 0.0
+  slow_click(tab, cell(3, calls))
+  expect is_only_selected(tab, 3, calls) and scrolled(tab) == 0.0
   type_120(tab)
-  expect figures(tab, calls, [3, 4, 5, 6]) == "120 94 78 74"
+  expect figures_down(tab, calls, [3, 4, 5, 6]) == "120 94 78 74"
   tab.click("Plan the day")
   expect readouts(tab, "phones").starts_with("None, 46s, 25s, Overloaded, 52s")
 }
@@ -44,49 +38,49 @@ test "a figure that's typed after a click goes to the hour that was clicked" {
 test "a paste or Delete after a click changes that cell alone, as one step" {
   (is_paste, crews) = each((true, "15 17 14 14"), (false, "0 17 14 14"))
   tab = open_desk(laptop, hours: (7, 22))
-  click(tab, cell(3, on_duty))
+  slow_click(tab, cell(3, on_duty))
   if is_paste { tab.paste(css(":focus"), "15") } else { tab.press("delete") }
-  expect figures(tab, on_duty, [3, 4, 5, 6]) == crews
+  expect figures_down(tab, on_duty, [3, 4, 5, 6]) == crews
   tab.click("Undo")
-  expect figures(tab, on_duty, [3, 4, 5, 6]) == "16 17 14 14"
+  expect figures_down(tab, on_duty, [3, 4, 5, 6]) == "16 17 14 14"
 }
 
 test "a click finds its hour in the untouched example, in a short window" {
   tab = open_desk(Device { width: 1280, height: 600 }, hours: (8, 20))
-  click(tab, cell(3, calls))
+  slow_click(tab, cell(3, calls))
   type_120(tab)
-  expect figures(tab, calls, [3, 4]) == "120 78"
+  expect figures_down(tab, calls, [3, 4]) == "120 78"
 }
 
 test "a double click edits the cell that's under the pointer" {
   tab = open_desk(Device { width: 1920, height: 950 }, hours: (0, 24))
   tab.double_click(cell(3, calls))
-  expect tab.is_focused(css("td[id$='-3-{calls}'] input"))
-  tab.type(css("td input"), "120")
+  expect tab.is_focused(cell(3, calls, inside: "input"))
+  tab.type(entry_field(), "120")
   tab.press("enter")
-  expect figures(tab, calls, [3, 7]) == "120 0"
+  expect figures_down(tab, calls, [3, 7]) == "120 0"
 }
 
 test "a click that comes back from a setting leaves the page where it's been scrolled to" {
   tab = open_desk(laptop, hours: (0, 24))
-  click(tab, cell(3, calls))
-  click(tab, "A call takes")
+  slow_click(tab, cell(3, calls))
+  slow_click(tab, "A call takes")
   scroll(tab, 60.0)
-  click(tab, cell(5, chats))
-  expect is_only_selected(tab, cell(5, chats)) and scrolled(tab) == 60.0
-  click(tab, "A call takes")
+  slow_click(tab, cell(5, chats))
+  expect is_only_selected(tab, 5, chats) and scrolled(tab) == 60.0
+  slow_click(tab, "A call takes")
   scroll(tab, 5000.0)
   bottom = scrolled(tab)
   expect bottom > 500.0
-  click(tab, cell(18, emails))
-  expect is_only_selected(tab, cell(18, emails)) and scrolled(tab) == bottom
+  slow_click(tab, cell(18, emails))
+  expect is_only_selected(tab, 18, emails) and scrolled(tab) == bottom
 }
 
 test "a tapped cell stays where it was on a phone's screen" {
   tab = open_desk(Device { ..phone, height: 750 }, hours: (0, 24))
   before = tab.bounding_box(cell(3, on_duty))
   tab.tap(cell(3, on_duty))
-  expect is_only_selected(tab, cell(3, on_duty))
+  expect is_only_selected(tab, 3, on_duty)
   expect tab.bounding_box(cell(3, on_duty)) == before
 }
 
@@ -99,9 +93,9 @@ test "a drag selects just the cells that it spans, and Shift with an arrow adds 
   expect tab.bounding_box(cell(2, calls)) == start and tab.bounding_box(cell(3, chats)) == end
   tab.hover(cell(3, chats))
   tab.pointer_up()
-  expect tab.texts(selected()) == ["64", "24", "88", "34"]
+  expect tab.texts(selected_cells()) == ["64", "24", "88", "34"]
   tab.press("shift+down")
-  expect tab.texts(selected()) == ["64", "24", "88", "34", "94", "40"]
+  expect tab.texts(selected_cells()) == ["64", "24", "88", "34", "94", "40"]
 }
 
 fn is_in_sight(tab: BrowserTab, target: Str, window_height: Int) -> Bool {
@@ -117,20 +111,21 @@ fn is_in_sight(tab: BrowserTab, target: Str, window_height: Int) -> Bool {
 test "Tab reaches the forecast, and the cell that Down moves to is in sight" {
   tab = open_desk(laptop, hours: (0, 24))
   tab.press_in("Restore the example", "tab")
-  expect tab.is_focused(css("[role=grid]"))
+  expect tab.is_focused(grid())
   for hour in 1..24 {
     tab.press("down")
-    expect tab.texts(selected()) == [words.clock(hour)] and is_in_sight(tab, selected(), 650)
+    expect tab.texts(selected_cells()) == [words.clock(hour)]
+      and is_in_sight(tab, selected_cells(), 650)
   }
 }
 
 test "the keys still scroll a narrow forecast sideways, to the cell that they move to" {
   tab = open_desk(Device { width: 390, height: 750 }, hours: (0, 24))
-  click(tab, cell(3, calls))
-  expect not is_in_sight(tab, cell(3, 5), 750)
+  slow_click(tab, cell(3, calls))
+  expect not is_in_sight(tab, cell(3, work), 750)
   for key in ["end", "home", "ctrl+end", "left", "ctrl+home"] {
     tab.press(key)
-    expect is_in_sight(tab, selected(), 750)
+    expect is_in_sight(tab, selected_cells(), 750)
   }
 }
 
@@ -140,40 +135,40 @@ test "Tab shows the selected cell, from either side and wherever it was left" {
   for row in [0, 12, 23] {
     tab.click(cell(row, calls))
     tab.press_in(from, key)
-    expect tab.is_focused(css("[role=grid]")) and is_only_selected(tab, cell(row, calls))
-    expect is_in_sight(tab, selected(), 650)
+    expect tab.is_focused(grid()) and is_only_selected(tab, row, calls)
+    expect is_in_sight(tab, selected_cells(), 650)
   }
 }
 
 test "ending an edit by any key leaves the page where it is, and the keys with the grid" {
   tab = open_desk(laptop, hours: (0, 24))
   for key in ["enter", "shift+enter", "tab", "shift+tab", "escape"] {
-    click(tab, cell(3, calls))
+    slow_click(tab, cell(3, calls))
     tab.press("7")
     tab.press(key)
-    expect scrolled(tab) == 0.0 and tab.is_focused(css("[role=grid]"))
+    expect scrolled(tab) == 0.0 and tab.is_focused(grid())
   }
 }
 
 test "leaving an edit for a setting keeps both, and the focus goes where the click was" {
   tab = open_desk(laptop, hours: (8, 20))
-  begin_edit(tab, ["7"])
-  click(tab, "A call takes")
-  expect tab.is_focused("A call takes") and figures(tab, calls, [0]) == "7"
+  type_over_first_calls(tab, "7")
+  slow_click(tab, "A call takes")
+  expect tab.is_focused("A call takes") and figures_down(tab, calls, [0]) == "7"
   tab.type("A call takes", "240")
-  click(tab, cell(3, calls))
-  expect tab.has_text(css(".settings"), "At 4m each") and tab.is_focused(css("[role=grid]"))
+  slow_click(tab, cell(3, calls))
+  expect tab.has_text(css(".settings"), "At 4m each") and tab.is_focused(grid())
 }
 
-fn begin_edit(tab: BrowserTab, keys: [Str]) {
+fn type_over_first_calls(tab: BrowserTab, keys: Str) {
   tab.click(cell(0, calls))
-  for key in keys { tab.press(key) }
+  press_keys(tab, keys)
 }
 
 fn warning() -> Text { css(".page > .alert") }
 
 fn refuse_paste(tab: BrowserTab) {
-  tab.click(cell(0, 0))
+  tab.click(cell(0, hour_column))
   tab.paste(css(":focus"), "noon\t1")
   expect tab.count(css(".refusal", showing: "noon")) == 1
 }
@@ -181,12 +176,12 @@ fn refuse_paste(tab: BrowserTab) {
 test "a click holds its cell when the edit that it keeps ends the warning above the forecast" {
   tab = open_desk(laptop, hours: (8, 20))
   tab.store(:local, "workbook", "unreadable")
-  begin_edit(tab, ["7"])
+  type_over_first_calls(tab, "7")
   expect tab.is_visible(warning())
   before = tab.bounding_box(cell(3, calls))
-  click(tab, cell(3, calls))
-  expect is_only_selected(tab, cell(3, calls)) and tab.bounding_box(cell(3, calls)) == before
-  expect not tab.is_visible(warning()) and figures(tab, calls, [0]) == "7"
+  slow_click(tab, cell(3, calls))
+  expect is_only_selected(tab, 3, calls) and tab.bounding_box(cell(3, calls)) == before
+  expect not tab.is_visible(warning()) and figures_down(tab, calls, [0]) == "7"
 
   // The warning's room is given back with the next screen.
   tab.click("Plan the day")
@@ -199,8 +194,8 @@ test "a cell at the foot of the page holds still, as a long refusal comes and go
   begin(tab, :abandoning_long_entry)
   scroll(tab, 5000.0)
   before = tab.bounding_box(cell(18, calls))
-  click(tab, cell(18, calls))
-  expect is_only_selected(tab, cell(18, calls)) and tab.bounding_box(cell(18, calls)) == before
+  slow_click(tab, cell(18, calls))
+  expect is_only_selected(tab, 18, calls) and tab.bounding_box(cell(18, calls)) == before
   expect tab.count(css(".refusal")) == 1
   scroll(tab, 5000.0)
   tab.press("7")
@@ -229,25 +224,25 @@ fn begin(tab: BrowserTab, before: Before) {
     :changing_setting => tab.type("An email takes", "361")
     :choosing_hours => tab.focus("Closes")
     :selecting_block => tab.drag(cell(1, on_duty), cell(2, chats))
-    :editing => begin_edit(tab, ["7"])
-    :correcting => begin_edit(tab, ["x", "enter"])
+    :editing => type_over_first_calls(tab, "7")
+    :correcting => type_over_first_calls(tab, "x enter")
     :abandoning_long_entry => {
-      begin_edit(tab, ["x"])
-      tab.paste(css("td input"), " lots".repeat(30))
+      type_over_first_calls(tab, "x")
+      tab.paste(entry_field(), " lots".repeat(30))
     }
     :editing_after_refusal => {
       refuse_paste(tab)
-      begin_edit(tab, ["8"])
+      type_over_first_calls(tab, "8")
       expect tab.count(css(".refusal", showing: "noon")) == 1
     }
     :editing_under_warning => {
       tab.store(:local, "workbook", "unreadable")
-      begin_edit(tab, ["7"])
+      type_over_first_calls(tab, "7")
       expect tab.is_visible(warning())
     }
     :editing_unsaved => {
       tab.set_storage_full(true)
-      begin_edit(tab, ["9"])
+      type_over_first_calls(tab, "9")
     }
   }
 }
@@ -255,13 +250,15 @@ fn begin(tab: BrowserTab, before: Before) {
 // The row and column of each cell that's wholly in sight, but for one that's being edited.
 fn cells_in_sight(tab: BrowserTab, window_height: Int) -> List<(Int, Int)> {
   frame = tab.bounding_box(css(".data-grid"))
-  cover = css("td input")
+  cover = entry_field()
   covers = if tab.count(cover) > 0 { tab.bounding_boxes(cover) } else { [] }
   var found = List<(Int, Int)>()
   for i, box in tab.bounding_boxes(css("td")) {
     if box.y < 0.0 or box.y + box.height > F64(window_height) { continue }
     if box.x < frame.x or box.x + box.width > frame.x + frame.width { continue }
-    if not covers.any(other => other.overlaps(box)) { found.push((i / 6, i % 6)) }
+    if not covers.any(other => other.overlaps(box)) {
+      found.push((i / column_count, i % column_count))
+    }
   }
 
   found
@@ -274,29 +271,29 @@ fn expect_press_finds(tab: BrowserTab, press: Press, row: Int, column: Int) {
   target = cell(row, column)
   (place, page_place) = (tab.bounding_box(target), scrolled(tab))
   match press {
-    :click => click(tab, target)
+    :click => slow_click(tab, target)
     :double_click => tab.double_click(target)
     :tap => tab.tap(target)
   }
 
   expect tab.bounding_box(target) == place and scrolled(tab) == page_place
-  expect is_only_selected(tab, target)
+  expect is_only_selected(tab, row, column)
   is_editable = on_duty <= column <= emails
   is_open = is_editable and press != :click
-  expect tab.count(css("td input")) == if is_open { 1 } else { 0 }
+  expect tab.count(entry_field()) == if is_open { 1 } else { 0 }
   if not is_editable { return }
 
-  var expected = tab.texts(css("td.numeric"))
+  var expected = all_figures(tab)
   at = row * 4 + column - on_duty
   expected[at] = if expected[at] == "3" { "4" } else { "3" }
   if is_open {
-    tab.type(css("td input"), expected[at])
+    tab.type(entry_field(), expected[at])
     tab.press("enter")
   } else {
     tab.paste(css(":focus"), expected[at])
   }
 
-  expect tab.texts(css("td.numeric")) == expected
+  expect all_figures(tab) == expected
 }
 
 // From the top of the page at 0, to where the grid ends a third of the way up the window at 1.

@@ -2,15 +2,11 @@
 import random
 import test_tabs { BrowserTab, css }
 import ./screen {
-  calls, cell, emails, figures, on_duty, open_forecast, press_keys, score, split_at,
+  all_figures, calls, cell, chats, column_count, emails, entry_field, figures, grid, hour_column,
+  is_only_selected, on_duty, open_forecast, press_keys, score, split_at, work,
 }
 
 with test_tabs
-
-fn is_selected(tab: BrowserTab, row: Int, column: Int) -> Bool {
-  tab.count(css("td[aria-selected=true]")) == 1
-    and tab.attribute(cell(row, column), "aria-selected") == "true"
-}
 
 fn is_in_forecast(tab: BrowserTab) -> Bool { tab.count(css("[role=grid]:focus-within")) == 1 }
 
@@ -22,7 +18,7 @@ test "Tab goes from figure to figure, and not into the settings" {
   expect tab.value("A call takes") == "300"
   tab.click(cell(1, on_duty))
   tab.press("shift+tab")
-  expect is_selected(tab, 0, emails) and is_in_forecast(tab)
+  expect is_only_selected(tab, 0, emails) and is_in_forecast(tab)
   tab.click(cell(11, emails))
   tab.press("tab")
   expect tab.is_focused("A call takes")
@@ -40,7 +36,7 @@ test "Tab leaves past the first or last figure, with an entry kept, and not with
   tab = open_forecast()
   tab.click(cell(row, column))
   press_keys(tab, "7 x {key}")
-  expect tab.is_focused(css("td input"))
+  expect tab.is_focused(entry_field())
   press_keys(tab, "backspace {key}")
   expect tab.is_focused(next) and tab.texts(cell(row, column)) == ["7"]
 }
@@ -51,14 +47,14 @@ test "only the key straight after Escape leaves, and not after an Escape that dr
   press_keys(tab, "7 escape tab escape down tab escape")
   tab.click(cell(2, calls))
   tab.press("tab")
-  expect is_selected(tab, 2, calls + 1) and is_in_forecast(tab)
+  expect is_only_selected(tab, 2, chats) and is_in_forecast(tab)
   tab.press("escape")
   tab.key_down("shift")
   tab.press("tab")
   tab.key_up("shift")
   expect tab.is_focused("Restore the example")
   press_keys(tab, "tab tab")
-  expect is_selected(tab, 2, emails) and is_in_forecast(tab)
+  expect is_only_selected(tab, 2, emails) and is_in_forecast(tab)
 }
 
 // The forecast's first three hours, as the rules in README.md describe them.
@@ -84,10 +80,15 @@ fn Model.keep(edit self) -> Bool {
 }
 
 fn Model.tab(edit self, step: Int) {
-  var place = @row * 6 + @column + step
-  while 0 <= place < 18 and place % 6 is 0 | 5 { place += step }
+  cells = 3 * column_count
+  var place = @row * column_count + @column + step
+  while 0 <= place < cells and [hour_column, work].has(place % column_count) { place += step }
 
-  if 0 <= place < 18 { (@row, @column) = (place / 6, place % 6) } else { @has_left = true }
+  if 0 <= place < cells {
+    (@row, @column) = (place / column_count, place % column_count)
+  } else {
+    @has_left = true
+  }
 }
 
 fn Model.press(edit self, key: Str) {
@@ -123,7 +124,7 @@ fn Model.arrow(edit self, down: Int, right: Int) {
     return
   }
 
-  (first, last) = if @entry is none { (0, 5) } else { (on_duty, emails) }
+  (first, last) = if @entry is none { (hour_column, work) } else { (on_duty, emails) }
   if @keep() {
     (@row, @column) = ((@row + down).clamp(0, 2), (@column + right).clamp(first, last))
   }
@@ -146,14 +147,14 @@ test "whatever keys are pressed, each figure goes into the selected cell and now
     tab.press(key)
     model.press(key)
     expect (step, key, is_in_forecast(tab)) == (step, key, not model.has_left)
-    expect (step, key, is_selected(tab, model.row, model.column)) == (step, key, true)
+    expect (step, key, is_only_selected(tab, model.row, model.column)) == (step, key, true)
     if model.entry is some(text) {
       expect tab.value(css("td input:focus")) == text
     } else {
-      expect tab.texts(css("td.numeric")) == model.figures.map(figure => "{figure}")
+      expect all_figures(tab) == model.figures.map(figure => "{figure}")
     }
 
-    if replace(edit model.has_left, false) { tab.focus(css("[role=grid]")) }
+    if replace(edit model.has_left, false) { tab.focus(grid()) }
   }
 
   expect tab.value("A call takes") == "300"
@@ -182,7 +183,7 @@ test "Left moves the caret in an entry that was opened to edit, and Down keeps i
   press_keys(tab, "7 escape")
   tab.double_click(cell(0, calls))
   press_keys(tab, "left 0 down")
-  expect figures(tab, 0) == "10 308 14 22" and is_selected(tab, 1, calls)
+  expect figures(tab, 0) == "10 308 14 22" and is_only_selected(tab, 1, calls)
   press_keys(tab, "1 2 . 5 down")
   expect tab.value(css("td input:focus")) == "12.5"
     and tab.has_text(css(".refusal"), "09:00's Calls")
@@ -200,6 +201,6 @@ test "an arrow with no figure beyond it keeps the entry, and stays" {
   ] {
     tab.click(cell(row, column))
     press_keys(tab, "7 {key}")
-    expect tab.texts(cell(row, column)) == ["7"] and is_selected(tab, row, column)
+    expect tab.texts(cell(row, column)) == ["7"] and is_only_selected(tab, row, column)
   }
 }

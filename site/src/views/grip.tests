@@ -1,6 +1,6 @@
 import test_tabs { BrowserTab, css, open_tab, wait }
 import ./screen {
-  in_hour, open_largest_desk, open_window, readouts, show, split_at, staff_on, tablet,
+  close_at, in_hour, open_largest_desk, open_window, readouts, show, split_at, staff_on, tablet,
 }
 
 with test_tabs
@@ -64,16 +64,12 @@ test "a sweep passes over a locked hour, and can't start in one" {
 
 test "a sweep off the edge of the board leaves closed hours and saved plans alone" {
   tab = open_tab("/")
-  tab.click("Forecast and targets")
-  tab.type("Closes", "18:00")
-  tab.click("Plan the day")
+  close_at(tab, "18:00")
   hold(tab, 16, 8)
   point(tab, 16, 2)
   point(tab, 17, 2, x: 300.0)
   tab.pointer_up()
-  tab.click("Forecast and targets")
-  tab.type("Closes", "20:00")
-  tab.click("Plan the day")
+  close_at(tab, "20:00")
   expect staff_on(tab, "phones") == "5 8 8 10 8 6 9 10 2 2 6 4"
   tab.click("Open Fixed teams")
   expect staff_on(tab, "phones") == "7 7 7 7 7 7 7 7 7 7 7 7"

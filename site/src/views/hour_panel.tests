@@ -1,5 +1,7 @@
 import test_tabs { BrowserTab, css, open_tab }
-import ./screen { in_hour, open_forecast, score, set_opening_crew, show, split_at }
+import ./screen {
+  in_hour, on_duty, open_forecast, paste_at, score, set_opening_crew, show, split_at,
+}
 
 with test_tabs
 
@@ -59,8 +61,7 @@ test "all three channels' people are in sight on a phone, for any crew on any ch
   tab = open_forecast()
   tab.resize(320, 700)
   for crew in [1, 23, 100] {
-    tab.click(css("td[id$='-0-1']"))
-    tab.paste(css("[role=grid]"), "{crew}\t0\t0\t0")
+    paste_at(tab, 0, on_duty, "{crew}\t0\t0\t0")
     tab.click("Plan the day")
     for (boundary, key, expected) in [
       ("Phones and chat", "end", "{crew} on phones, 0 on chat, 0 on email"),

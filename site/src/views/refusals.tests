@@ -2,8 +2,8 @@
 import test_tabs { BrowserTab, css, wait }
 import ../words
 import ./screen {
-  Device, calls, cell, desktop, emails, figures, laptop, on_duty, open_desk, paste_at, phone,
-  press_keys, score, scroll,
+  Device, all_figures, begin_entry, calls, cell, desktop, emails, enter, entry_field, figures,
+  hour_column, laptop, on_duty, open_desk, paste_at, phone, press_keys, score, scroll, work,
 }
 
 with test_tabs
@@ -38,9 +38,9 @@ test "a refused figure is told of on the next screen" {
 test "a refused figure is told of when the next cell is tapped" {
   tab = open_desk(phone)
   tab.tap(cell(0, on_duty))
-  tab.type(css("td input"), "1012")
+  tab.type(entry_field(), "1012")
   tab.tap(cell(1, on_duty))
-  expect tab.is_focused(css("td[id$='-1-1'] input")) and figures(tab, 0) == "10 38 14 22"
+  expect tab.is_focused(cell(1, on_duty, inside: "input")) and figures(tab, 0) == "10 38 14 22"
   wait(4s)
   expect is_told(tab, phone, ["08:00", "On duty", "a whole number from 0 to 100"])
 }
@@ -73,11 +73,6 @@ fn press_on(tab: BrowserTab, device: Device, target: Str) {
   if device.has_touch { tab.tap(target) } else { tab.click(target) }
 }
 
-fn enter_text(tab: BrowserTab, row: Int, column: Int, text: Str) {
-  tab.double_click(cell(row, column))
-  tab.type(css("td input"), text)
-}
-
 type Exit = enter | tab | other_cell | heading | title | setting | other_screen | opening_hours
 
 test "however an entry is left, a refusal is in the window for five seconds" {
@@ -87,7 +82,7 @@ test "however an entry is left, a refusal is in the window for five seconds" {
   for exit in Exit.all {
     (row, column) = (Int(exit), on_duty + Int(exit) % 4)
     before = figures(tab, row)
-    enter_text(tab, row, column, ["12.5", "-1", "10000", "ten"][Int(exit) / 2])
+    begin_entry(tab, row, column, ["12.5", "-1", "10000", "ten"][Int(exit) / 2])
 
     // Leaving it later gets five seconds of its own.
     if Int(exit) % 3 == 0 {
@@ -124,16 +119,16 @@ test "a figure that's typed or pasted goes into its cell, or else its refusal is
     (calls, " +07 ", "7"), (calls, "5.0", ""), (calls, "1e2", ""), (emails, " ", "0"),
     (emails, "1,200", ""), (emails, "-1", ""), (emails, "9".repeat(40)[..], ""),
   ] {
-    var expected = tab.texts(css("td.numeric"))
+    var expected = all_figures(tab)
     if is_pasted {
       paste_at(tab, 1, column, text)
     } else {
-      enter_text(tab, 1, column, text)
-      tab.click(cell(0, 0))
+      begin_entry(tab, 1, column, text)
+      tab.click(cell(0, hour_column))
     }
 
     if kept != "" { expected[4 + column - on_duty] = kept }
-    expect (text, tab.texts(css("td.numeric"))) == (text, expected)
+    expect (text, all_figures(tab)) == (text, expected)
     expect (text, is_told(tab, laptop, about(1, column))) == (text, kept == "")
     wait(1m)
   }
@@ -144,11 +139,11 @@ test "whatever else the forecast turns away is told of, with where it was going"
   tab = open_desk(laptop)
   paste_at(tab, 10, calls, "1\n2\n3")
   expect is_told(tab, laptop, about(10, calls) + ["doesn't fit"])
-  paste_at(tab, 1, 0, "9\t1\n10\t101")
+  paste_at(tab, 1, hour_column, "9\t1\n10\t101")
   expect is_told(tab, laptop, about(2, on_duty))
-  paste_at(tab, 3, 0, "{"noon ".repeat(500)}\t1")
+  paste_at(tab, 3, hour_column, "{"noon ".repeat(500)}\t1")
   expect is_told(tab, laptop, ["11:00", "its hour must be 11:00 or 11"])
-  for column in [0, 5] {
+  for column in [hour_column, work] {
     tab.click(cell(4, column))
     tab.press("7")
     expect is_told(tab, laptop, ["12:00", headings[column], "can't be edited"])
@@ -162,14 +157,14 @@ test "whatever else the forecast turns away is told of, with where it was going"
 
 test "an entry is told of if another tab closes its hour" {
   tab = open_desk(laptop)
-  enter_text(tab, 0, calls, "50")
+  begin_entry(tab, 0, calls, "50")
   open_desk(laptop).type("Opens", "09:00")
   expect is_told(tab, laptop, ["08:00", "Calls", "closed"])
 }
 
 test "Escape drops an entry without a message" {
   tab = open_desk(desktop)
-  enter_text(tab, 0, calls, "12.5")
+  begin_entry(tab, 0, calls, "12.5")
   tab.press("escape")
   tab.click(cell(1, calls))
   expect figures(tab, 0) == "10 38 14 22" and not is_told(tab, desktop, [])
@@ -195,12 +190,12 @@ test "a message catches no press that's meant for a cell, however the forecast i
 
 test "an entry has one message at a time, until it's dismissed, corrected or ten seconds old" {
   tab = open_desk(desktop)
-  enter_text(tab, 0, calls, "12.5")
+  begin_entry(tab, 0, calls, "12.5")
   press_keys(tab, "enter enter 0 enter")
   expect tab.texts(css(".refusal"))
     == ["“12.50” wasn't kept. 08:00's Calls must be a whole number from 0 to 9999."]
   tab.click("Dismiss")
-  expect tab.count(css(".refusal")) == 0 and tab.is_focused(css("td input"))
+  expect tab.count(css(".refusal")) == 0 and tab.is_focused(entry_field())
   tab.press("enter")
   wait(9s)
   expect tab.count(css(".refusal")) == 1

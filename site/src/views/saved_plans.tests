@@ -1,5 +1,5 @@
 import test_tabs { BrowserTab, css, open_tab }
-import ./screen { score, set_opening_crew, split_at, splits }
+import ./screen { close_at, score, set_opening_crew, split_at, splits }
 
 with test_tabs
 
@@ -169,8 +169,6 @@ test "a lock on a closed hour isn't mentioned with the plans" {
   tab = open_tab("/")
   tab.click("Lock 19:00")
   expect tab.is_visible(locks_note)
-  tab.click("Forecast and targets")
-  tab.type("Closes", "19:00")
-  tab.click("Plan the day")
+  close_at(tab, "19:00")
   expect not tab.is_visible(locks_note)
 }

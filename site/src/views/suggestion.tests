@@ -1,8 +1,8 @@
 import test_tabs { css, open_tab, wait }
 import ./screen {
-  flip_switches, hours_with, improved_two_off, in_hour, open_forecast, open_largest_desk,
-  open_two_off, plan_one_hour_on_chat, score, set, set_hours, set_minimum, show, split_at, splits,
-  staff_on,
+  flip_switches, hours_with, improved_two_off, in_hour, on_duty, open_forecast, open_largest_desk,
+  open_two_off, paste_at, plan_one_hour_on_chat, score, set, set_hours, set_minimum, show, split_at,
+  splits, staff_on,
 }
 
 with test_tabs
@@ -101,8 +101,7 @@ test "improving stops for good when it's interrupted" {
 test "a group is advised when one person is too few, and no move once every target is met" {
   tab = open_forecast()
   set_hours(tab, 10, 11)
-  tab.click(css("td[id$='-0-1']"))
-  tab.paste(css("[role=grid]"), "40\t200\t0\t0")
+  paste_at(tab, 0, on_duty, "40\t200\t0\t0")
   tab.click("Plan the day")
 
   // These calls are work for 16.7 people, and the target takes 21. There are 8 on phones.
