@@ -1,6 +1,6 @@
 import test_tabs { BrowserTab, css, open_tab, wait }
 import ./views/screen {
-  cover_settings, hours_with, readouts, score, set_opening_crew, shown, split_at,
+  cover_settings, hours_with, press_keys, readouts, score, set_opening_crew, shown, split_at,
 }
 
 with test_tabs
@@ -26,6 +26,22 @@ test "changes are undone and redone one at a time, by button or key" {
   tab.press("ctrl+shift+z")
   tab.click("Redo")
   expect split_at(tab, 10) == "10/1/5" and tab.is_disabled("Redo")
+}
+
+test "Undo takes back the last 200 changes, and a new change leaves nothing to redo" {
+  set_time_limit(180s)
+  tab = open_tab("/")
+  raise_phones(tab)
+  press_keys(tab, "up down ".repeat(100))
+  expect split_at(tab, 10) == "9/2/5"
+  press_keys(tab, "ctrl+z ".repeat(199))
+  expect tab.is_enabled("Undo")
+  tab.press("ctrl+z")
+  expect split_at(tab, 10) == "9/2/5" and tab.is_disabled("Undo")
+  tab.press("ctrl+y")
+  expect split_at(tab, 10) == "10/1/5" and score(tab) == "87.7"
+  tab.press_in("Phones and chat at 10:00", "down")
+  expect split_at(tab, 10) == "9/2/5" and tab.is_disabled("Redo")
 }
 
 test "two tabs share the plan, and neither can undo the other's work" {

@@ -1,7 +1,8 @@
 import test_tabs { BrowserTab, css }
 import ./screen {
-  calls, cell, chats, column_texts, emails, enter, entry_field, figures, grid, hour_column, on_duty,
-  open_forecast, open_window, paste_at, readouts, score, set_hours, split_at, tablet, work,
+  calls, cell, chats, column_texts, emails, enter, entry_field, figures, grid, hour_column, in_hour,
+  on_duty, open_forecast, open_window, paste_at, press_keys, readouts, score, set_hours, show,
+  split_at, tablet, work,
 }
 
 with test_tabs
@@ -22,6 +23,25 @@ test "new arrivals change that hour's wait" {
   tab.click("Plan the day")
   expect readouts(tab, "phones").starts_with("46s, 25s, Overloaded, 52s")
   expect readouts(tab, "chat").starts_with("None, 6s")
+}
+
+test "an hour whose calls and chats are deleted has no wait on the board, in its panel or in the CSV" {
+  tab = open_forecast()
+  tab.click(cell(0, calls))
+  press_keys(tab, "shift+right delete")
+  expect figures(tab, 0) == "10 0 0 22"
+  tab.click("Plan the day")
+  expect score(tab) == "86.3"
+  expect tab.texts(in_hour(8, ".readout:not(.pile) :is(b, small)")) == ["None", "None"]
+  show(tab, "08:00")
+  expect tab.texts(css(".part p"))[..2] == ["No calls are expected.", "No chats are expected."]
+  tab.click("Download CSV")
+  roster = tab.downloads()[0]
+  expect roster.name == "roster.csv"
+  expect roster.text().lines()[..2] == [
+    "hour,on_duty,on_phones,on_chat,on_email,phone_wait_seconds,chat_wait_seconds,emails_answered,emails_carried_on",
+    "08:00,10,5,2,3,,,30,22",
+  ]
 }
 
 test "a change of crew is taken up by the plan" {
@@ -190,6 +210,17 @@ test "email that's forecast for closed hours isn't counted, and the page says so
     and score_on_plan_screen(tab) == "83.4"
   set_hours(tab, 8, 20)
   expect tab.count(css(".uncounted")) == 0
+}
+
+test "a single uncounted email is told of in the singular" {
+  tab = open_forecast()
+  enter(tab, 11, emails, "1")
+  tab.type("Closes", "19:00")
+  expect tab.texts(css(".uncounted"))[0]
+    .starts_with("1 email isn't counted, since it's forecast for a closed hour.")
+  tab.click("Plan the day")
+  expect score(tab) == "86.3"
+  expect tab.texts(css(".tile[data-channel=email] .note")) == ["Missed in 1 hour · 2 left"]
 }
 
 // Each of these hours has its own power of two, so the figure tells which of them were added up.

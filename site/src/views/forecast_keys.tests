@@ -2,8 +2,9 @@
 import random
 import test_tabs { BrowserTab, css }
 import ./screen {
-  all_figures, calls, cell, chats, column_count, emails, entry_field, figures, grid, hour_column,
-  is_only_selected, on_duty, open_forecast, press_keys, score, split_at, work,
+  all_figures, calls, cell, chats, column_count, column_texts, emails, entry_field, figures, grid,
+  hour_column, is_only_selected, on_duty, open_forecast, press_keys, score, selected_cells,
+  split_at, work,
 }
 
 with test_tabs
@@ -203,4 +204,19 @@ test "an arrow with no figure beyond it keeps the entry, and stays" {
     press_keys(tab, "7 {key}")
     expect tab.texts(cell(row, column)) == ["7"] and is_only_selected(tab, row, column)
   }
+}
+
+test "Shift with an arrow keeps a typed figure, and selects a block that a paste then fills" {
+  tab = open_forecast()
+  tab.click(cell(0, calls))
+  press_keys(tab, "5 0 shift+down")
+  expect tab.texts(selected_cells()) == ["50", "64"]
+  tab.paste(grid(), "70")
+  expect column_texts(tab, calls)[..3] == ["70", "70", "88"]
+  tab.click("Plan the day")
+  expect score(tab) == "82.8"
+  tab.click("Undo")
+  expect score(tab) == "85.6"
+  tab.click("Forecast and targets")
+  expect column_texts(tab, calls)[..3] == ["50", "64", "88"]
 }

@@ -1,6 +1,7 @@
 import test_tabs { BrowserTab, css, open_tab }
 import ./screen {
-  in_hour, on_duty, open_forecast, paste_at, score, set_opening_crew, show, split_at,
+  calls, enter, in_hour, on_duty, open_forecast, paste_at, readouts, score, set, set_opening_crew,
+  show, split_at,
 }
 
 with test_tabs
@@ -17,6 +18,21 @@ test "the first hour shown has the best move, and gives the waits with more and 
     "74 calls: work for 6.2 people. The target takes 9.",
     "48 chats: work for 3.2 people. The target takes 5. Juggled, each lasts 9m 37s.",
     "16 waiting + 22 new = 30 answered + 8 carried on",
+  ]
+}
+
+test "the panel says when a target takes more than any crew, and one chat at a time isn't juggled" {
+  tab = open_forecast()
+  enter(tab, 0, calls, "1200")
+  set(tab, "Most chats at once", "1")
+  tab.click("Plan the day")
+  expect score(tab) == "34.6" and readouts(tab, "chat").starts_with("54m, ")
+  show(tab, "08:00")
+  expect tab.texts(css(".hour-panel header p")) == ["10 people on duty, 93 short"]
+  expect tab.texts(css(".hour-panel .cover b")) == ["10", "0", "0"]
+  expect tab.texts(css(".part p"))[..2] == [
+    "1,200 calls: work for 100.0 people. The target takes over 100.",
+    "14 chats: work for 1.9 people. The target takes 4.",
   ]
 }
 

@@ -3,7 +3,8 @@ import test_tabs { BrowserTab, css, wait }
 import ../words
 import ./screen {
   Device, all_figures, begin_entry, calls, cell, desktop, emails, enter, entry_field, figures,
-  hour_column, laptop, on_duty, open_desk, paste_at, phone, press_keys, score, scroll, work,
+  hour_column, laptop, on_duty, open_desk, open_forecast, paste_at, phone, press_keys, score,
+  scroll, work,
 }
 
 with test_tabs
@@ -203,4 +204,20 @@ test "an entry has one message at a time, until it's dismissed, corrected or ten
   expect tab.count(css(".refusal")) == 0
   press_keys(tab, "enter backspace backspace backspace enter")
   expect figures(tab, 0) == "10 12 14 22" and tab.count(css(".refusal")) == 0
+}
+
+test "the newest message is on top, and a paste withdraws only that of its own cell" {
+  tab = open_forecast()
+  tab.click(cell(0, calls))
+  press_keys(tab, "1 2 . 5")
+  tab.click(cell(1, on_duty))
+  press_keys(tab, "1 0 1")
+  tab.click(cell(2, calls))
+  messages: List<Text> = [
+    "“101” wasn't kept. 09:00's On duty must be a whole number from 0 to 100.",
+    "“12.5” wasn't kept. 08:00's Calls must be a whole number from 0 to 9999.",
+  ]
+  expect tab.texts(css(".refusal")) == messages
+  paste_at(tab, 0, calls, "40")
+  expect figures(tab, 0) == "10 40 14 22" and tab.texts(css(".refusal")) == messages[..1]
 }

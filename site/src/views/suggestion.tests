@@ -98,6 +98,20 @@ test "improving stops for good when it's interrupted" {
   expect staff_on(tab, "phones") == plan and tab.is_visible("Keep improving")
 }
 
+test "opening the other screen stops Keep improving, which is still one step for Undo" {
+  tab = open_tab("/")
+  tab.click("Keep improving")
+  wait(500ms)
+  plan = splits(tab)
+  expect tab.is_visible("Stop")
+  tab.click("Forecast and targets")
+  wait(5s)
+  tab.click("Plan the day")
+  expect splits(tab) == plan and tab.is_visible("Keep improving")
+  tab.click("Undo")
+  expect score(tab) == "86.8" and tab.is_disabled("Undo")
+}
+
 test "a group is advised when one person is too few, and no move once every target is met" {
   tab = open_forecast()
   set_hours(tab, 10, 11)

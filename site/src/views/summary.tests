@@ -1,5 +1,5 @@
 import test_tabs { css, open_tab }
-import ./screen { in_hour }
+import ./screen { calls, cell, in_hour, open_forecast, press_keys, score, set }
 
 with test_tabs
 
@@ -19,6 +19,20 @@ test "email that's left at closing is counted, and counts as missed" {
   // That's 2 of the 12 from 18:00 and all 8 from 19:00, out of 310.
   expect tab.texts(css(".tile[data-channel=email] p"))
     == ["96% within 4h", "Missed in 2 hours · 10 left"]
+}
+
+test "a day with no customers scores 100, has no shares in time, and has no best plan" {
+  tab = open_forecast()
+  tab.click(cell(0, calls))
+  press_keys(tab, "shift+right shift+right {"shift+down ".repeat(11)} delete")
+  set(tab, "Waiting at opening", "0")
+  tab.click("Plan the day")
+  expect score(tab) == "100.0" and tab.texts(css(".suggestion h2")) == ["Every target is met"]
+  expect tab.texts(css(".tile[data-channel] p"))
+    == ["–", "No calls today", "–", "No chats today", "–", "No emails today"]
+  plans = tab.texts(css(".saved-plans tbody tr:has(.name)"))
+  expect plans.size == 3
+  expect plans.all(plan => plan.contains(" 100.0 – – – ") and not plan.contains("Best"))
 }
 
 test "a drag shows what it's doing to the score" {
