@@ -1,7 +1,8 @@
 // The screen on which the supervisor describes her desk.
 import widgets/toasts
 import ../planner
-import ./forecast { ForecastGrid, OpeningHours, UncountedEmail }
+import ./forecast { ForecastGrid }
+import ./opening_hours { OpeningHours, UncountedEmail }
 import ./settings { Settings }
 
 pub view DeskScreen() {

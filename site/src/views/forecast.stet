@@ -1,4 +1,4 @@
-// The opening hours, and each hour's crew and arrivals in a grid that works like a spreadsheet.
+// Each hour's crew and arrivals, in a grid that works like a spreadsheet.
 import browser
 import fields
 import extra/data_table
@@ -6,58 +6,13 @@ import extra/data_table/cells { Block, Cell }
 import extra/data_table/clipboard_text
 import extra/data_table/grid
 import ../planner
-import ../rules/desk { Arrivals, Forecast, Hour, hours_a_day }
-import ../rules/outlook
-import ../rules/split { Channel, People }
+import ../rules/desk { Arrivals, Forecast, Hour }
+import ../rules/split { People }
 import ../rules/key_order
 import ../words
 import ./forecast_checks { name_of, paste_refusal, tell_not_kept, tell_of_pasted_work }
 import ./refusals
-
-pub view OpeningHours() {
-  desk = planner.day.desk
-
-  <div class="opening-hours">
-    <HourSelect
-      label="Opens"
-      hour={desk.opens}
-      from={0}
-      to={desk.closes - 1}
-      on.choose={planner.change_desk(it => it.opens = value)}
-    />
-    <HourSelect
-      label="Closes"
-      hour={desk.closes}
-      from={desk.opens + 1}
-      to={hours_a_day}
-      on.choose={planner.change_desk(it => it.closes = value)}
-    />
-  </div>
-}
-
-pub view UncountedEmail() {
-  emails = planner.day.desk.uncounted_emails()
-
-  if emails > 0 {
-    <p class="alert warning uncounted" role="status">
-      if emails == 1 {
-        "1 email isn't counted, since it's forecast for a closed hour. "
-      } else {
-        "{emails.with_commas()} emails aren't counted, since they're forecast for closed hours. "
-      }
-      "Any that will be waiting belong in “Waiting at opening”."
-    </p>
-  }
-}
-
-view HourSelect(label: Str, hour: Int, from: Int, to: Int, on.choose: Int) {
-  <label>
-    {label}
-    <select value={hour} on.change={on.choose(value)}>
-      for choice in from..=to { <option value="{choice}">{words.clock(choice)}</option> }
-    </select>
-  </label>
-}
+import ./workload { Workload }
 
 // A cell that's cleared, or blank in a paste, counts as 0.
 pub data Row is fields.Fields {
@@ -297,32 +252,5 @@ pub view ForecastGrid() {
         if field == "work" { <Workload hour={row.hour}/> } else { {@table.cell_text(row, field)} }
       }
     </grid.Grid>
-  </div>
-}
-
-fn total_work(hour: Hour) -> F64 {
-  Channel.all.sum(channel => outlook.workload(planner.day.desk, hour, channel))
-}
-
-live widest_bar =
-  @rows.map(row => max(total_work(row.hour), F64(row.on_duty else 0))).max() else 0.0
-
-// The bar is the work that arrives, and the mark is the crew on duty.
-view Workload(hour: Hour) {
-  desk = planner.day.desk
-  on_duty = F64(desk.forecast[hour].on_duty)
-  percent_each = 100.0 / max(1.0, @widest_bar)
-
-  <div class="workload">
-    <div class="track">
-      for channel in Channel.all {
-        <div
-          data-channel={channel.name}
-          style.width="{outlook.workload(desk, hour, channel) * percent_each}%"
-        ></div>
-      }
-      <span style.left="{on_duty * percent_each}%"></span>
-    </div>
-    <b class.danger={total_work(hour) > on_duty}>{total_work(hour).to_fixed(1)}</b>
   </div>
 }

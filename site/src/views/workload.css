@@ -1,8 +1,3 @@
-.opening-hours { display: flex; gap: 1rem; }
-
-label { display: flex; align-items: center; gap: 0.5rem; }
-select { width: auto; }
-
 .workload { display: flex; align-items: center; gap: 0.5rem; }
 .workload b { min-width: 2rem; font-weight: 400; text-align: right; }
 
