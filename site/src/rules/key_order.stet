@@ -1,12 +1,9 @@
 // The order in which the keys reach the forecast's figures.
 import extra/data_table/cells { Cell }
-
-// The figures run from On duty to Emails, between the hour and the work.
-const first_column = 1
-const last_column = 4
+import ./columns { Column, first_figure, last_figure }
 
 pub fn is_figure(cell: Cell, hours: Size) -> Bool {
-  cell.line < hours and first_column <= cell.column <= last_column
+  cell.line < hours and cell.column < Column.all.size and Column.all[cell.column].is_figure
 }
 
 fn is_read_before(a: Cell, b: Cell) -> Bool {
@@ -24,8 +21,8 @@ pub fn figure_after(from: Cell, hours: Size) -> Cell? {
     }
   }
 
-  if from.column < last_column { return Cell { ..from, column: from.column + 1 } }
-  if from.line + 1 < hours { return Cell { line: from.line + 1, column: first_column } }
+  if from.column < last_figure { return Cell { ..from, column: from.column + 1 } }
+  if from.line + 1 < hours { return Cell { line: from.line + 1, column: first_figure } }
   none
 }
 
@@ -38,11 +35,11 @@ pub fn figure_before(from: Cell, hours: Size) -> Cell? {
     }
   }
 
-  if from.column > first_column {
-    return Cell { ..from, column: min(from.column - 1, last_column) }
+  if from.column > first_figure {
+    return Cell { ..from, column: min(from.column - 1, last_figure) }
   }
 
-  if from.line > 0 { return Cell { line: from.line - 1, column: last_column } }
+  if from.line > 0 { return Cell { line: from.line - 1, column: last_figure } }
   none
 }
 

@@ -1,72 +1,49 @@
 // Each hour's crew and arrivals, in a grid that works like a spreadsheet.
 import browser
-import fields
 import extra/data_table
 import extra/data_table/cells { Block, Cell }
 import extra/data_table/clipboard_text
 import extra/data_table/grid
 import ../planner
-import ../rules/desk { Arrivals, Forecast, Hour }
-import ../rules/split { People }
+import ../rules/columns { Column, Row }
 import ../rules/key_order
 import ../words
-import ./forecast_checks { name_of, paste_refusal, tell_not_kept, tell_of_pasted_work }
+import ./forecast_checks {
+  paste_refusal, tell_if_closed, tell_if_refused, tell_not_kept, tell_of_pasted_work,
+  withdraw_refusal,
+}
 import ./refusals
 import ./workload { Workload }
 
-// A cell that's cleared, or blank in a paste, counts as 0.
-pub data Row is fields.Fields {
-  hour: Hour,
-  time: Text,
-  on_duty: People?,
-  calls: Arrivals?,
-  chats: Arrivals?,
-  emails: Arrivals?,
-}
+const grid_columns = Column.all.map(
+  column => data_table.column(
+    column.name,
+    column.label,
+    sortable: false,
+    width: column.width,
+    numeric: column.is_figure,
+    has_data: column.has_data,
+  )
+)
 
-pub const columns = [
-  data_table.column("time", "Hour", sortable: false, width: 58),
-  data_table.column("on_duty", "On duty", sortable: false, width: 78, numeric: true),
-  data_table.column("calls", "Calls", sortable: false, width: 68, numeric: true),
-  data_table.column("chats", "Chats", sortable: false, width: 68, numeric: true),
-  data_table.column("emails", "Emails", sortable: false, width: 68, numeric: true),
-  data_table.column("work", "Work, in people", sortable: false, has_data: false),
-]
+live rows = planner.day.desk.open_hours()
+  .map(hour => Row(hour, words.clock(hour), planner.day.desk.forecast[hour]))
 
-pub live rows = planner.day.desk.open_hours().map(hour => {
-  Forecast { on_duty, calls, chats, emails } = planner.day.desk.forecast[hour]
-  Row { hour, time: words.clock(hour), on_duty, calls, chats, emails }
-})
+fn can_edit(_: Row, field: Text) -> Bool { Column.named(field).is_figure }
 
 // An edit's row dates from when the edit began, so its other figures may be out of date.
 fn save(edits: [grid.Edit<Row>]) {
   for change in edits {
-    for column in columns {
-      if change.fields.has(column.field) { refusals.withdraw(name_of(change.after, column)) }
-    }
+    for field in change.fields { withdraw_refusal(change.after, Column.named(field)) }
   }
 
   planner.change_desk(desk => {
     for change in edits {
       row = change.after
-      edit forecast = desk.forecast[row.hour]
-      for field in change.fields {
-        match field {
-          "on_duty" => forecast.on_duty = row.on_duty else 0
-          "calls" => forecast.calls = row.calls else 0
-          "chats" => forecast.chats = row.chats else 0
-          "emails" => forecast.emails = row.emails else 0
-          else => panic("only the forecast's own columns can be edited")
-        }
-      }
+      for field in change.fields { row.write(Column.named(field), edit desk.forecast[row.hour]) }
     }
   })
 }
-
-pub fn can_edit(_: Row, field: Text) -> Bool { field is not "time" | "work" }
-
-// Hour is the first column, and the work is this one.
-pub const work_column = 5
 
 // What a paste puts in each row, from the top of the selected block. A lone value fills the block.
 fn pasted_rows(text: Str, block: Block) -> List<List<Text>> {
@@ -78,7 +55,7 @@ fn pasted_rows(text: Str, block: Block) -> List<List<Text>> {
 fn is_in_field(event: Event) -> Bool { event.target?.as<HTMLInputElement>() is not none }
 
 pub view ForecastGrid() {
-  live table = data_table.table(@rows, row => "{row.hour}", columns, is_paged: false)
+  live table = data_table.table(@rows, row => "{row.hour}", grid_columns, is_paged: false)
   live cursor = grid.cursor(@table, can_edit: can_edit, on.edit: save(value))
 
   var is_paste_refused = false
@@ -98,14 +75,14 @@ pub view ForecastGrid() {
     if is_in_field(event) { return }
     block = @cursor.block else return
     pasted = pasted_rows(event.clipboard_data?.get_data("text/plain") else "", block)
-    refusal = paste_refusal(pasted, block)
+    refusal = paste_refusal(pasted, block, @rows)
     @is_paste_refused = refusal is not none
     if refusal is some(why) {
       refusals.tell(why)
-    } else if block.left == 0 {
+    } else if Column.all[block.left] == :time {
       paste_with_hours(pasted, block)
     } else {
-      return tell_of_pasted_work(pasted, block)
+      return tell_of_pasted_work(pasted, block, @rows)
     }
 
     event.prevent_default()
@@ -115,8 +92,11 @@ pub view ForecastGrid() {
   // The grid complains of a cell that can't be edited, unless it's given what's there already.
   fn paste_with_hours(take pasted: List<List<Text>>, block: Block) {
     for i, edit texts in pasted {
-      texts[0] = @rows[block.top + i].time
-      if texts.size > work_column { texts[work_column] = "" }
+      for j, edit text in texts {
+        column = Column.all[block.left + j]
+        if column == :time { text = @rows[block.top + i].time }
+        if not column.has_data { text = "" }
+      }
     }
 
     @cursor.paste(TextEvent { text: clipboard_text.write(pasted) })
@@ -124,7 +104,7 @@ pub view ForecastGrid() {
 
   // This comes before anything that may end an entry, since the grid drops a refused one unseen.
   fn check_entry() {
-    if @cursor.editing is some(entry) { forecast_checks.check_entry(entry) }
+    if @cursor.editing is some(entry) { tell_if_refused(entry) }
   }
 
   // Another tab may close the hour of an entry that's open, and the grid then drops it.
@@ -132,7 +112,7 @@ pub view ForecastGrid() {
     restart on @cursor.editing
 
     entry = replace(edit @last_entry, @cursor.editing) else return
-    forecast_checks.check_hour_is_open(entry)
+    tell_if_closed(entry, @rows)
   }
 
   // Returns false if the entry is refused, and then the key does nothing more.
@@ -171,7 +151,7 @@ pub view ForecastGrid() {
   fn catch_key(event: KeyboardEvent) {
     if event.is_composing or event.key == "Shift" { return }
     cell = @cursor.cell else return
-    (row, column) = (@rows[cell.line], columns[cell.column])
+    (row, column) = (@rows[cell.line], Column.all[cell.column])
     is_shortcut = event.ctrl_key or event.meta_key or event.alt_key
     may_leave = replace(edit @is_after_escape, event.key == "Escape" and @cursor.editing is none)
     if @cursor.editing is none { @is_entry_typed = event.key is not "Enter" | "F2" }
@@ -184,7 +164,7 @@ pub view ForecastGrid() {
       "Tab" if not may_leave and not is_shortcut => press_tab(event, cell)
       else => {
         is_digit = event.key.parse_digits(10) is not none and not is_shortcut
-        if is_digit and not can_edit(row, column.field) { tell_not_kept(event.key, row, column) }
+        if is_digit and not column.is_figure { tell_not_kept(event.key, row, column) }
       }
     }
   }
@@ -249,7 +229,11 @@ pub view ForecastGrid() {
       style.max-height="70rem"
     >
       view cell(row, field) {
-        if field == "work" { <Workload hour={row.hour}/> } else { {@table.cell_text(row, field)} }
+        if Column.named(field) == :work {
+          <Workload hour={row.hour}/>
+        } else {
+          {@table.cell_text(row, field)}
+        }
       }
     </grid.Grid>
   </div>
