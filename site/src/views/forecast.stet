@@ -1,18 +1,14 @@
 // Each hour's crew and arrivals, in a grid that works like a spreadsheet.
 import browser
 import extra/data_table
-import extra/data_table/cells { Block, Cell }
-import extra/data_table/clipboard_text
+import extra/data_table/cells { Cell }
 import extra/data_table/grid
 import ../planner
 import ../rules/columns { Column, Row }
 import ../rules/key_order
 import ../words
-import ./forecast_checks {
-  paste_refusal, tell_if_closed, tell_if_refused, tell_not_kept, tell_of_pasted_work,
-  withdraw_refusal,
-}
-import ./refusals
+import ./forecast_checks { entry_checks, tell_not_kept, withdraw_refusal }
+import ./forecast_paste { paste_checks }
 import ./workload { Workload }
 
 const grid_columns = Column.all.map(
@@ -45,80 +41,19 @@ fn save(edits: [grid.Edit<Row>]) {
   })
 }
 
-// What a paste puts in each row, from the top of the selected block. A lone value fills the block.
-fn pasted_rows(text: Str, block: Block) -> List<List<Text>> {
-  values = clipboard_text.read(text)
-  [[only]] = values else return values
-  List.filled(block.bottom - block.top + 1, List.filled(block.right - block.left + 1, only))
-}
-
-fn is_in_field(event: Event) -> Bool { event.target?.as<HTMLInputElement>() is not none }
-
 pub view ForecastGrid() {
   live table = data_table.table(@rows, row => "{row.hour}", grid_columns, is_paged: false)
   live cursor = grid.cursor(@table, can_edit: can_edit, on.edit: save(value))
+  live pastes = paste_checks(@cursor, @rows)
+  live entries = entry_checks(@cursor, @rows)
 
-  var is_paste_refused = false
   var is_after_escape = false
   var is_entry_typed = false
-  var last_entry: grid.Editing<Row>? = none
-
-  task forget_refused_paste {
-    restart on @rows, @cursor.news
-
-    @is_paste_refused = false
-  }
-
-  // The grid pastes by position alone and says little of a refusal, so a paste is checked first.
-  fn catch_paste(event: ClipboardEvent) {
-    @is_after_escape = false
-    if is_in_field(event) { return }
-    block = @cursor.block else return
-    pasted = pasted_rows(event.clipboard_data?.get_data("text/plain") else "", block)
-    refusal = paste_refusal(pasted, block, @rows)
-    @is_paste_refused = refusal is not none
-    if refusal is some(why) {
-      refusals.tell(why)
-    } else if Column.all[block.left] == :time {
-      paste_with_hours(pasted, block)
-    } else {
-      return tell_of_pasted_work(pasted, block, @rows)
-    }
-
-    event.prevent_default()
-    event.stop_propagation()
-  }
-
-  // The grid complains of a cell that can't be edited, unless it's given what's there already.
-  fn paste_with_hours(take pasted: List<List<Text>>, block: Block) {
-    for i, edit texts in pasted {
-      for j, edit text in texts {
-        column = Column.all[block.left + j]
-        if column == :time { text = @rows[block.top + i].time }
-        if not column.has_data { text = "" }
-      }
-    }
-
-    @cursor.paste(TextEvent { text: clipboard_text.write(pasted) })
-  }
-
-  // This comes before anything that may end an entry, since the grid drops a refused one unseen.
-  fn check_entry() {
-    if @cursor.editing is some(entry) { tell_if_refused(entry) }
-  }
-
-  // Another tab may close the hour of an entry that's open, and the grid then drops it.
-  task tell_of_closed_hour {
-    restart on @cursor.editing
-
-    entry = replace(edit @last_entry, @cursor.editing) else return
-    tell_if_closed(entry, @rows)
-  }
 
   // Returns false if the entry is refused, and then the key does nothing more.
   fn keep_entry(event: KeyboardEvent) -> Bool {
     event.stop_propagation()
-    check_entry()
+    @entries.check()
     if @cursor.editing is none or @cursor.keep() { return true }
     event.prevent_default()
     false
@@ -160,7 +95,7 @@ pub view ForecastGrid() {
       "ArrowDown" => press_arrow(event, cell, 1, 0)
       "ArrowLeft" => press_arrow(event, cell, 0, -1)
       "ArrowRight" => press_arrow(event, cell, 0, 1)
-      "Enter" => check_entry()
+      "Enter" => @entries.check()
       "Tab" if not may_leave and not is_shortcut => press_tab(event, cell)
       else => {
         is_digit = event.key.parse_digits(10) is not none and not is_shortcut
@@ -169,18 +104,14 @@ pub view ForecastGrid() {
     }
   }
 
-  // A press or a change of focus may end an entry, and comes between an Escape and a Tab.
-  fn turn_elsewhere() {
-    @is_after_escape = false
-    check_entry()
-  }
-
   // These hear their events before the grid does.
   fn listen(element: HTMLElement) {
-    element.on_paste(event => catch_paste(event), capture: true)
     element.on_keydown(event => catch_key(event), capture: true)
-    element.on_mousedown(event => if not is_in_field(event) { turn_elsewhere() }, capture: true)
-    element.on_focusout(_ => turn_elsewhere(), capture: true)
+    element.on_paste(_ => @is_after_escape = false, capture: true)
+    element.on_mousedown(_ => @is_after_escape = false, capture: true)
+    element.on_focusout(_ => @is_after_escape = false, capture: true)
+    @pastes.listen(element)
+    @entries.listen(element)
   }
 
   // A finger can't begin an edit by typing, so a tap does that. The drag that the tap began has to
@@ -212,7 +143,7 @@ pub view ForecastGrid() {
 
   <div
     role="presentation"
-    class.paste-refused={@is_paste_refused}
+    class.paste-refused={@pastes.was_refused}
     on.mousedown={focus_in_place()}
     on.focusin={if @cursor.editing is not none { Window.focus(@cursor.editor_id) }}
     on.keyup={if event.key == "Tab" { show_selected_cell() }}
