@@ -3,8 +3,8 @@ import random
 import test_tabs { BrowserTab, css }
 import ./screen {
   all_figures, calls, cell, chats, column_count, column_texts, emails, entry_field, figures, grid,
-  hour_column, is_only_selected, on_duty, open_forecast, press_keys, score, selected_cells,
-  split_at, work,
+  hour_column, is_only_selected, on_duty, open_desk, open_forecast, press_keys, score,
+  selected_cells, split_at, tablet, work,
 }
 
 with test_tabs
@@ -56,6 +56,21 @@ test "only the key straight after Escape leaves, and not after an Escape that dr
   expect tab.is_focused("Restore the example")
   press_keys(tab, "tab tab")
   expect is_only_selected(tab, 2, emails) and is_in_forecast(tab)
+}
+
+test "a paste, or the focus going and coming back, comes between an Escape and a Tab" {
+  tab = open_forecast()
+  tab.click(cell(4, calls))
+  tab.press("escape")
+  if each(true, false) {
+    tab.paste(grid(), "7")
+  } else {
+    tab.focus("A call takes")
+    tab.focus(grid())
+  }
+
+  tab.press("tab")
+  expect is_only_selected(tab, 4, chats) and is_in_forecast(tab)
 }
 
 // The forecast's first three hours, as the rules in README.md describe them.
@@ -190,6 +205,15 @@ test "Left moves the caret in an entry that was opened to edit, and Down keeps i
     and tab.has_text(css(".refusal"), "09:00's Calls")
   tab.press("escape")
   expect figures(tab, 1) == "14 64 24 34"
+}
+
+test "Left moves the caret in an entry that a tap opens, straight after one that was typed" {
+  tab = open_desk(tablet)
+  tab.click(cell(3, calls))
+  tab.press("7")
+  tab.tap(cell(0, calls))
+  press_keys(tab, "left 0 enter")
+  expect figures(tab, 0) == "10 308 14 22" and figures(tab, 3) == "17 7 40 30"
 }
 
 test "an arrow with no figure beyond it keeps the entry, and stays" {
