@@ -33,7 +33,8 @@ pub live best_move = advice.best(@kept_day)
 pub live can_restore_cover = @kept_day.can_restore_cover()
 pub live can_improve = @can_restore_cover or @best_move is not none
 
-// Until an hour is chosen, the one with the best move is shown.
+// Until an hour is chosen, the one with the best move is shown. views/shown_hour.stet says what
+// chooses one.
 var chosen_hour: Hour? = none
 
 pub live shown_hour: Hour =

@@ -8,6 +8,7 @@ import ../rules/split { Boundary, Channel }
 import ../words
 import ./grip { Grip }
 import ./readouts
+import ./shown_hour { Part, ShowsHour }
 
 const stack_height = 272.0
 
@@ -73,20 +74,6 @@ pub view Board() {
   </div>
 }
 
-fn can_swipe(event: PointerEvent) -> Bool { event.touch or event.pen }
-
-// A finger or a pen may have come down only to scroll, so it shows no hour until it has tapped.
-view ShowsHour(hour: Hour, children: view()) {
-  <div
-    role="presentation"
-    style.display="contents"
-    on.pointerdown={if not can_swipe(event) { planner.show_hour(hour) }}
-    on.click={if can_swipe(event) { planner.show_hour(hour) }}
-  >
-    children()
-  </div>
-}
-
 view Column(hour: HourOutlook) {
   is_shown = hour.hour == planner.shown_hour
   is_locked = planner.day.desk.locks[hour.hour]
@@ -99,7 +86,7 @@ view Column(hour: HourOutlook) {
     aria-label="Hour from {words.clock(hour.hour)}"
     data-hour={hour.hour}
   >
-    <button class="time plain" aria-pressed={is_shown} on.click={planner.show_hour(hour.hour)}>
+    <button class="time plain" data-part={Part.time.name} aria-pressed={is_shown}>
       {words.clock(hour.hour)}
     </button>
     <Lock hour={hour.hour} is_locked={is_locked}/>
@@ -131,14 +118,12 @@ view Column(hour: HourOutlook) {
   </div>
 }
 
-// A press doesn't show its hour until it ends, since that may scroll another lock under the
-// pointer.
 view Lock(hour: Hour, is_locked: Bool) {
   <button
     class="lock plain"
+    data-part={Part.lock.name}
     aria-label="Lock {words.clock(hour)}"
     aria-pressed={is_locked}
-    on.pointerdown={event.stop_propagation()}
     on.click={planner.set_lock(hour, not is_locked)}
   >
     <Icon name={if is_locked { icons.lock } else { icons.lock_open }}/>

@@ -3,6 +3,7 @@ import ../planner
 import ../rules/desk { Hour }
 import ../rules/split { Boundary, Split }
 import ../words
+import ./shown_hour { Part }
 
 // How far the pointer has to go into the next column before the drag follows, as a part of its
 // width. Without this, a shaky hand would change the hours on either side.
@@ -71,16 +72,15 @@ pub view Grip(hour: Hour, split: Split, boundary: Boundary, is_locked: Bool, per
     event.prevent_default()
   }
 
-  // The empty handler makes the grip keep the pointer, whose moves then bubble up to the board.
-  // A sweep ends with a click here, which mustn't show the hour that it began in.
-  // The focus shows a grip's hour, so Tab skips the other hours' grips on its way to the panel.
   <div
     id={id_of(hour, boundary)}
     class="grip {boundary.name}"
     class.crowded={F64(split.chat) * person_height < 15.0}
     class.held={planner.drag?.hour == hour and planner.drag?.boundary == boundary}
     style.bottom="{F64(@level) * person_height}px"
+    data-part={if is_locked { Part.locked_handle.name } else { Part.handle.name }}
     role="slider"
+    // The focus shows a grip's hour, so Tab skips the other hours' grips on its way to the panel.
     tabindex={if hour == planner.shown_hour { 0 } else { -1 }}
     aria-label="{boundary.label} at {words.clock(hour)}"
     aria-readonly={is_locked}
@@ -90,9 +90,8 @@ pub view Grip(hour: Hour, split: Split, boundary: Boundary, is_locked: Bool, per
     aria-valuenow={@level}
     aria-valuetext="{split.phones} on phones, {split.chat} on chat, {split.email} on email"
     on.pointerdown={take_hold(event)}
+    // The empty handler makes the grip keep the pointer, whose moves then bubble up to the board.
     on.pointermove={}
-    on.click={if not is_locked { event.stop_propagation() }}
-    on.focus={planner.show_hour(hour)}
     on.keydown={press(event)}
   ></div>
 }
