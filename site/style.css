@@ -38,8 +38,6 @@
 .masthead h1 { font-size: 1.55rem; letter-spacing: -0.02em; }
 .masthead h1 span { color: var(--channel); }
 
-.page > .alert.spent { visibility: hidden; }
-
 .panel {
   display: grid;
   grid-template-columns: minmax(0, 1fr);
@@ -75,13 +73,6 @@
 /* The grid scrolls a pressed cell's whole row into view, which would move the cell sideways in a
    narrow window. A row that overhangs both edges is left where it is. */
 .panel [role="grid"] tr { scroll-margin-inline: 100vw; }
-
-/* This keeps cells and buttons from moving sideways when a change makes the scroll bar come or go. */
-:root { scrollbar-gutter: stable; }
-
-/* The browser scrolls to follow what's at the top of the window. That has to be a whole panel, and
-   not a band or a bar that a move shifts. */
-.plan-screen .column > * > * { overflow-anchor: none; }
 
 /* The grid's own line never wraps, so that it can't change the page's length and move the cells. */
 .panel .grid-news { overflow: hidden; white-space: nowrap; text-overflow: ellipsis; }

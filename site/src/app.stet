@@ -5,6 +5,7 @@ import widgets/toasts
 import widgets/tooltips
 import ./planner
 import ./views/desk_screen { DeskScreen }
+import ./views/hold_still { LingeringWarning }
 import ./views/plan_screen { PlanScreen }
 import ./views/refusals { Refusals }
 
@@ -53,7 +54,10 @@ view Page() {
       </tabs.Tabs>
       <UndoButtons/>
     </header>
-    <UnreadableWarning key={@screen}/>
+    // The first change ends the warning, and the next screen takes back its room.
+    <LingeringWarning key={@screen} is_shown={planner.is_unreadable}>
+      "What this browser had saved couldn't be read, so this is the example desk."
+    </LingeringWarning>
     <main>
       <tabs.Panel id="screens">
         match @screen {
@@ -79,23 +83,6 @@ view Title() {
     </h1>
     <p>"One crew, three queues. See what moving one person does to the wait."</p>
   </hgroup>
-}
-
-// The first change ends the warning. It leaves its room until the screen is changed, so that a cell
-// or a move button doesn't slide from under the pointer.
-view UnreadableWarning() {
-  var has_room = false
-
-  task keep_room {
-    await until planner.is_unreadable
-    @has_room = true
-  }
-
-  if planner.is_unreadable or @has_room {
-    <p class="alert warning" class.spent={not planner.is_unreadable} role="alert">
-      "What this browser had saved couldn't be read, so this is the example desk."
-    </p>
-  }
 }
 
 view UndoButtons() {

@@ -1,7 +1,5 @@
-/* Whatever a move can change is kept from wrapping, so that the move buttons hold still. */
+/* hold_still.css keeps what a move can change from wrapping, and sets the size of those words. */
 .hour-panel { gap: 0.6rem; }
-.staffing, .cover, .sum, .juggled { white-space: nowrap; }
-.staffing, .moves { container-type: inline-size; }
 
 .staffing, .cover {
   display: grid;
@@ -17,7 +15,6 @@
   padding-block: 0.15rem;
   border-radius: var(--radius);
   background: var(--channel-soft);
-  font-size: min(0.82rem, 4.4cqi);
   font-variant-numeric: tabular-nums;
   text-align: center;
 }
@@ -34,7 +31,6 @@ h3 { color: var(--channel, inherit); font-size: 0.85rem; }
 h3 small { margin-left: 0.35rem; color: var(--muted-foreground); font-size: 0.78rem; font-weight: 400; }
 
 .part p { color: var(--muted-foreground); font-size: 0.78rem; line-height: 1.35; }
-.juggled { display: block; height: 1lh; }
 
 .sum { display: flex; justify-content: space-between; align-items: start; text-align: center; }
 .sum b { display: block; color: var(--foreground); font-size: 0.95rem; }
@@ -51,7 +47,6 @@ h3 small { margin-left: 0.35rem; color: var(--muted-foreground); font-size: 0.78
   justify-content: space-between;
   gap: 0.2rem;
   padding-inline: 0.5rem;
-  font-size: min(0.76rem, 4cqi);
   font-variant-numeric: tabular-nums;
 }
 

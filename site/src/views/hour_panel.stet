@@ -1,5 +1,4 @@
 // One hour in detail: how steeply its waits depend on each person, and what each move is worth.
-import browser
 import ../planner
 import ../rules/advice
 import ../rules/cover
@@ -10,8 +9,8 @@ import ../rules/queue
 import ../rules/split { Channel, Split, max_crew }
 import ../words
 import ./copy_split { CopySplit }
+import ./hold_still { HoldsScroll }
 import ./ladder { Ladder }
-import ./scroll_holder { ScrollHolder }
 
 pub view HourPanel() {
   hour = planner.expected.at(planner.shown_hour)
@@ -92,17 +91,9 @@ view Inbox(tally: Tally) {
   </div>
 }
 
-// The buttons have to stay under the pointer, so nothing above them may change its height with a
-// move. The list of plans below them may get shorter, which would scroll the page.
+// Nothing above these buttons may change its height with a move. See hold_still.stet.
 view Moves(hour: Hour) {
-  var held_scroll = 0.0
-
-  fn make(move: Move) {
-    @held_scroll = window.scroll_y
-    planner.make_move(move)
-  }
-
-  <div class="moves">
+  <HoldsScroll class="moves">
     <h3>
       "Move one person"
       <small>
@@ -116,15 +107,14 @@ view Moves(hour: Hour) {
     for to in Channel.all {
       for from in Channel.all {
         if from != to {
-          <MoveButton move={Move { hour, from, to }} on.make={make(value)}/>
+          <MoveButton move={Move { hour, from, to }}/>
         }
       }
     }
-  </div>
-  <ScrollHolder top={edit @held_scroll}/>
+  </HoldsScroll>
 }
 
-view MoveButton(move: Move, on.make: Move) {
+view MoveButton(move: Move) {
   live score = advice.score_after(planner.day, move)
   live change = @score.map(after => words.score_change(planner.expected.score(), after)) else ""
 
@@ -133,7 +123,7 @@ view MoveButton(move: Move, on.make: Move) {
     disabled={@score is none}
     aria-label="Move one person from {move.from.name} to {move.to.name}"
     aria-description={@score.map(_ => "{@change} to the score")}
-    on.click={on.make(move)}
+    on.click={planner.make_move(move)}
   >
     "{move.from.label} → {move.to.label} "
     <b class.success={@change.starts_with("+")} class.danger={@change.starts_with("−")}>

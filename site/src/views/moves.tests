@@ -1,4 +1,4 @@
-// The panel's move buttons, pressed again and again in one place.
+// The panel's move buttons, pressed again and again in one place. hold_still.stet keeps them there.
 import random
 import test_tabs { BoundingBox, BrowserTab, css, wait }
 import ./screen {

@@ -10,7 +10,7 @@ live restored_score = {
   outlook.of(day).score()
 }
 
-// It keeps its room when there's no offer, so that the buttons below it stay where they are.
+// Its height is fixed, so if you add a line, make room in hold_still.css.
 pub view RestoreCover() {
   below = planner.kept_day.hours_below_cover()
 

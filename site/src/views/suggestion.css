@@ -1,21 +1,5 @@
-/* It takes the same room whatever it says, so that the move buttons below it hold still. */
-.suggestion {
-  contain: size;
-  gap: 0.5rem;
-  min-height: 14.6rem;
-  overflow-y: auto;
-  outline: none;
-  transition: opacity 0.2s;
-}
-
-/* A touch screen has larger words and buttons, and in a narrow window the buttons wrap. */
-@media (pointer: coarse) {
-  .suggestion { min-height: 16.3rem; }
-}
-
-@media (width < 24rem) {
-  .suggestion { min-height: 19rem; }
-}
+/* Its height is set in hold_still.css. */
+.suggestion { gap: 0.5rem; outline: none; transition: opacity 0.2s; }
 
 /* The advice is for the plan as it was before the drag began. */
 .stale { opacity: 0.5; }

@@ -8,6 +8,7 @@ import ../rules/share { whole }
 import ../rules/split { Channel }
 import ../words
 
+// Its height is fixed, so if you add a line to any of its forms, make room in hold_still.css.
 pub view Suggestion() {
   <section
     class="panel suggestion"

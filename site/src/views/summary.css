@@ -8,9 +8,8 @@
   .summary { grid-template-columns: repeat(4, minmax(0, 1fr)); }
 }
 
-/* No figure changes a tile's height, so that the board and the move buttons hold still. */
+/* hold_still.css keeps a tile's height from changing with its figures. */
 .tile {
-  container-type: inline-size;
   display: grid;
   grid-template-columns: minmax(0, 1fr);
   gap: 0.3rem;
@@ -20,8 +19,6 @@
   background: var(--card);
   font-variant-numeric: tabular-nums;
 }
-
-.tile > * { white-space: nowrap; }
 
 .score { --channel: var(--foreground); }
 
@@ -63,8 +60,3 @@ h2 small { color: var(--muted-foreground); font-size: 0.75rem; font-weight: 400;
 
 .note { overflow: hidden; font-size: 0.78rem; text-overflow: ellipsis; }
 .note:not(.warning, .danger) { color: var(--muted-foreground); }
-
-@container (width < 11.5em) {
-  .figure b { display: block; }
-  .tile .note { height: 2lh; white-space: normal; }
-}
