@@ -7,6 +7,8 @@ import ./scoring
 import ./share { Share, whole }
 import ./split { Channel }
 
+part proofs/advice
+
 // `score` is what the plan would earn after the move.
 pub data Advice { move: Move, score: Share }
 
@@ -18,7 +20,7 @@ pub fn best(day: Day) -> Advice? {
   // better.
   claim if result is some(advice) { is_helpful(day, advice) }
   claim every move: Move {
-    if is_single(move, day.desk.opens, day.desk.closes) {
+    if is_single(day, move) {
       (allowed_score(day, move) else 0) <= (result?.score else score_now)
     }
   }
@@ -28,9 +30,7 @@ pub fn best(day: Day) -> Advice? {
   claim if result is some(advice) { day.desk.opens <= advice.move.hour < day.desk.closes }
   claim if result is some(advice) and advice.move.people != 1 {
     every move: Move {
-      if is_single(move, day.desk.opens, day.desk.closes) {
-        (allowed_score(day, move) else 0) <= score_now
-      }
+      if is_single(day, move) { (allowed_score(day, move) else 0) <= score_now }
     }
   }
 
@@ -116,30 +116,9 @@ pub fn is_restricted(day: Day) -> Bool {
   false
 }
 
-spec fn is_ruled_out(day: Day, move: Move) -> Bool {
-  day.desk.opens <= move.hour < day.desk.closes
-    and move.from != move.to
-    and 1 <= move.people <= day.plan[move.hour].on(move.from)
-    and not is_allowed(day, move)
-}
-
-// With no minimum, switch or lock, advice considers every move, and there's no cover to restore.
-pub proof fn no_settings_rule_nothing_out(day: Day, move: Move) {
-  require day.desk.phones.minimum == 0
-    and day.desk.chat.minimum == 0
-    and day.desk.email.minimum == 0
-  require not day.desk.phones.avoids_overloads and not day.desk.chat.avoids_overloads
-  require every hour in 0..hours_a_day { not day.desk.locks[hour] }
-  claim is_allowed(day, move)
-    == (move.from != move.to and move.people <= day.plan[move.hour].on(move.from))
-  claim not day.can_restore_cover() and cover.short_by(day.desk, move.hour) == 0
-}
-
 // Some of these take a person from a channel that has nobody.
 fn single_moves(day: Day) -> List<Move> {
-  claim every move: Move {
-    is_single(move, day.desk.opens, day.desk.closes) == result.has(move)
-  }
+  claim every move: Move { is_single(day, move) == result.has(move) }
 
   var moves = List<Move>()
   for hour in day.desk.opens..day.desk.closes {
@@ -181,42 +160,6 @@ fn group_moves(day: Day) -> List<Move> {
   }
 
   moves
-}
-
-spec fn is_group(day: Day, move: Move) -> Bool {
-  day.desk.opens <= move.hour < day.desk.closes
-    and move.from != move.to
-    and 2 <= move.people <= day.plan[move.hour].on(move.from)
-}
-
-spec fn is_idle(day: Day, move: Move) -> Bool {
-  move.people == 0 or move.hour < day.desk.opens or move.hour >= day.desk.closes
-}
-
-proof fn idle_moves_gain_nothing(day: Day, move: Move) {
-  require is_idle(day, move)
-  claim (score_after(day, move) else 0) <= outlook.of(day).score()
-
-  if day.after(move) is some(moved) { outlook.closed_hours_make_no_difference(day, moved) }
-}
-
-spec fn is_single(move: Move, from_hour: Int, to_hour: Int) -> Bool {
-  from_hour <= move.hour < to_hour and move.from != move.to and move.people == 1
-}
-
-spec fn is_helpful(day: Day, advice: Advice) -> Bool {
-  allowed_score(day, advice.move) == advice.score and advice.score > outlook.of(day).score()
-}
-
-// Advice considers a move only if it can be made, and leaves the giving channel with at least its
-// cover.
-spec fn is_allowed(day: Day, move: Move) -> Bool {
-  day.after(move) is some(moved)
-    and moved.plan[move.hour].on(move.from) >= cover.of(day.desk, move.hour).on(move.from)
-}
-
-spec fn allowed_score(day: Day, move: Move) -> Share? {
-  if is_allowed(day, move) { score_after(day, move) } else { none }
 }
 
 // Returns none if the move can't be made.
