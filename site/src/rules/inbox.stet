@@ -54,15 +54,8 @@ pub fn work_through(mailbox: Mailbox, shifts: [Shift]) -> List<Tally> {
       == result.sum(tally => tally.answered) + last.carried_out
   }
 
-  // Nobody answers more than they have time for, or sits idle while email is carried forward.
-  claim result.sum(tally => tally.answered) * mailbox.handling
-    <= shifts.sum(shift => shift.people) * seconds_an_hour
-  claim every i, tally in result {
-    tally.carried_out == 0
-      or (tally.answered + 1) * mailbox.handling > shifts[i].people * seconds_an_hour
-  }
-
-  // Those limits hold for each part of the day too, which settles how many each hour answers.
+  // In no part of the day does anybody answer more than they have time for, or sit idle while email
+  // is carried forward. That settles how many each hour answers.
   claim never_runs_ahead(mailbox, shifts, result) and never_falls_behind(mailbox, shifts, result)
 
   // All that an hour gains from earlier ones is part of one reply, which somebody has to finish.
@@ -75,8 +68,6 @@ pub fn work_through(mailbox: Mailbox, shifts: [Shift]) -> List<Tally> {
   // A reply that's half written when the hour ends is finished in a later one.
   var seconds_started: Size = 0
   for at, shift in shifts {
-    invariant tallies.sum(tally => tally.answered) * mailbox.handling + seconds_started
-      <= shifts[..at].sum(done => done.people) * seconds_an_hour
     invariant seconds_started < mailbox.handling and (waiting > 0 or seconds_started == 0)
     invariant tallies.size == at
     invariant every from in 0..at {
