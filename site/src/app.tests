@@ -1,11 +1,31 @@
 import test_tabs { BrowserTab, css, open_tab, wait }
 import ./views/screen {
-  cover_settings, hours_with, press_keys, readouts, score, set_opening_crew, shown, split_at,
+  cover_settings, hours_with, in_hour, press_keys, readouts, score, set_opening_crew, shown,
+  split_at,
 }
 
 with test_tabs
 
 fn raise_phones(tab: BrowserTab) { tab.press_in("Phones and chat at 10:00", "up") }
+
+test "the steps in README.md give the figures that it says" {
+  tab = open_tab("/")
+  waits = in_hour(13, ".readout:not(.pile) b")
+  expect score(tab) == "86.8" and shown(tab) == "13:00" and split_at(tab, 13) == "6/5/3"
+  expect tab.texts(waits) == ["Overloaded", "5s"]
+  expect tab.has_text(css(".hour-panel"), "74 calls: work for 6.2 people.")
+  expect tab.texts(css(".instruction")) == ["At 13:00, move 1 person from email to phones."]
+  tab.click("Make this move")
+  expect tab.texts(waits) == ["4m 2s", "5s"] and score(tab) == "88.9"
+  tab.click(css(".moves button", showing: "Chat → Phones"))
+  expect tab.texts(waits) == ["1m 5s", "1m 24s"] and score(tab) == "90.4"
+  tab.click("Keep improving")
+  wait(10s)
+  expect score(tab) == "97.3" and not tab.is_visible("Stop")
+  tab.type("Name for this plan", "Monday")
+  tab.click("Save plan")
+  expect tab.texts(css(".name")) == ["Monday Best On the board", "Email can wait", "Fixed teams"]
+}
 
 test "the plan is still there after a reload" {
   tab = open_tab("/")
