@@ -1,10 +1,12 @@
-// The forecast's columns, and what an hour has in them. A new column is added in this file alone.
+// The forecast's columns, and what an hour has in them. The grid, its keys and its checks all
+// follow this file, so it's the place to add one.
 import fields
 import ./desk { Arrivals, Forecast, Hour }
 import ./split { People }
 
-// They're shown in this order, so `Int(column)` is a column's place. A figure is what can be
-// edited. A column that has data shows the field of a Row that has its name.
+// They're shown in this order, so `Int(column)` is a column's place. Pasting needs the hour to come
+// first, and Tab needs the figures to stand together. A figure is what can be edited. A column that
+// has data shows the field of a Row that has its name.
 pub table Column | label: Str        | width: Int? | is_figure: Bool | has_data: Bool {
   time           | "Hour"            | 58          | false           | true
   on_duty        | "On duty"         | 78          | true            | true
